@@ -1,0 +1,3 @@
+# Speakers Waiting for Partners
+
+`partners` matches loudspeaker drivers into stereo pairs.
