@@ -1,0 +1,102 @@
+// Reads a file of measurements, which has a column for each frequency and a row for each driver:
+//
+//     serial,100,1000,10000
+//     A-1,86.2,88.05,87.4
+import csv
+import ./curves { Curve, Decibels, Level }
+
+// Serials are kept in capitals, so that a-1 and A-1 can't pass for two drivers.
+pub type Serial = Text where is_serial(it)
+
+pub type Number = Decimal(6)
+pub type Hertz = Number where it > 0
+
+pub data Batch { frequencies: List<Hertz>, curves: Map<Serial, Curve> }
+  where every _, curve in curves { curve.size == frequencies.size }
+
+pub data BadLine { line: Int, problem: Problem }
+
+pub type Problem =
+  | not_csv(csv.ErrorKind)
+  | no_header
+  | bad_frequency(Text)
+  | repeated_frequency(Text)
+  | wrong_cell_count(expected: Int, found: Int)
+  | bad_serial(Text)
+  | repeated_serial(Serial)
+  | bad_level(Text)
+
+BadLine is Shown {
+  fn text(self) -> Text { "line {@line}: {@problem.message()}" }
+}
+
+fn Problem.message(self) -> Text {
+  match self {
+    :not_csv(kind) => "{kind.message()}"
+    :no_header => "expected a header such as serial,100,1000,10000"
+    :bad_frequency(cell) => "'{cell}' isn't a frequency in Hz, above 0 and with at most 6 decimals"
+    :repeated_frequency(cell) => "{cell} Hz has two columns"
+    :wrong_cell_count(expected, found) => "expected {expected} cells, but found {found}"
+    :bad_serial(cell) => "'{cell}' isn't a serial, which is printable ASCII with no spaces"
+    :repeated_serial(serial) => "{serial} is in this file twice"
+    :bad_level(cell) => "'{cell}' isn't a level in dB, from -1000 to 1000 with at most 6 decimals"
+  }
+}
+
+fn is_serial(text: Str) -> Bool {
+  not text.is_empty() and text.bytes.all(byte => byte is '!'..='`' | '{'..='~')
+}
+
+pub fn read_serial(text: Str) -> Serial? { Serial.of(text.trim().upper_ascii()) }
+
+fn read_header(row: [Text]) -> List<Hertz> {
+  if row.size < 2 or not row[0].trim().equals_no_case_ascii("serial") { fail Problem.no_header }
+
+  var frequencies = Set<Hertz>()
+  for cell in row[1..] {
+    number = Number.read(cell.trim()) else fail Problem.bad_frequency(cell)
+    frequency = Hertz.of(number) else fail Problem.bad_frequency(cell)
+    if frequencies.has(frequency) { fail Problem.repeated_frequency(cell) }
+    frequencies.add(frequency)
+  }
+
+  frequencies.keys()
+}
+
+fn read_level(cell: Str) -> Level {
+  number = Decibels.read(cell.trim()) else fail Problem.bad_level(cell)
+  Level.of(number) else fail Problem.bad_level(cell)
+}
+
+fn read_driver(row: [Text], frequency_count: Size) -> (Serial, Curve) {
+  expected = frequency_count + 1
+  if row.size != expected { fail Problem.wrong_cell_count(expected, row.size) }
+  serial = read_serial(row[0]) else fail Problem.bad_serial(row[0])
+  (serial, row[1..].map(cell => read_level(cell)))
+}
+
+fn read_rows(edit reader: csv.Reader) -> Batch {
+  if not reader.next() { fail Problem.no_header }
+  frequencies = read_header(reader.row)
+
+  var by_serial = Map<Serial, Curve>()
+  while reader.next() {
+    // A spreadsheet may export rows that only have commas.
+    if reader.row.all(cell => cell.is_blank()) { continue }
+    (serial, curve) = read_driver(reader.row, frequencies.size)
+    if by_serial.has(serial) { fail Problem.repeated_serial(serial) }
+    by_serial[serial] = curve
+  }
+
+  Batch { frequencies, curves: by_serial }
+}
+
+pub fn parse(text: Str) -> Batch fails BadLine {
+  var reader = csv.reader(text, ',')
+  read_rows(edit reader) catch e {
+    match e {
+      csv.ParseError(error) => fail BadLine { line: error.line, problem: :not_csv(error.kind) }
+      Problem(problem) => fail BadLine { line: reader.line, problem }
+    }
+  }
+}

@@ -1,0 +1,43 @@
+fn complaint(text: Str) -> Text {
+  _ = parse(text) catch e { return "{e}" }
+  "it was accepted"
+}
+
+test "a spreadsheet's export is read" {
+  batch = parse("\u{feff}Serial, 31.5,1000\r\n a-1 ,86.2, -3\r\n\r\n\"B2\",0.000001,90\r\n,,\r\n")
+  expect batch.frequencies == [31.5, 1000]
+  expect batch.curves.keys() == ["A-1", "B2"]
+  expect batch.curves["A-1"] == [86.2, -3] and batch.curves["B2"] == [0.000001, 90]
+}
+
+expect parse("serial,100\n").curves.is_empty()
+
+test "a file has to begin with its frequencies" {
+  expect complaint(each("", "serial\n", "A,88,90\n"))
+    == "line 1: expected a header such as serial,100,1000,10000"
+  expect complaint("serial,100,100.0\n") == "line 1: 100.0 Hz has two columns"
+  cell = each("0", "-5", "1k", "")
+  expect parse("serial,{cell}\n") fails BadLine { line: 1, problem: :bad_frequency(_) }
+}
+
+test "a level is never guessed or rounded" {
+  cell = each("", "NaN", "88 dB", "88.1234567", "1000.1", "-1000.1", "99999999999999999999")
+  expect complaint("serial,100\nA,88\n\nB,{cell}\n")
+    == "line 4: '{cell}' isn't a level in dB, from -1000 to 1000 with at most 6 decimals"
+}
+
+test "a row has one new serial and every level" {
+  expect complaint("serial,100,200\nA,88\n") == "line 2: expected 3 cells, but found 2"
+  expect complaint("serial,100\nA,88,5\n") == "line 2: expected 2 cells, but found 3"
+  expect complaint("serial,100\nA,88\na,88\n") == "line 3: A is in this file twice"
+  expect complaint("serial,100\n\"A,88\n") == "line 2: a quote isn't closed"
+  cell = each("", "A 1", "É", "A\u{1b}")
+  expect parse("serial,100\n{cell},88\n") fails BadLine { line: 2, problem: :bad_serial(_) }
+}
+
+test "a damaged file is read or refused, with no panic" (position: u16, new_byte: u8?) {
+  var input = copy "serial,100,2000.5\r\n\"A-1\",86.25,-3\nB,1,2\n".bytes
+  at = Int(position) % input.size
+  if new_byte is some(byte) { input[at] = byte } else { input.truncate(at) }
+  _ = complaint(input.utf8_lossy())
+}
