@@ -1,0 +1,146 @@
+// Every driver that has been measured, and every ticket. Only this module can change them, so the
+// rules about pairs are stated here.
+import time { Date }
+import ./curves { Curve, Grade, Tolerances, agree }
+import ./measurements { Batch, Hertz, Serial }
+
+pub data Policy { tolerances: Tolerances }
+
+// Tickets are numbered from 1, in the order that they were written.
+pub type TicketNumber = Int where it >= 1
+
+pub type Place = shelf | paired(TicketNumber)
+
+pub data Driver { measured: Date, levels: Curve, place: Place }
+
+pub data Ticket { date: Date, grade: Grade, first: Serial, second: Serial }
+
+pub type Stock {
+  pub readonly policy: Policy,
+  pub readonly frequencies: List<Hertz>,
+  pub readonly drivers: Map<Serial, Driver>,
+  pub readonly tickets: List<Ticket>,
+}
+  claim every _, driver in @drivers { driver.levels.size == @frequencies.size },
+    "a driver doesn't have one level for each frequency"
+  claim every ticket in @tickets { meets_grade(ticket, @drivers, @policy.tolerances) },
+    "a pair is outside its tolerance"
+  // A driver has just one place, so this keeps it out of a second pair, and off the shelf.
+  claim every at, ticket in @tickets { owns_drivers(ticket, at + 1, @drivers) },
+    "a ticket's drivers aren't recorded as that pair"
+  claim every serial, driver in @drivers { is_on_its_ticket(serial, driver.place, @tickets) },
+    "a driver isn't on the ticket that it names"
+  // A ticket is never changed or taken back.
+  claim every method { (old @tickets).is_prefix_of(@tickets) }
+
+pub type Refusal = other_frequencies(expected: List<Hertz>) | measured_differently(Serial, Date)
+
+Refusal is Shown {
+  fn text(self) -> Text {
+    match self {
+      :other_frequencies(expected) => {
+        columns = expected.map(hertz => hertz.text().without_trailing_zeros()).join(",")
+        "this shelf's measurements need the header serial,{columns}"
+      }
+      :measured_differently(serial, date) => "{serial} was measured on {date}, with other levels"
+    }
+  }
+}
+
+spec fn meets_grade(ticket: Ticket, drivers: Map<Serial, Driver>, tolerances: Tolerances) -> Bool {
+  tolerance = if ticket.grade is :premium { tolerances.premium } else { tolerances.standard }
+  drivers.get(ticket.first) is some(first)
+    and drivers.get(ticket.second) is some(second)
+    and agree(first.levels, second.levels, tolerance)
+}
+
+spec fn owns_drivers(ticket: Ticket, number: Int, drivers: Map<Serial, Driver>) -> Bool {
+  ticket.first != ticket.second
+    and drivers.get(ticket.first)?.place is some(:paired(first))
+    and first == number
+    and drivers.get(ticket.second)?.place is some(:paired(second))
+    and second == number
+}
+
+spec fn is_on_its_ticket(serial: Serial, place: Place, tickets: [Ticket]) -> Bool {
+  match place {
+    :shelf => true
+    :paired(number) => number <= tickets.size and tickets[number - 1].has(serial)
+  }
+}
+
+// Two tickets never share a driver.
+pub proof fn no_driver_is_in_two_pairs(stock: Stock, serial: Serial) {
+  claim every i, one in stock.tickets {
+    every j, other in stock.tickets {
+      if one.has(serial) and other.has(serial) { i == j }
+    }
+  }
+}
+
+pub fn Ticket.has(self, serial: Serial) -> Bool { @first == serial or @second == serial }
+
+pub fn Stock.new(policy: Policy) -> Stock {
+  Stock { policy, frequencies: [], drivers: Map(), tickets: [] }
+}
+
+pub fn Stock.is_waiting(self, serial: Serial) -> Bool {
+  @drivers.get(serial) is some(driver) and driver.place is :shelf
+}
+
+// Returns the drivers on the shelf, oldest first.
+pub fn Stock.waiting(self) -> List<Serial> {
+  claim every serial in result { @is_waiting(serial) }
+  claim every serial, _ in @drivers {
+    if @is_waiting(serial) { result.has(serial) }
+  }
+
+  serials = @drivers.keys().filter(serial => @is_waiting(serial))
+  serials.sorted_by(serial => (@drivers[serial].measured, serial[..]))
+}
+
+// Puts a batch on the shelf, and returns how many of its drivers are new. One that's known already
+// with the same levels is skipped, so that it's safe to give a file twice.
+pub fn Stock.admit(edit self, batch: Batch, today: Date) -> Int {
+  claim if fails { identical(self, old self) }
+  claim every serial, driver in old @drivers { @drivers.get(serial) == driver }
+  claim if succeeds {
+    every serial, levels in batch.curves { @drivers.get(serial)?.levels == levels }
+  }
+
+  if not @drivers.is_empty() and batch.frequencies != @frequencies {
+    fail Refusal.other_frequencies(@frequencies)
+  }
+
+  for serial, levels in batch.curves {
+    if @drivers.get(serial) is some(known) and known.levels != levels {
+      fail Refusal.measured_differently(serial, known.measured)
+    }
+  }
+
+  known_count = @drivers.size
+  @frequencies = batch.frequencies
+  for serial, levels in batch.curves {
+    invariant every given, curve in batch.curves {
+      if @drivers.get(given) is some(driver) { driver.levels == curve } else { _rest.has(given) }
+    }
+
+    if not @drivers.has(serial) {
+      @drivers[serial] = Driver { measured: today, levels, place: :shelf }
+    }
+  }
+
+  @drivers.size - known_count
+}
+
+// Takes two drivers off the shelf, and writes their ticket at the best grade that they meet.
+pub fn Stock.pair(edit self, first: Serial, second: Serial, today: Date) {
+  require first != second and @is_waiting(first) and @is_waiting(second)
+  proved require agree(@drivers[first].levels, @drivers[second].levels, @policy.tolerances.standard)
+
+  grade = @policy.tolerances.grade(@drivers[first].levels, @drivers[second].levels)
+    else panic("the caller has compared them")
+  @tickets.push(Ticket { date: today, grade, first, second })
+  @drivers[first].place = :paired(@tickets.size)
+  @drivers[second].place = :paired(@tickets.size)
+}

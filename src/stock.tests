@@ -1,0 +1,37 @@
+import ./samples { batch, day, stock_of }
+
+test "new drivers join the shelf behind the older ones" {
+  var stock = stock_of("D,90 C,91")
+  expect stock.admit(batch("B,92 A,93"), day(2)) == 2
+  expect stock.waiting() == ["C", "D", "A", "B"]
+}
+
+test "a file that's given twice doesn't bring a paired driver back, or restart a wait" {
+  var stock = stock_of("A,90 B,90 C,95")
+  stock.pair("A", "B", day(1))
+  expect stock.admit(batch("A,90 B,90 C,95 D,97"), day(2)) == 1
+  expect stock.waiting() == ["C", "D"] and stock.drivers["C"].measured == day(1)
+}
+
+test "a known serial with other levels refuses the whole batch" {
+  var stock = stock_of("A,90")
+  expect stock.admit(batch("B,90 A,90.1"), day(2)) fails :measured_differently("A", _)
+  expect stock.waiting() == ["A"]
+}
+
+test "every batch has the first one's frequencies" {
+  var stock = stock_of("A,90")
+  other = measurements.parse(each("serial,999\nB,90", "serial,1000,2000\nB,90,90"))
+  expect stock.admit(other, day(2)) fails :other_frequencies(_)
+}
+
+test "a pair leaves the shelf with the best grade that it meets" {
+  var stock = stock_of("A,90 B,90.5 C,92 D,93 E,99")
+  stock.pair("A", "B", day(1))
+  stock.pair("D", "C", day(2))
+  expect stock.waiting() == ["E"]
+  expect stock.tickets == [
+    Ticket { date: day(1), grade: :premium, first: "A", second: "B" },
+    Ticket { date: day(2), grade: :standard, first: "D", second: "C" },
+  ]
+}
