@@ -4,7 +4,11 @@ import ./curves { Tolerances }
 import ./measurements { Batch }
 import ./stock { Policy, Stock }
 
-pub const usual = Policy { tolerances: Tolerances { premium: 0.5, standard: 1 } }
+pub const usual = Policy {
+  tolerances: Tolerances { premium: 0.5, standard: 1 },
+  wait_days: 5,
+  recent_days: 10,
+}
 
 // Day 1 is 2020-01-01.
 pub fn day(number: Int) -> Date {

@@ -4,7 +4,14 @@ import time { Date }
 import ./curves { Curve, Grade, Tolerances, agree }
 import ./measurements { Batch, Hertz, Serial }
 
-pub data Policy { tolerances: Tolerances }
+pub type Days = Int where it >= 0
+pub type Period = Int where it >= 1
+
+pub data Policy {
+  tolerances: Tolerances,
+  wait_days: Days,      // A driver is overdue this long after it was measured.
+  recent_days: Period,  // This many days, ending with today, count as recent production.
+}
 
 // Tickets are numbered from 1, in the order that they were written.
 pub type TicketNumber = Int where it >= 1
