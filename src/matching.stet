@@ -11,6 +11,15 @@ spec fn fits(stock: Stock, serial: Serial, levels: Curve, tolerance: Tolerance) 
   stock.drivers.get(serial) is some(driver) and agree(levels, driver.levels, tolerance)
 }
 
+// `best` meets every tolerance that `serial` does, up to the standard one.
+spec fn is_no_closer(stock: Stock, levels: Curve, serial: Serial, best: Serial?) -> Bool {
+  every tolerance: Tolerance {
+    if tolerance <= stock.policy.tolerances.standard and fits(stock, serial, levels, tolerance) {
+      best is some(found) and fits(stock, found, levels, tolerance)
+    }
+  }
+}
+
 // Returns the waiting driver that's closest to `levels`, of the allowed candidates that are within
 // the standard tolerance. A tie goes to the earlier candidate.
 fn closest(
@@ -25,8 +34,27 @@ fn closest(
       and fits(stock, found, levels, stock.policy.tolerances.standard)
   }
 
+  claim every serial in candidates {
+    if stock.is_waiting(serial) and is_allowed(serial) {
+      is_no_closer(stock, levels, serial, result)
+    }
+  }
+
   var best: Serial? = none, best_gap = stock.policy.tolerances.standard
-  for serial in candidates {
+  for at, serial in candidates {
+    invariant best_gap <= stock.policy.tolerances.standard
+    invariant if best is some(found) {
+      every tolerance: Tolerance {
+        fits(stock, found, levels, tolerance) == (best_gap <= tolerance)
+      }
+    } else {
+      best_gap == stock.policy.tolerances.standard
+    }
+
+    invariant every seen in candidates[..at] {
+      if stock.is_waiting(seen) and is_allowed(seen) { is_no_closer(stock, levels, seen, best) }
+    }
+
     driver = stock.drivers[serial]
     if driver.place is not :shelf { continue }
     gap = gap_within(levels, driver.levels, best_gap) else continue
@@ -38,19 +66,76 @@ fn closest(
 
 // Returns the order in which drivers choose: the most unusual first, and otherwise as on the shelf.
 fn turns(stock: Stock, shelf: [Serial], today: Date) -> List<Turn> {
+  claim every serial in shelf {
+    any turn in result { turn.serial == serial }
+  }
+
   recent = Recent(stock, today)
   shelf
     .map(serial => Turn { serial, outlook: recent.outlook(serial, stock.drivers[serial].levels) })
     .sorted_by(turn => turn.outlook.lookalikes)
 }
 
-// Gives each waiting driver a turn to take its closest partner.
+// Whether a premium partner can be expected by the day that this driver becomes overdue.
+fn is_worth_holding(stock: Stock, turn: Turn, today: Date) -> Bool {
+  claim if result { not stock.is_overdue(turn.serial, today) }
+
+  days_to_partner = turn.outlook.days_to_premium_partner() else return false
+  stock.days_waited(turn.serial, today) + days_to_partner <= stock.policy.wait_days
+}
+
+spec fn has_waited_out(stock: Stock, serial: Serial, today: Date) -> Bool {
+  stock.drivers.get(serial) is some(driver)
+    and driver.place is :shelf
+    and today.day_number() - driver.measured.day_number() >= stock.policy.wait_days
+}
+
+spec fn has_no_partner(stock: Stock, serial: Serial) -> Bool {
+  stock.drivers.get(serial) is some(driver) and every other, candidate in stock.drivers {
+    if other != serial and candidate.place is :shelf {
+      not agree(driver.levels, candidate.levels, stock.policy.tolerances.standard)
+    }
+  }
+}
+
+// Gives each waiting driver a turn, in which it takes its closest partner or is held for a better
+// one. Only an overdue driver may take one that's held.
 pub fn pair_waiting(edit stock: Stock, today: Date) {
+  // An overdue driver is only left waiting if nothing else on the shelf fits it.
+  claim every serial, _ in stock.drivers {
+    if has_waited_out(stock, serial, today) { has_no_partner(stock, serial) }
+  }
+
   shelf = stock.waiting()
-  for Turn { serial, .. } in turns(stock, shelf, today) {
+  queue = turns(stock, shelf, today)
+  var held = Set<Serial>()
+  for at, turn in queue {
+    invariant every serial, _ in stock.drivers {
+      if stock.is_waiting(serial) { shelf.has(serial) }
+    }
+
+    invariant every done in queue[..at] {
+      if has_waited_out(stock, done.serial, today) { has_no_partner(stock, done.serial) }
+    }
+
+    serial = turn.serial
     if not stock.is_waiting(serial) { continue }
+
     levels = stock.drivers[serial].levels
-    partner = closest(stock, levels, shelf, other => other != serial) else continue
-    stock.pair(serial, partner, today)
+    is_overdue = stock.is_overdue(serial, today)
+    offer = closest(
+      stock,
+      levels,
+      shelf,
+      other => other != serial and (is_overdue or not held.has(other)),
+    )
+    is_premium = offer is some(other)
+      and stock.policy.tolerances.grade(levels, stock.drivers[other].levels) == :premium
+
+    if not is_premium and is_worth_holding(stock, turn, today) {
+      held.add(serial)
+    } else if offer is some(partner) {
+      stock.pair(serial, partner, today)
+    }
   }
 }

@@ -6,3 +6,13 @@ test "paired drivers count as lookalikes until they're no longer recent" {
   expect Recent(stock, day(10)).outlook("A", [90]).lookalikes == 2
   expect Recent(stock, day(11)).outlook("A", [90]).lookalikes == 0
 }
+
+test "the rate of premium partners is taken over the days that are on record" {
+  var stock = stock_of("B,90.2 C,89.5 D,91")
+  _ = stock.admit(samples.batch("A,90"), day(5))
+  expect Recent(stock, day(5)).outlook("A", [90])
+    == Outlook { lookalikes: 3, premium_lookalikes: 2, days: 5 }
+  expect Recent(stock, day(5)).outlook("A", [90]).days_to_premium_partner() == 3
+  expect Recent(stock, day(12)).outlook("A", [90]).days == 10
+  expect Recent(stock, day(12)).outlook("A", [90]).days_to_premium_partner() is none
+}

@@ -95,6 +95,14 @@ pub fn Stock.is_waiting(self, serial: Serial) -> Bool {
   @drivers.get(serial) is some(driver) and driver.place is :shelf
 }
 
+pub fn Stock.days_waited(self, serial: Serial, today: Date) -> Int {
+  time.days_between(@drivers[serial].measured, today)
+}
+
+pub fn Stock.is_overdue(self, serial: Serial, today: Date) -> Bool {
+  @days_waited(serial, today) >= @policy.wait_days
+}
+
 // Returns the drivers on the shelf, oldest first.
 pub fn Stock.waiting(self) -> List<Serial> {
   claim every serial in result { @is_waiting(serial) }
