@@ -5,6 +5,8 @@ import ./measurements { Serial }
 import ./production { Outlook, Recent }
 import ./stock { Stock }
 
+pub type WaitReason = no_partner | held(offer: Serial, Outlook) | partner_held(Serial)
+
 data Turn { serial: Serial, outlook: Outlook }
 
 spec fn fits(stock: Stock, serial: Serial, levels: Curve, tolerance: Tolerance) -> Bool {
@@ -138,4 +140,18 @@ pub fn pair_waiting(edit stock: Stock, today: Date) {
       stock.pair(serial, partner, today)
     }
   }
+}
+
+// Says why each driver is still on the shelf, after that day's `pair_waiting`.
+pub fn wait_reasons(stock: Stock, today: Date) -> List<(Serial, WaitReason)> {
+  shelf = stock.waiting()
+  recent = Recent(stock, today)
+  shelf.map(serial => {
+    levels = stock.drivers[serial].levels
+    offer =
+      closest(stock, levels, shelf, other => other != serial) else return (serial, :no_partner)
+    outlook = recent.outlook(serial, levels)
+    is_held = is_worth_holding(stock, Turn { serial, outlook }, today)
+    (serial, if is_held { :held(offer, outlook) } else { :partner_held(offer) })
+  })
 }

@@ -1,0 +1,67 @@
+// The text of tickets and lists.
+import time { Date }
+import unicode
+import ./curves { Decibels }
+import ./matching { WaitReason }
+import ./measurements { Serial }
+import ./stock { Stock, TicketNumber }
+
+fn decibels(amount: Decibels) -> Text { "{amount.text().without_trailing_zeros()} dB" }
+
+fn ticket_text(stock: Stock, number: TicketNumber) -> Text {
+  ticket = stock.tickets[number - 1]
+  first = stock.drivers[ticket.first].levels
+  second = stock.drivers[ticket.second].levels
+  differences = List.filled_by(first.size, at => (first[at] - second[at]).abs())
+  worst = differences.find_max_by(difference => difference) else panic("a curve has a level")
+  hertz = stock.frequencies[worst].text().without_trailing_zeros()
+  limit = stock.policy.tolerances.of_grade(ticket.grade)
+
+  """
+    Ticket {number}  {ticket.grade.name.upper_ascii()}  {ticket.date}
+      {ticket.first} + {ticket.second}
+      largest difference {decibels(differences[worst])} at {hertz} Hz (limit {decibels(limit)})
+
+    """
+}
+
+// Each ticket is followed by a blank line, to cut along.
+pub fn tickets(stock: Stock, numbers: [TicketNumber]) -> Text {
+  numbers.map(number => ticket_text(stock, number) + "\n").join("")
+}
+
+fn reason_text(reason: WaitReason) -> Text {
+  match reason {
+    :no_partner => "no partner within tolerance"
+    :partner_held(partner) => "fits {partner}, which is held"
+    :held(offer, outlook) => {
+      made = outlook.premium_lookalikes.with_noun("premium match", "premium matches")
+      "held: fits {offer} as standard, but {made} in the last {outlook.days.with_noun("day", "days")}"
+    }
+  }
+}
+
+fn wait_text(stock: Stock, serial: Serial, today: Date) -> Text {
+  waited = stock.days_waited(serial, today).with_noun("day", "days")
+  if stock.is_overdue(serial, today) { "{waited}, overdue" } else { waited }
+}
+
+// Reports on a day's matching, which wrote all but the first `earlier_tickets` of the tickets.
+pub fn days_work(stock: Stock, today: Date, new_drivers: Int, earlier_tickets: Size) -> Text {
+  written = stock.tickets[earlier_tickets..]
+  var report = tickets(stock, List.filled_by(written.size, at => earlier_tickets + at + 1))
+
+  reasons = matching.wait_reasons(stock, today)
+  if not reasons.is_empty() {
+    rows: List<List<Text>> = reasons.map(((serial, reason)) => [
+      "  {serial}",
+      wait_text(stock, serial, today),
+      reason_text(reason),
+    ])
+    report += "Waiting\n{unicode.format_table(rows, [])}\n"
+  }
+
+  premium = written.count(ticket => ticket.grade is :premium)
+  report += "{today}: {new_drivers.with_noun("new driver", "new drivers")}, "
+  report + "{premium} premium and {written.size - premium} standard pairs, {reasons.size} waiting\n"
+}
