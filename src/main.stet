@@ -1,11 +1,110 @@
+// The command line. Each command returns its whole report, which is printed after any save.
 import cli
+import io
+import system
+import time { Date }
+import zone
+import ./curves { Tolerance, Tolerances }
+import ./matching
+import ./measurements { Batch }
+import ./reports
+import ./shelf_file
+import ./stock { Days, Period, Policy }
 
 // Matches loudspeaker drivers into stereo pairs.
-data Options {}
+data Options {
+  shelf: cli.File?,  // the file that remembers one model's drivers (default: shelf.json)
+  command: Command,
+}
 
-Options is cli.Cli
+type Command =
+  | init(Init)                   // make an empty shelf
+  | pair(file: cli.File?, Pair)  // add a CSV file of measurements, if any, and pair the shelf
+
+data Init {
+  premium: Tolerance = 0.5,  // the most that a premium pair may differ
+  standard: Tolerance = 1,   // the most that a standard pair may differ
+  wait: Days = 14,           // how long until a driver is overdue
+  recent: Period = 28,       // how much production to judge a driver's chances by
+} where premium <= standard, "--premium is above --standard"
+
+data Pair {
+  date: Date?,    // the day of this work (default: today)
+  dry_run: Bool,  // show the result, and save nothing
+}
+
+Options is cli.Cli { shelf as "--shelf FILE", command as "COMMAND" }
+
+Init is cli.Cli {
+  premium as "--premium DB",
+  standard as "--standard DB",
+  wait as "--wait DAYS",
+  recent as "--recent DAYS"
+}
+
+Pair is cli.Cli { date as "--date YYYY-MM-DD" }
+
+type BadInput { message: Text }
+
+// A mistyped year would make every driver overdue, and lock the shelf until then.
+fn working_day(asked: Date?) -> Date {
+  today = zone.local(system.time_zone()).to_local(Clock.now()).date
+  day = asked else today
+  if day > today { fail BadInput { message: "{day} is in the future" } }
+  day
+}
+
+fn read_batch(file: cli.File) -> Batch {
+  text = io.read_text(file.path())
+  measurements.parse(text) catch e { fail BadInput { message: "{file.text()}: {e}" } }
+}
+
+fn init(shelf: Path, options: Init) -> Text {
+  tolerances = Tolerances { premium: options.premium, standard: options.standard }
+  policy = Policy { tolerances, wait_days: options.wait, recent_days: options.recent }
+  shelf_file.create(shelf, policy)
+  reports.policy(policy)
+}
+
+fn pair(shelf: Path, file: cli.File?, options: Pair) -> Text {
+  today = working_day(options.date)
+  batch: Batch? = if file is some(named) { read_batch(named) } else { none }
+  shelf_file.change(shelf, options.dry_run, (edit stock) => {
+    stock.check_day(today)
+    new_drivers = if batch is some(measured) { stock.admit(measured, today) } else { 0 }
+    earlier_tickets = stock.tickets.size
+    matching.pair_waiting(edit stock, today)
+    reports.days_work(stock, today, new_drivers, earlier_tickets)
+  })
+}
+
+fn run(options: Options) -> Text {
+  shelf: Path = options.shelf?.path() else "shelf.json"
+  match options.command {
+    :init(given) => init(shelf, given)
+    :pair(file, given) => pair(shelf, file, given)
+  }
+}
+
+fn complain(exit_code: u8, message: Str) -> u8 {
+  io.report(exit_code, "partners: {system.unquoted_line(message)}")
+}
 
 fn main() -> u8 {
-  _ = cli.read<Options>("partners") catch e { return cli.report(e) }
+  options = cli.read<Options>("partners") catch e { return cli.report(e) }
+  report = run(options) catch e {
+    return match e {
+      BadInput(input) => complain(1, input.message)
+      stock.Refusal(refusal) => complain(1, "{refusal}")
+      shelf_file.Trouble(trouble) => complain(2, "{trouble}")
+      io.Error(error) => complain(2, error.unquoted())
+      zone.UnknownZone(unknown) => complain(2, "{unknown}")
+    }
+  }
+
+  io.write_stdout(report) catch e {
+    return complain(3, "the work was done, but its report wasn't printed: {e}")
+  }
+
   0
 }

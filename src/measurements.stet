@@ -12,7 +12,7 @@ pub type Number = Decimal(6)
 pub type Hertz = Number where it > 0
 
 pub data Batch { frequencies: List<Hertz>, curves: Map<Serial, Curve> }
-  where every _, curve in curves { curve.size == frequencies.size }
+  where frequencies.size > 0 and every _, curve in curves { curve.size == frequencies.size }
 
 pub data BadLine { line: Int, problem: Problem }
 

@@ -4,9 +4,19 @@ import unicode
 import ./curves { Decibels }
 import ./matching { WaitReason }
 import ./measurements { Serial }
-import ./stock { Stock, TicketNumber }
+import ./stock { Policy, Stock, TicketNumber }
 
 fn decibels(amount: Decibels) -> Text { "{amount.text().without_trailing_zeros()} dB" }
+
+fn days(count: Int) -> Text { count.with_noun("day", "days") }
+
+pub fn policy(rules: Policy) -> Text {
+  """
+    Premium pairs are within {decibels(rules.tolerances.premium)}, and standard pairs within {decibels(rules.tolerances.standard)}.
+    A driver is overdue after {days(rules.wait_days)}. Recent production is the last {days(rules.recent_days)}.
+
+    """
+}
 
 fn ticket_text(stock: Stock, number: TicketNumber) -> Text {
   ticket = stock.tickets[number - 1]
@@ -36,13 +46,13 @@ fn reason_text(reason: WaitReason) -> Text {
     :partner_held(partner) => "fits {partner}, which is held"
     :held(offer, outlook) => {
       made = outlook.premium_lookalikes.with_noun("premium match", "premium matches")
-      "held: fits {offer} as standard, but {made} in the last {outlook.days.with_noun("day", "days")}"
+      "held: fits {offer} as standard, but {made} in the last {days(outlook.days)}"
     }
   }
 }
 
 fn wait_text(stock: Stock, serial: Serial, today: Date) -> Text {
-  waited = stock.days_waited(serial, today).with_noun("day", "days")
+  waited = days(stock.days_waited(serial, today))
   if stock.is_overdue(serial, today) { "{waited}, overdue" } else { waited }
 }
 

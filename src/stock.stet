@@ -1,5 +1,6 @@
 // Every driver that has been measured, and every ticket. Only this module can change them, so the
 // rules about pairs are stated here.
+import json { Json }
 import time { Date }
 import ./curves { Curve, Grade, Tolerances, agree }
 import ./measurements { Batch, Hertz, Serial }
@@ -28,7 +29,7 @@ pub type Stock {
   pub readonly drivers: Map<Serial, Driver>,
   pub readonly tickets: List<Ticket>,
 }
-  claim every _, driver in @drivers { driver.levels.size == @frequencies.size },
+  claim every _, driver in @drivers { driver.levels.size == @frequencies.size > 0 },
     "a driver doesn't have one level for each frequency"
   claim every ticket in @tickets { meets_grade(ticket, @drivers, @policy.tolerances) },
     "a pair is outside its tolerance"
@@ -40,7 +41,13 @@ pub type Stock {
   // A ticket is never changed or taken back.
   claim every method { (old @tickets).is_prefix_of(@tickets) }
 
-pub type Refusal = other_frequencies(expected: List<Hertz>) | measured_differently(Serial, Date)
+// Reading a Stock tests the claims above, so they hold even if someone has edited the file.
+pub Stock is Json { is_saved = true }
+
+pub type Refusal =
+  | other_frequencies(expected: List<Hertz>)
+  | measured_differently(Serial, Date)
+  | earlier_day(asked: Date, latest: Date)
 
 Refusal is Shown {
   fn text(self) -> Text {
@@ -50,6 +57,7 @@ Refusal is Shown {
         "this shelf's measurements need the header serial,{columns}"
       }
       :measured_differently(serial, date) => "{serial} was measured on {date}, with other levels"
+      :earlier_day(asked, latest) => "{asked} is before {latest}, which the shelf has work from"
     }
   }
 }
@@ -112,6 +120,12 @@ pub fn Stock.waiting(self) -> List<Serial> {
 
   serials = @drivers.keys().filter(serial => @is_waiting(serial))
   serials.sorted_by(serial => (@drivers[serial].measured, serial[..]))
+}
+
+// Refuses a day that would date a ticket before its drivers, or before an older ticket.
+pub fn Stock.check_day(self, today: Date) {
+  dates = @drivers.map((_, driver) => driver.measured) + @tickets.map(ticket => ticket.date)
+  if dates.max() is some(latest) and today < latest { fail Refusal.earlier_day(today, latest) }
 }
 
 // Puts a batch on the shelf, and returns how many of its drivers are new. One that's known already

@@ -1,0 +1,139 @@
+// These tests run the real main on a simulated machine.
+import server/scenarios {
+  CommandResult, check_all_or_nothing, check_concurrent, read_file, run_command, start_command,
+  write_file,
+}
+
+// Runs a command that has to succeed, and returns what it prints.
+fn printed(arguments: Str) -> Text {
+  ended = run_command(arguments)
+  expect ended.stderr == "" and ended.exit_code == 0
+  ended.stdout
+}
+
+fn expect_refused(arguments: Str, exit_code: Int, message: Str) {
+  before = read_file("shelf.json")
+  expect run_command(arguments) == CommandResult { exit_code, stderr: "partners: {message}\n" }
+  expect read_file("shelf.json") == before
+}
+
+// Starts with a shelf on which A and B have ticket 1, and C is waiting.
+fn with_shelf(scene: fn()) {
+  files: List<(Str, [u8])> = [
+    ("first.csv", "serial,100,1000\nA,85,90\nB,85.1,90.2\nC,87,90\n"),
+    ("second.csv", "serial,100,1000\nD,87,90.8\nE,85,89.9\n"),
+    ("rival.csv", "serial,100,1000\nF,87,90.1\n"),
+  ]
+
+  scenarios.run(main, autostart: false, files: files, () => {
+    _ = printed("init")
+    _ = printed("pair first.csv --date 2020-01-01")
+    scene()
+  })
+}
+
+test "a new driver is paired with one from an earlier day" with scenarios {
+  with_shelf(() => {
+    expect printed("pair second.csv --date 2020-01-02") == """
+      Ticket 2  STANDARD  2020-01-02
+        C + D
+        largest difference 0.8 dB at 1000 Hz (limit 1 dB)
+
+      Waiting
+        E  0 days  no partner within tolerance
+
+      2020-01-02: 2 new drivers, 0 premium and 1 standard pairs, 1 waiting
+
+      """
+  })
+}
+
+test "a dry run, or a file that's given again, changes nothing" with scenarios {
+  with_shelf(() => {
+    before = read_file("shelf.json")
+    preview = printed("pair second.csv --date 2020-01-02 --dry-run")
+    expect printed("pair first.csv").contains(": 0 new drivers, 0 premium and 0 standard pairs")
+    expect read_file("shelf.json") == before
+    expect preview
+      == "DRY RUN: nothing below was saved.\n\n{printed("pair second.csv --date 2020-01-02")}"
+  })
+}
+
+test "each shelf has its own policy" with scenarios {
+  with_shelf(() => {
+    expect printed("--shelf tweeters.json init --premium 0.1 --standard 0.2 --wait 1 --recent 7")
+      == """
+        Premium pairs are within 0.1 dB, and standard pairs within 0.2 dB.
+        A driver is overdue after 1 day. Recent production is the last 7 days.
+
+        """
+    expect printed("pair first.csv --shelf tweeters.json").starts_with("Ticket 1  STANDARD")
+    expect run_command(
+      "--shelf other.json init {each("--premium 2", "--wait -1", "--recent 0")}"
+    ).exit_code == 2
+  })
+}
+
+test "a mistake is refused, and changes nothing" with scenarios {
+  with_shelf(() => {
+    expect_refused("init", 2, "that shelf exists already")
+    expect_refused(
+      "pair --shelf typo.json",
+      2,
+      "there's no shelf here: make one with `partners init`, or name one with --shelf",
+    )
+    expect_refused("pair typo.csv", 2, "typo.csv: no such file or folder")
+    expect_refused("pair --date 2920-01-02", 1, "2920-01-02 is in the future")
+    expect_refused(
+      "pair --date 2019-12-31",
+      1,
+      "2019-12-31 is before 2020-01-01, which the shelf has work from",
+    )
+    write_file("bad.csv", "serial,100,1000\nG,87,90\nH,87\n")
+    expect_refused("pair bad.csv", 1, "bad.csv: line 3: expected 3 cells, but found 2")
+    write_file("bad.csv", "serial,100,1000\nG,87,90\na,87,90\n")
+    expect_refused("pair bad.csv", 1, "A was measured on 2020-01-01, with other levels")
+    write_file("bad.csv", "serial,1000,100\nG,90,87\n")
+    expect_refused("pair bad.csv", 1, "this shelf's measurements need the header serial,100,1000")
+  })
+}
+
+test "a file that's been edited to break a rule is refused, and kept" with scenarios {
+  with_shelf(() => {
+    saved = read_file("shelf.json") else panic("init made it")
+    for damaged in [
+      "",
+      saved.replace("85.1", "85.6"),
+      saved.replace(`"second":"B"`, `"second":"A"`),
+      saved.replace(`{"paired":1}`, `"shelf"`),
+      saved.replace(`"shelf"`, `{"paired":1}`),
+      saved.replace("87.000000,", ""),
+    ] {
+      write_file("shelf.json", damaged)
+      ended = run_command("pair second.csv")
+      expect ended.exit_code == 2 and ended.stderr.contains("damaged") and ended.stdout == ""
+      expect read_file("shelf.json") == damaged
+    }
+  })
+}
+
+test "lost output is reported" with scenarios {
+  with_shelf(() => {
+    process = start_command("pair second.csv")
+    process.close_output()
+    expect process.wait_for_exit(1m) == 3
+  })
+}
+
+table Work    | arguments: Str {
+  pair_second | "pair second.csv --date 2020-01-02"
+  pair_rival  | "pair rival.csv --date 2020-01-02"
+}
+
+test "two commands at once act as if one ran after the other" with scenarios {
+  with_shelf(() => check_concurrent(each(Work.all).arguments, each(Work.all).arguments))
+}
+
+test "whatever fails, the shelf is the old one or the new one" with scenarios {
+  with_shelf(() => check_all_or_nothing(each(Work.all).arguments))
+}
