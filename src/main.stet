@@ -6,10 +6,10 @@ import time { Date }
 import zone
 import ./curves { Tolerance, Tolerances }
 import ./matching
-import ./measurements { Batch }
+import ./measurements { Batch, Serial }
 import ./reports
 import ./shelf_file
-import ./stock { Days, Period, Policy }
+import ./stock { Days, Period, Policy, Refusal }
 
 // Matches loudspeaker drivers into stereo pairs.
 data Options {
@@ -18,8 +18,10 @@ data Options {
 }
 
 type Command =
-  | init(Init)                   // make an empty shelf
-  | pair(file: cli.File?, Pair)  // add a CSV file of measurements, if any, and pair the shelf
+  | init(Init)                       // make an empty shelf
+  | pair(file: cli.File?, Pair)      // add a CSV file of measurements, if any, and pair the shelf
+  | waiting                          // list the drivers on the shelf
+  | tickets(serial: Text?, Tickets)  // print tickets again: all of them, or one driver's
 
 data Init {
   premium: Tolerance = 0.5,  // the most that a premium pair may differ
@@ -33,6 +35,10 @@ data Pair {
   dry_run: Bool,  // show the result, and save nothing
 }
 
+data Tickets {
+  date: Date?,  // only this day's
+}
+
 Options is cli.Cli { shelf as "--shelf FILE", command as "COMMAND" }
 
 Init is cli.Cli {
@@ -43,6 +49,7 @@ Init is cli.Cli {
 }
 
 Pair is cli.Cli { date as "--date YYYY-MM-DD" }
+Tickets is cli.Cli { date as "--date YYYY-MM-DD" }
 
 type BadInput { message: Text }
 
@@ -57,6 +64,10 @@ fn working_day(asked: Date?) -> Date {
 fn read_batch(file: cli.File) -> Batch {
   text = io.read_text(file.path())
   measurements.parse(text) catch e { fail BadInput { message: "{file.text()}: {e}" } }
+}
+
+fn read_serial(typed: Str) -> Serial {
+  measurements.read_serial(typed) else fail BadInput { message: "'{typed}' isn't a serial" }
 }
 
 fn init(shelf: Path, options: Init) -> Text {
@@ -78,11 +89,23 @@ fn pair(shelf: Path, file: cli.File?, options: Pair) -> Text {
   })
 }
 
+fn tickets(shelf: Path, typed: Text?, options: Tickets) -> Text {
+  stock = shelf_file.load(shelf)
+  serial: Serial? = if typed is some(text) { read_serial(text) } else { none }
+  if serial is some(wanted) and not stock.drivers.has(wanted) {
+    fail Refusal.unknown_driver(wanted)
+  }
+
+  reports.past_tickets(stock, serial, options.date)
+}
+
 fn run(options: Options) -> Text {
   shelf: Path = options.shelf?.path() else "shelf.json"
   match options.command {
     :init(given) => init(shelf, given)
     :pair(file, given) => pair(shelf, file, given)
+    :waiting => reports.shelf(shelf_file.load(shelf), working_day(none))
+    :tickets(serial, given) => tickets(shelf, serial, given)
   }
 }
 
@@ -95,7 +118,7 @@ fn main() -> u8 {
   report = run(options) catch e {
     return match e {
       BadInput(input) => complain(1, input.message)
-      stock.Refusal(refusal) => complain(1, "{refusal}")
+      Refusal(refusal) => complain(1, "{refusal}")
       shelf_file.Trouble(trouble) => complain(2, "{trouble}")
       io.Error(error) => complain(2, error.unquoted())
       zone.UnknownZone(unknown) => complain(2, "{unknown}")

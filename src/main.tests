@@ -1,8 +1,10 @@
 // These tests run the real main on a simulated machine.
+import time
 import server/scenarios {
   CommandResult, check_all_or_nothing, check_concurrent, read_file, run_command, start_command,
   write_file,
 }
+import ./samples
 
 // Runs a command that has to succeed, and returns what it prints.
 fn printed(arguments: Str) -> Text {
@@ -117,11 +119,38 @@ test "a file that's been edited to break a rule is refused, and kept" with scena
   })
 }
 
-test "lost output is reported" with scenarios {
+test "the waiting list has the policy, and the oldest driver first" with scenarios {
+  with_shelf(() => {
+    write_file("new.csv", "serial,100,1000\nAA,70,70\n")
+    _ = printed("pair new.csv")
+    today = time.date(Clock.now())
+    lines = printed("waiting").lines()
+    expect lines[0].starts_with("Premium pairs are within 0.5 dB")
+    expect lines[3..] == [
+      "C   2020-01-01  {time.days_between(samples.day(1), today).with_commas()} days, overdue",
+      "AA  {today}  0 days",
+      "2 waiting",
+    ]
+  })
+}
+
+test "tickets are found by driver and by day" with scenarios {
+  with_shelf(() => {
+    (ticket, _) = printed("pair second.csv --date 2020-01-02").cut_text("Waiting")
+    expect printed(each("tickets c", "tickets D", "tickets --date 2020-01-02"))
+      == "{ticket}1 ticket\n"
+    expect printed("tickets").ends_with("{ticket}2 tickets\n")
+    expect printed("tickets E") == "0 tickets\n"
+    expect_refused("tickets Z", 1, "there's no record of Z")
+  })
+}
+
+test "a ticket that wasn't printed is still on record" with scenarios {
   with_shelf(() => {
     process = start_command("pair second.csv")
     process.close_output()
     expect process.wait_for_exit(1m) == 3
+    expect printed("tickets D").starts_with("Ticket 2")
   })
 }
 

@@ -75,3 +75,25 @@ pub fn days_work(stock: Stock, today: Date, new_drivers: Int, earlier_tickets: S
   report += "{today}: {new_drivers.with_noun("new driver", "new drivers")}, "
   report + "{premium} premium and {written.size - premium} standard pairs, {reasons.size} waiting\n"
 }
+
+pub fn shelf(stock: Stock, today: Date) -> Text {
+  waiting = stock.waiting()
+  rows: List<List<Text>> = waiting.map(serial => [
+    serial,
+    "{stock.drivers[serial].measured}",
+    wait_text(stock, serial, today),
+  ])
+  "{policy(stock.policy)}\n{unicode.format_table(rows, [])}{waiting.size} waiting\n"
+}
+
+// Reprints the tickets, or just those with this driver and from this day.
+pub fn past_tickets(stock: Stock, serial: Serial?, date: Date?) -> Text {
+  var numbers = List<TicketNumber>()
+  for at, ticket in stock.tickets {
+    if serial is some(wanted) and not ticket.has(wanted) { continue }
+    if date is some(wanted) and ticket.date != wanted { continue }
+    numbers.push(at + 1)
+  }
+
+  "{tickets(stock, numbers)}{numbers.size.with_noun("ticket", "tickets")}\n"
+}

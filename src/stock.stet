@@ -48,6 +48,7 @@ pub type Refusal =
   | other_frequencies(expected: List<Hertz>)
   | measured_differently(Serial, Date)
   | earlier_day(asked: Date, latest: Date)
+  | unknown_driver(Serial)
 
 Refusal is Shown {
   fn text(self) -> Text {
@@ -58,6 +59,7 @@ Refusal is Shown {
       }
       :measured_differently(serial, date) => "{serial} was measured on {date}, with other levels"
       :earlier_day(asked, latest) => "{asked} is before {latest}, which the shelf has work from"
+      :unknown_driver(serial) => "there's no record of {serial}"
     }
   }
 }
