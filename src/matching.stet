@@ -9,12 +9,12 @@ pub type WaitReason = no_partner | held(offer: Serial, Outlook) | partner_held(S
 
 data Turn { serial: Serial, outlook: Outlook }
 
-spec fn fits(stock: Stock, serial: Serial, levels: Curve, tolerance: Tolerance) -> Bool {
+pub spec fn fits(stock: Stock, serial: Serial, levels: Curve, tolerance: Tolerance) -> Bool {
   stock.drivers.get(serial) is some(driver) and agree(levels, driver.levels, tolerance)
 }
 
 // `best` meets every tolerance that `serial` does, up to the standard one.
-spec fn is_no_closer(stock: Stock, levels: Curve, serial: Serial, best: Serial?) -> Bool {
+pub spec fn is_no_closer(stock: Stock, levels: Curve, serial: Serial, best: Serial?) -> Bool {
   every tolerance: Tolerance {
     if tolerance <= stock.policy.tolerances.standard and fits(stock, serial, levels, tolerance) {
       best is some(found) and fits(stock, found, levels, tolerance)
@@ -24,7 +24,7 @@ spec fn is_no_closer(stock: Stock, levels: Curve, serial: Serial, best: Serial?)
 
 // Returns the waiting driver that's closest to `levels`, of the allowed candidates that are within
 // the standard tolerance. A tie goes to the earlier candidate.
-fn closest(
+pub fn closest(
   stock: Stock,
   levels: Curve,
   candidates: [Serial],

@@ -17,11 +17,18 @@ pub data Policy {
 // Tickets are numbered from 1, in the order that they were written.
 pub type TicketNumber = Int where it >= 1
 
-pub type Place = shelf | paired(TicketNumber)
+pub type Place = shelf | paired(TicketNumber) | failed
 
 pub data Driver { measured: Date, levels: Curve, place: Place }
 
-pub data Ticket { date: Date, grade: Grade, first: Serial, second: Serial }
+// A ticket is current until one of its drivers fails.
+pub data Ticket {
+  date: Date,
+  grade: Grade,
+  first: Serial,
+  second: Serial,
+  replaces: Serial? = none,  // The failed driver that `second` takes over from.
+}
 
 pub type Stock {
   pub readonly policy: Policy,
@@ -31,15 +38,31 @@ pub type Stock {
 }
   claim every _, driver in @drivers { driver.levels.size == @frequencies.size > 0 },
     "a driver doesn't have one level for each frequency"
-  claim every ticket in @tickets { meets_grade(ticket, @drivers, @policy.tolerances) },
+  claim every ticket in @tickets {
+    has_ended(ticket, @drivers) or meets_grade(ticket, @drivers, @policy.tolerances)
+  },
     "a pair is outside its tolerance"
   // A driver has just one place, so this keeps it out of a second pair, and off the shelf.
-  claim every at, ticket in @tickets { owns_drivers(ticket, at + 1, @drivers) },
+  claim every at, ticket in @tickets {
+    has_ended(ticket, @drivers) or owns_drivers(ticket, at + 1, @drivers)
+  },
     "a ticket's drivers aren't recorded as that pair"
-  claim every serial, driver in @drivers { is_on_its_ticket(serial, driver.place, @tickets) },
+  claim every serial, driver in @drivers {
+    if driver.place is :paired(number) {
+      number <= @tickets.size
+        and @tickets[number - 1].has(serial)
+        and not has_ended(@tickets[number - 1], @drivers)
+    }
+  },
     "a driver isn't on the ticket that it names"
   // A ticket is never changed or taken back.
   claim every method { (old @tickets).is_prefix_of(@tickets) }
+  // Nothing but a replacement touches a driver that has left the shelf.
+  claim every method except [replace] {
+    every serial, driver in old @drivers {
+      driver.place is :shelf or @drivers.get(serial) == driver
+    }
+  }
 
 // Reading a Stock tests the claims above, so they hold even if someone has edited the file.
 pub Stock is Json { is_saved = true }
@@ -49,6 +72,8 @@ pub type Refusal =
   | measured_differently(Serial, Date)
   | earlier_day(asked: Date, latest: Date)
   | unknown_driver(Serial)
+  | not_paired(Serial)
+  | already_replaced(Serial)
 
 Refusal is Shown {
   fn text(self) -> Text {
@@ -60,8 +85,16 @@ Refusal is Shown {
       :measured_differently(serial, date) => "{serial} was measured on {date}, with other levels"
       :earlier_day(asked, latest) => "{asked} is before {latest}, which the shelf has work from"
       :unknown_driver(serial) => "there's no record of {serial}"
+      :not_paired(serial) => "{serial} is on the shelf, and not in a pair"
+      :already_replaced(serial) => "{serial} has been replaced already"
     }
   }
+}
+
+spec fn has_ended(ticket: Ticket, drivers: Map<Serial, Driver>) -> Bool {
+  drivers.get(ticket.first) is some(first)
+    and drivers.get(ticket.second) is some(second)
+    and (first.place is :failed or second.place is :failed)
 }
 
 spec fn meets_grade(ticket: Ticket, drivers: Map<Serial, Driver>, tolerances: Tolerances) -> Bool {
@@ -79,23 +112,22 @@ spec fn owns_drivers(ticket: Ticket, number: Int, drivers: Map<Serial, Driver>) 
     and second == number
 }
 
-spec fn is_on_its_ticket(serial: Serial, place: Place, tickets: [Ticket]) -> Bool {
-  match place {
-    :shelf => true
-    :paired(number) => number <= tickets.size and tickets[number - 1].has(serial)
-  }
-}
-
-// Two tickets never share a driver.
+// Two current tickets never share a driver.
 pub proof fn no_driver_is_in_two_pairs(stock: Stock, serial: Serial) {
   claim every i, one in stock.tickets {
     every j, other in stock.tickets {
-      if one.has(serial) and other.has(serial) { i == j }
+      if i != j and one.has(serial) and other.has(serial) {
+        has_ended(one, stock.drivers) or has_ended(other, stock.drivers)
+      }
     }
   }
 }
 
 pub fn Ticket.has(self, serial: Serial) -> Bool { @first == serial or @second == serial }
+
+pub fn Ticket.partner_of(self, serial: Serial) -> Serial {
+  if @first == serial { @second } else { @first }
+}
 
 pub fn Stock.new(policy: Policy) -> Stock {
   Stock { policy, frequencies: [], drivers: Map(), tickets: [] }
@@ -111,6 +143,15 @@ pub fn Stock.days_waited(self, serial: Serial, today: Date) -> Int {
 
 pub fn Stock.is_overdue(self, serial: Serial, today: Date) -> Bool {
   @days_waited(serial, today) >= @policy.wait_days
+}
+
+pub fn Stock.current_ticket(self, serial: Serial) -> Ticket {
+  driver = @drivers.get(serial) else fail Refusal.unknown_driver(serial)
+  match driver.place {
+    :paired(number) => @tickets[number - 1]
+    :shelf => fail Refusal.not_paired(serial)
+    :failed => fail Refusal.already_replaced(serial)
+  }
 }
 
 // Returns the drivers on the shelf, oldest first.
@@ -174,4 +215,33 @@ pub fn Stock.pair(edit self, first: Serial, second: Serial, today: Date) {
   @tickets.push(Ticket { date: today, grade, first, second })
   @drivers[first].place = :paired(@tickets.size)
   @drivers[second].place = :paired(@tickets.size)
+}
+
+// Ends the pair that `failed` is in, and pairs its survivor, which now measures `levels`, with a
+// driver from the shelf.
+pub fn Stock.replace(edit self, failed: Serial, substitute: Serial, levels: Curve, today: Date) {
+  require @is_waiting(substitute)
+  proved require agree(levels, @drivers[substitute].levels, @policy.tolerances.standard)
+  claim if fails { identical(self, old self) }
+
+  // Every other pair still stands.
+  claim every ticket in old @tickets {
+    if has_ended(ticket, @drivers) { has_ended(ticket, old @drivers) or ticket.has(failed) }
+  }
+
+  survivor = @current_ticket(failed).partner_of(failed)
+  grade = @policy.tolerances.grade(levels, @drivers[substitute].levels)
+    else panic("the caller has compared them")
+  @tickets.push(Ticket {
+    date: today,
+    grade,
+    first: survivor,
+    second: substitute,
+    replaces: failed,
+  })
+
+  @drivers[failed].place = :failed
+  @drivers[survivor].levels = levels
+  @drivers[survivor].place = :paired(@tickets.size)
+  @drivers[substitute].place = :paired(@tickets.size)
 }

@@ -1,0 +1,63 @@
+// Finds a new partner for the survivor of a pair in which one driver has failed.
+import time { Date }
+import ./curves { Curve }
+import ./matching
+import ./measurements { Batch, Serial }
+import ./stock { Refusal, Stock }
+
+pub data Request {
+  failed: Serial,
+  remeasured: Batch? = none,  // Has the survivor as it measures now, since drivers drift with age.
+  allows_standard: Bool = false,
+}
+
+pub type Obstacle =
+  | survivor_not_measured(Serial)
+  | nothing_fits(survivor: Serial)
+  | only_standard(survivor: Serial, substitute: Serial)
+
+Obstacle is Shown {
+  fn text(self) -> Text {
+    match self {
+      :survivor_not_measured(survivor) => "the new measurements don't have the survivor, {survivor}"
+      :nothing_fits(survivor) => "no driver on the shelf is within tolerance of {survivor}"
+      :only_standard(survivor, substitute) =>
+        "{survivor} has no premium match: --allow-standard would pair it with {substitute}"
+    }
+  }
+}
+
+fn survivor_levels(stock: Stock, survivor: Serial, remeasured: Batch?) -> Curve {
+  batch = remeasured else return stock.drivers[survivor].levels
+  if batch.frequencies != stock.frequencies { fail Refusal.other_frequencies(stock.frequencies) }
+  batch.curves.get(survivor) else fail Obstacle.survivor_not_measured(survivor)
+}
+
+// A customer comes before a hoped-for pair, so this may take a driver that's being held.
+pub fn replace_driver(edit stock: Stock, request: Request, today: Date) {
+  claim if fails { identical(stock, old stock) }
+  claim if succeeds {
+    stock.tickets.last() is some(written)
+      and written.first == (old stock).current_ticket(request.failed).partner_of(request.failed)
+      and (old stock).is_waiting(written.second)
+  }
+
+  // A customer who paid for premium isn't given less by accident.
+  claim if succeeds and not request.allows_standard {
+    (old stock).current_ticket(request.failed).grade is :standard
+      or stock.tickets.last()?.grade == :premium
+  }
+
+  ticket = stock.current_ticket(request.failed)
+  survivor = ticket.partner_of(request.failed)
+  levels = survivor_levels(stock, survivor, request.remeasured)
+  substitute = matching.closest(stock, levels, stock.waiting(), _ => true)
+    else fail Obstacle.nothing_fits(survivor)
+
+  grade = stock.policy.tolerances.grade(levels, stock.drivers[substitute].levels)
+  if ticket.grade is :premium and grade != :premium and not request.allows_standard {
+    fail Obstacle.only_standard(survivor, substitute)
+  }
+
+  stock.replace(request.failed, substitute, levels, today)
+}

@@ -1,0 +1,71 @@
+import ./samples { batch, day, stock_of }
+import ./stock { Ticket }
+
+const years_later = day(2000)
+
+// A and B were sold as a premium pair, and C and D as a standard one.
+fn with_spares(spares: Str) -> Stock {
+  var stock = stock_of("A,90 B,90.4 C,90 D,91")
+  stock.pair("A", "B", day(1))
+  stock.pair("C", "D", day(1))
+  _ = stock.admit(batch(spares), years_later)
+  stock
+}
+
+// Returns the new pair, such as "A+E premium".
+fn replaced(edit stock: Stock, request: Request) -> Text {
+  replace_driver(edit stock, request, years_later)
+  ticket = stock.tickets[stock.tickets.size - 1]
+  "{ticket.first}+{ticket.second} {ticket.grade.name}"
+}
+
+test "the replacement is the closest to the survivor, and not to the driver that failed" {
+  var stock = with_spares("E,90.4 F,89.9 G,89.7")
+  replace_driver(edit stock, Request { failed: "B" }, years_later)
+  expect stock.tickets[2..]
+    == [Ticket { date: years_later, grade: :premium, first: "A", second: "F", replaces: "B" }]
+  expect stock.waiting() == ["E", "G"]
+}
+
+test "a premium pair only becomes standard if that's allowed" {
+  var stock = with_spares("E,89.2")
+  expect replaced(edit stock, Request { failed: "B" }) fails :only_standard("A", "E")
+  expect replaced(edit stock, Request { failed: "B", allows_standard: true }) == "A+E standard"
+}
+
+test "a standard pair gets the grade that its replacement meets" {
+  var stock = with_spares("E,89.2 F,89.4")
+  expect replaced(edit stock, Request { failed: "D" }) == "C+F standard"
+  expect replaced(edit stock, Request { failed: "C" }) == "F+E premium"
+}
+
+test "a driver in another pair is never the replacement" {
+  var stock = with_spares("E,88.9")
+  expect replaced(edit stock, Request { failed: "B" }) fails :nothing_fits("A")
+}
+
+test "a survivor that has drifted is matched as it measures now" {
+  var stock = with_spares("E,90 F,88")
+  expect replaced(edit stock, Request {
+    failed: "B",
+    remeasured: batch("B,20"),
+  }) fails :survivor_not_measured("A")
+
+  elsewhere = measurements.parse("serial,999\nA,90")
+  expect replaced(edit stock, Request {
+    failed: "B",
+    remeasured: elsewhere,
+  }) fails :other_frequencies(_)
+
+  expect replaced(edit stock, Request { failed: "B", remeasured: batch("B,20 A,88.2") })
+    == "A+F premium"
+  expect stock.drivers["A"].levels == [88.2]
+}
+
+test "only a driver in a current pair can be replaced" {
+  var stock = with_spares("E,90 F,90")
+  expect replaced(edit stock, Request { failed: "A" }) == "B+E premium"
+  expect replaced(edit stock, Request { failed: "A" }) fails :already_replaced("A")
+  expect replaced(edit stock, Request { failed: "F" }) fails :not_paired("F")
+  expect replaced(edit stock, Request { failed: "Z" }) fails :unknown_driver("Z")
+}
