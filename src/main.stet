@@ -7,6 +7,7 @@ import zone
 import ./curves { Tolerance, Tolerances }
 import ./matching
 import ./measurements { Batch, Serial }
+import ./replacement
 import ./reports
 import ./shelf_file
 import ./stock { Days, Period, Policy, Refusal }
@@ -20,6 +21,7 @@ data Options {
 type Command =
   | init(Init)                       // make an empty shelf
   | pair(file: cli.File?, Pair)      // add a CSV file of measurements, if any, and pair the shelf
+  | replace(Replace)                 // find a new partner for the survivor of a pair
   | waiting                          // list the drivers on the shelf
   | tickets(serial: Text?, Tickets)  // print tickets again: all of them, or one driver's
 
@@ -33,6 +35,14 @@ data Init {
 data Pair {
   date: Date?,    // the day of this work (default: today)
   dry_run: Bool,  // show the result, and save nothing
+}
+
+data Replace {
+  failed: Text,           // the driver that no longer works
+  remeasured: cli.File?,  // a CSV file with the survivor as it measures now
+  allow_standard: Bool,   // let a premium pair become a standard one
+  date: Date?,            // the day of this work (default: today)
+  dry_run: Bool,          // show the result, and save nothing
 }
 
 data Tickets {
@@ -49,6 +59,7 @@ Init is cli.Cli {
 }
 
 Pair is cli.Cli { date as "--date YYYY-MM-DD" }
+Replace is cli.Cli { failed as "--failed SERIAL", date as "--date YYYY-MM-DD" }
 Tickets is cli.Cli { date as "--date YYYY-MM-DD" }
 
 type BadInput { message: Text }
@@ -61,7 +72,8 @@ fn working_day(asked: Date?) -> Date {
   day
 }
 
-fn read_batch(file: cli.File) -> Batch {
+fn read_batch(named: cli.File?) -> Batch? {
+  file = try named
   text = io.read_text(file.path())
   measurements.parse(text) catch e { fail BadInput { message: "{file.text()}: {e}" } }
 }
@@ -79,13 +91,28 @@ fn init(shelf: Path, options: Init) -> Text {
 
 fn pair(shelf: Path, file: cli.File?, options: Pair) -> Text {
   today = working_day(options.date)
-  batch: Batch? = if file is some(named) { read_batch(named) } else { none }
+  batch = read_batch(file)
   shelf_file.change(shelf, options.dry_run, (edit stock) => {
     stock.check_day(today)
     new_drivers = if batch is some(measured) { stock.admit(measured, today) } else { 0 }
     earlier_tickets = stock.tickets.size
     matching.pair_waiting(edit stock, today)
     reports.days_work(stock, today, new_drivers, earlier_tickets)
+  })
+}
+
+fn replace_failed(shelf: Path, options: Replace) -> Text {
+  today = working_day(options.date)
+  request = replacement.Request {
+    failed: read_serial(options.failed),
+    remeasured: read_batch(options.remeasured),
+    allows_standard: options.allow_standard,
+  }
+
+  shelf_file.change(shelf, options.dry_run, (edit stock) => {
+    stock.check_day(today)
+    replacement.replace_driver(edit stock, request, today)
+    reports.tickets(stock, [stock.tickets.size])
   })
 }
 
@@ -104,6 +131,7 @@ fn run(options: Options) -> Text {
   match options.command {
     :init(given) => init(shelf, given)
     :pair(file, given) => pair(shelf, file, given)
+    :replace(given) => replace_failed(shelf, given)
     :waiting => reports.shelf(shelf_file.load(shelf), working_day(none))
     :tickets(serial, given) => tickets(shelf, serial, given)
   }
@@ -119,6 +147,7 @@ fn main() -> u8 {
     return match e {
       BadInput(input) => complain(1, input.message)
       Refusal(refusal) => complain(1, "{refusal}")
+      replacement.Obstacle(obstacle) => complain(1, "{obstacle}")
       shelf_file.Trouble(trouble) => complain(2, "{trouble}")
       io.Error(error) => complain(2, error.unquoted())
       zone.UnknownZone(unknown) => complain(2, "{unknown}")

@@ -25,6 +25,7 @@ fn with_shelf(scene: fn()) {
     ("first.csv", "serial,100,1000\nA,85,90\nB,85.1,90.2\nC,87,90\n"),
     ("second.csv", "serial,100,1000\nD,87,90.8\nE,85,89.9\n"),
     ("rival.csv", "serial,100,1000\nF,87,90.1\n"),
+    ("drifted.csv", "serial,100,1000\nA,86.3,90\n"),
   ]
 
   scenarios.run(main, autostart: false, files: files, () => {
@@ -154,9 +155,43 @@ test "a ticket that wasn't printed is still on record" with scenarios {
   })
 }
 
+test "a failed driver is replaced years later, once" with scenarios {
+  with_shelf(() => {
+    expect_refused("replace --failed B", 1, "no driver on the shelf is within tolerance of A")
+    _ = printed("pair second.csv --date 2026-01-01")
+    expect_refused(
+      "replace --failed B --date 2025-12-31",
+      1,
+      "2025-12-31 is before 2026-01-01, which the shelf has work from",
+    )
+    preview = printed("replace --failed b --date 2026-01-02 --dry-run")
+    ticket = printed("replace --failed b --date 2026-01-02")
+    expect preview.ends_with(ticket) and ticket == """
+      Ticket 3  PREMIUM  2026-01-02
+        A + E  (E replaces B)
+        largest difference 0.1 dB at 1000 Hz (limit 0.5 dB)
+
+
+      """
+    expect printed(each("tickets A", "tickets B"))
+      == "Ticket 1  PREMIUM  2020-01-01\n  A + B\n  ENDED: B failed\n\n{ticket}2 tickets\n"
+    expect_refused("replace --failed B", 1, "B has been replaced already")
+  })
+}
+
+test "a drifted survivor can settle for a standard partner" with scenarios {
+  with_shelf(() => {
+    command = "replace --failed B --remeasured drifted.csv"
+    expect_refused(command, 1, "A has no premium match: --allow-standard would pair it with C")
+    expect printed("{command} --allow-standard").contains("0.7 dB at 100 Hz (limit 1 dB)")
+  })
+}
+
+// Each of these wants C.
 table Work    | arguments: Str {
   pair_second | "pair second.csv --date 2020-01-02"
   pair_rival  | "pair rival.csv --date 2020-01-02"
+  replace_b   | "replace --failed B --remeasured drifted.csv --allow-standard --date 2020-01-02"
 }
 
 test "two commands at once act as if one ran after the other" with scenarios {

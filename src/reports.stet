@@ -4,7 +4,7 @@ import unicode
 import ./curves { Decibels }
 import ./matching { WaitReason }
 import ./measurements { Serial }
-import ./stock { Policy, Stock, TicketNumber }
+import ./stock { Policy, Stock, Ticket, TicketNumber }
 
 fn decibels(amount: Decibels) -> Text { "{amount.text().without_trailing_zeros()} dB" }
 
@@ -18,19 +18,34 @@ pub fn policy(rules: Policy) -> Text {
     """
 }
 
-fn ticket_text(stock: Stock, number: TicketNumber) -> Text {
-  ticket = stock.tickets[number - 1]
+fn largest_difference(stock: Stock, ticket: Ticket) -> Text {
   first = stock.drivers[ticket.first].levels
   second = stock.drivers[ticket.second].levels
   differences = List.filled_by(first.size, at => (first[at] - second[at]).abs())
   worst = differences.find_max_by(difference => difference) else panic("a curve has a level")
   hertz = stock.frequencies[worst].text().without_trailing_zeros()
   limit = stock.policy.tolerances.of_grade(ticket.grade)
+  "largest difference {decibels(differences[worst])} at {hertz} Hz (limit {decibels(limit)})"
+}
+
+fn ticket_text(stock: Stock, number: TicketNumber) -> Text {
+  ticket = stock.tickets[number - 1]
+  drivers = [ticket.first, ticket.second]
+  failed = drivers.filter(serial => stock.drivers[serial].place is :failed)
+
+  // An ended pair's survivor may have been measured again, so its difference is no longer known.
+  status = if failed.is_empty() {
+    largest_difference(stock, ticket)
+  } else {
+    "ENDED: {failed.join(" and ")} failed"
+  }
+
+  note = if ticket.replaces is some(serial) { "  ({ticket.second} replaces {serial})" } else { "" }
 
   """
     Ticket {number}  {ticket.grade.name.upper_ascii()}  {ticket.date}
-      {ticket.first} + {ticket.second}
-      largest difference {decibels(differences[worst])} at {hertz} Hz (limit {decibels(limit)})
+      {drivers.join(" + ")}{note}
+      {status}
 
     """
 }
@@ -86,11 +101,11 @@ pub fn shelf(stock: Stock, today: Date) -> Text {
   "{policy(stock.policy)}\n{unicode.format_table(rows, [])}{waiting.size} waiting\n"
 }
 
-// Reprints the tickets, or just those with this driver and from this day.
+// Reprints the tickets, or just those that name this driver and are from this day.
 pub fn past_tickets(stock: Stock, serial: Serial?, date: Date?) -> Text {
   var numbers = List<TicketNumber>()
   for at, ticket in stock.tickets {
-    if serial is some(wanted) and not ticket.has(wanted) { continue }
+    if serial is some(wanted) and not ticket.has(wanted) and ticket.replaces != wanted { continue }
     if date is some(wanted) and ticket.date != wanted { continue }
     numbers.push(at + 1)
   }
