@@ -22,6 +22,7 @@ type Command =
   | init(Init)                       // make an empty shelf
   | pair(file: cli.File?, Pair)      // add a CSV file of measurements, if any, and pair the shelf
   | replace(Replace)                 // find a new partner for the survivor of a pair
+  | withdraw(serial: Text)           // forget a waiting driver that's damaged or was badly measured
   | waiting                          // list the drivers on the shelf
   | tickets(serial: Text?, Tickets)  // print tickets again: all of them, or one driver's
 
@@ -116,6 +117,13 @@ fn replace_failed(shelf: Path, options: Replace) -> Text {
   })
 }
 
+fn withdraw(shelf: Path, serial: Serial) -> Text {
+  shelf_file.change(shelf, is_dry_run: false, (edit stock) => {
+    stock.withdraw(serial)
+    "{serial} was withdrawn\n"
+  })
+}
+
 fn tickets(shelf: Path, typed: Text?, options: Tickets) -> Text {
   stock = shelf_file.load(shelf)
   serial: Serial? = if typed is some(text) { read_serial(text) } else { none }
@@ -132,6 +140,7 @@ fn run(options: Options) -> Text {
     :init(given) => init(shelf, given)
     :pair(file, given) => pair(shelf, file, given)
     :replace(given) => replace_failed(shelf, given)
+    :withdraw(serial) => withdraw(shelf, read_serial(serial))
     :waiting => reports.shelf(shelf_file.load(shelf), working_day(none))
     :tickets(serial, given) => tickets(shelf, serial, given)
   }

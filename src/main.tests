@@ -187,11 +187,23 @@ test "a drifted survivor can settle for a standard partner" with scenarios {
   })
 }
 
+test "a waiting driver can be withdrawn and measured again, but not a paired one" with scenarios {
+  with_shelf(() => {
+    expect_refused("withdraw A", 1, "A has been ticketed, so its record has to stay")
+    expect printed("withdraw c") == "C was withdrawn\n"
+    expect_refused("withdraw C", 1, "there's no record of C")
+    expect printed("pair rival.csv").ends_with("0 premium and 0 standard pairs, 1 waiting\n")
+    write_file("again.csv", "serial,100,1000\nC,87.2,90\n")
+    expect printed("pair again.csv").contains("  C + F\n")
+  })
+}
+
 // Each of these wants C.
 table Work    | arguments: Str {
   pair_second | "pair second.csv --date 2020-01-02"
   pair_rival  | "pair rival.csv --date 2020-01-02"
   replace_b   | "replace --failed B --remeasured drifted.csv --allow-standard --date 2020-01-02"
+  withdraw_c  | "withdraw C"
 }
 
 test "two commands at once act as if one ran after the other" with scenarios {

@@ -73,6 +73,7 @@ pub type Refusal =
   | earlier_day(asked: Date, latest: Date)
   | unknown_driver(Serial)
   | not_paired(Serial)
+  | not_waiting(Serial)
   | already_replaced(Serial)
 
 Refusal is Shown {
@@ -86,6 +87,7 @@ Refusal is Shown {
       :earlier_day(asked, latest) => "{asked} is before {latest}, which the shelf has work from"
       :unknown_driver(serial) => "there's no record of {serial}"
       :not_paired(serial) => "{serial} is on the shelf, and not in a pair"
+      :not_waiting(serial) => "{serial} has been ticketed, so its record has to stay"
       :already_replaced(serial) => "{serial} has been replaced already"
     }
   }
@@ -203,6 +205,17 @@ pub fn Stock.admit(edit self, batch: Batch, today: Date) -> Int {
   }
 
   @drivers.size - known_count
+}
+
+// Forgets a waiting driver that was damaged or badly measured. Its serial can then be used again.
+pub fn Stock.withdraw(edit self, serial: Serial) {
+  claim succeeds == (old self).is_waiting(serial)
+  claim not @is_waiting(serial)
+  claim every other, driver in old @drivers { other == serial or @drivers.get(other) == driver }
+
+  if not @drivers.has(serial) { fail Refusal.unknown_driver(serial) }
+  if not @is_waiting(serial) { fail Refusal.not_waiting(serial) }
+  _ = @drivers.swap_remove(serial)
 }
 
 // Takes two drivers off the shelf, and writes their ticket at the best grade that they meet.
