@@ -63,6 +63,9 @@ Pair is cli.Cli { date as "--date YYYY-MM-DD" }
 Replace is cli.Cli { failed as "--failed SERIAL", date as "--date YYYY-MM-DD" }
 Tickets is cli.Cli { date as "--date YYYY-MM-DD" }
 
+// Nothing else writes to the shelf, so every save is of a Stock, and is whole or not at all.
+claim never uses files except [files.read, shelf_file.create, shelf_file.change]
+
 type BadInput { message: Text }
 
 // A mistyped year would make every driver overdue, and lock the shelf until then.

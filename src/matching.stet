@@ -108,6 +108,12 @@ pub fn pair_waiting(edit stock: Stock, today: Date) {
     if has_waited_out(stock, serial, today) { has_no_partner(stock, serial) }
   }
 
+  // Every earlier pair stands.
+  claim (old stock.tickets).is_prefix_of(stock.tickets)
+  claim every serial, driver in old stock.drivers {
+    driver.place is :shelf or stock.drivers.get(serial) == driver
+  }
+
   shelf = stock.waiting()
   queue = turns(stock, shelf, today)
   var held = Set<Serial>()

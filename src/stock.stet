@@ -42,7 +42,11 @@ pub type Stock {
     has_ended(ticket, @drivers) or meets_grade(ticket, @drivers, @policy.tolerances)
   },
     "a pair is outside its tolerance"
-  // A driver has just one place, so this keeps it out of a second pair, and off the shelf.
+  claim every ticket in @tickets {
+    has_left_shelf(ticket.first, @drivers) and has_left_shelf(ticket.second, @drivers)
+  },
+    "a ticketed driver is missing, or is on the shelf"
+  // A driver has just one place, so this keeps it out of a second pair.
   claim every at, ticket in @tickets {
     has_ended(ticket, @drivers) or owns_drivers(ticket, at + 1, @drivers)
   },
@@ -55,6 +59,8 @@ pub type Stock {
     }
   },
     "a driver isn't on the ticket that it names"
+  // The tolerances that a pair was sold under never move.
+  claim every method { @policy.tolerances == old @policy.tolerances }
   // A ticket is never changed or taken back.
   claim every method { (old @tickets).is_prefix_of(@tickets) }
   // Nothing but a replacement touches a driver that has left the shelf.
@@ -91,6 +97,10 @@ Refusal is Shown {
       :already_replaced(serial) => "{serial} has been replaced already"
     }
   }
+}
+
+spec fn has_left_shelf(serial: Serial, drivers: Map<Serial, Driver>) -> Bool {
+  drivers.get(serial) is some(driver) and driver.place is not :shelf
 }
 
 spec fn has_ended(ticket: Ticket, drivers: Map<Serial, Driver>) -> Bool {
