@@ -16,3 +16,20 @@ SPEC.md is a short brief, so these were decided here. The owner may want other a
 3. A ticketed pair is never broken up for a better match. It only ends when one of its drivers fails and is replaced.
 4. A day's matching never leaves two overdue drivers waiting that could be paired.
 5. No driver or ticket is lost: a command is saved whole or not at all, and a ticket is saved before it's printed.
+
+## Other rules
+
+- A shelf's tolerances and days can't be changed after `init`.
+- The first file sets a shelf's frequencies. Later files need the same ones in the same order, until the shelf has no drivers on record.
+- Levels are from -1000 to 1000 dB, with at most 6 decimals. They're never rounded, and a difference of exactly the tolerance meets it.
+- A serial is printable ASCII with no spaces. Case is ignored, and it's printed in capitals.
+- One bad row refuses the whole file.
+- A known serial is skipped if its levels are the same as on record, and refuses the file if they aren't. To measure a waiting driver again, withdraw it first, which restarts its wait.
+- A withdrawn driver is forgotten, so giving its old file again puts it back on the shelf.
+- Ties, for a turn or a partner, go to the driver that was measured on the earlier day, and then to the lower serial.
+- On a shelf that's younger than `--recent` days, the rate of production is taken over the days since its first driver.
+- Drivers are only paired when `pair` runs, so run it with no file on a day without production.
+- `--date` can't be after today in the local time zone, or before the shelf's latest measurement or ticket.
+- A replacement may be a held driver. Its ticket has the best grade that it meets, so a standard pair can become premium.
+- If no replacement is found, nothing is recorded, and the pair stays current.
+- A survivor's fresh measurement takes the place of its old one once it has a new partner. The file's other drivers are ignored.

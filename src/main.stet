@@ -167,7 +167,7 @@ fn main() -> u8 {
   }
 
   io.write_stdout(report) catch e {
-    return complain(3, "the work was done, but its report wasn't printed: {e}")
+    return complain(3, "any change was saved, but the report wasn't printed: {e}")
   }
 
   0
