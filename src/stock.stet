@@ -138,6 +138,8 @@ pub proof fn no_driver_is_in_two_pairs(stock: Stock, serial: Serial) {
 pub fn Ticket.has(self, serial: Serial) -> Bool { @first == serial or @second == serial }
 
 pub fn Ticket.partner_of(self, serial: Serial) -> Serial {
+  claim @has(result) and (result != serial or @first == @second)
+
   if @first == serial { @second } else { @first }
 }
 
@@ -232,6 +234,10 @@ pub fn Stock.withdraw(edit self, serial: Serial) {
 pub fn Stock.pair(edit self, first: Serial, second: Serial, today: Date) {
   require first != second and @is_waiting(first) and @is_waiting(second)
   proved require agree(@drivers[first].levels, @drivers[second].levels, @policy.tolerances.standard)
+  claim @tickets.last() is some(written)
+    and written.has(first)
+    and written.has(second)
+    and not has_ended(written, @drivers)
 
   grade = @policy.tolerances.grade(@drivers[first].levels, @drivers[second].levels)
     else panic("the caller has compared them")
@@ -246,6 +252,11 @@ pub fn Stock.replace(edit self, failed: Serial, substitute: Serial, levels: Curv
   require @is_waiting(substitute)
   proved require agree(levels, @drivers[substitute].levels, @policy.tolerances.standard)
   claim if fails { identical(self, old self) }
+  claim if succeeds {
+    @drivers[failed].place is :failed
+      and @tickets.last() is some(written)
+      and not has_ended(written, @drivers)
+  }
 
   // Every other pair still stands.
   claim every ticket in old @tickets {
