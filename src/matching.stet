@@ -108,6 +108,8 @@ pub fn pair_waiting(edit stock: Stock, today: Date) {
     if has_waited_out(stock, serial, today) { has_no_partner(stock, serial) }
   }
 
+  claim stock.policy == old stock.policy
+
   // Every earlier pair stands.
   claim (old stock.tickets).is_prefix_of(stock.tickets)
   claim every serial, driver in old stock.drivers {

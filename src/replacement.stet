@@ -36,6 +36,7 @@ fn survivor_levels(stock: Stock, survivor: Serial, remeasured: Batch?) -> Curve 
 // A customer comes before a hoped-for pair, so this may take a driver that's being held.
 pub fn replace_driver(edit stock: Stock, request: Request, today: Date) {
   claim if fails { identical(stock, old stock) }
+  claim stock.policy == old stock.policy
   claim if succeeds {
     stock.tickets.last() is some(written)
       and written.first == (old stock).current_ticket(request.failed).partner_of(request.failed)

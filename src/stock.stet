@@ -59,8 +59,8 @@ pub type Stock {
     }
   },
     "a driver isn't on the ticket that it names"
-  // The tolerances that a pair was sold under never move.
-  claim every method { @policy.tolerances == old @policy.tolerances }
+  // The tolerances that a pair was sold under never move, and nor do the days that a driver waits.
+  claim every method { @policy == old @policy }
   // A ticket is never changed or taken back.
   claim every method { (old @tickets).is_prefix_of(@tickets) }
   // Nothing but a replacement touches a driver that has left the shelf.
@@ -144,6 +144,8 @@ pub fn Ticket.partner_of(self, serial: Serial) -> Serial {
 }
 
 pub fn Stock.new(policy: Policy) -> Stock {
+  claim result.policy == policy
+
   Stock { policy, frequencies: [], drivers: Map(), tickets: [] }
 }
 
