@@ -3,7 +3,7 @@ import time { Date }
 import ./curves { Curve, Tolerance, agree, gap_within }
 import ./measurements { Serial }
 import ./production { Outlook, Recent }
-import ./stock { Stock }
+import ./stock { Stock, keeps_measurements }
 
 pub type WaitReason = no_partner | held(offer: Serial, Outlook) | partner_held(Serial)
 
@@ -108,7 +108,15 @@ pub fn pair_waiting(edit stock: Stock, today: Date) {
     if has_waited_out(stock, serial, today) { has_no_partner(stock, serial) }
   }
 
-  claim stock.policy == old stock.policy
+  // The rules can't be met by dropping a driver, inventing one, or changing what was measured.
+  claim stock.policy == old stock.policy and stock.frequencies == old stock.frequencies
+  claim keeps_measurements(old stock.drivers, stock.drivers)
+  claim every serial, _ in stock.drivers { (old stock.drivers).has(serial) }
+
+  // A driver only leaves the shelf for a pair.
+  claim every serial, driver in stock.drivers {
+    if (old stock).is_waiting(serial) { driver.place is not :failed }
+  }
 
   // Every earlier pair stands.
   claim (old stock.tickets).is_prefix_of(stock.tickets)

@@ -63,6 +63,8 @@ pub type Stock {
   claim every method { @policy == old @policy }
   // A ticket is never changed or taken back.
   claim every method { (old @tickets).is_prefix_of(@tickets) }
+  // Only a withdrawal forgets a driver, and only a replacement measures one again.
+  claim every method except [withdraw, replace] { keeps_measurements(old @drivers, @drivers) }
   // Nothing but a replacement touches a driver that has left the shelf.
   claim every method except [replace] {
     every serial, driver in old @drivers {
@@ -96,6 +98,15 @@ Refusal is Shown {
       :not_waiting(serial) => "{serial} has been ticketed, so its record has to stay"
       :already_replaced(serial) => "{serial} has been replaced already"
     }
+  }
+}
+
+// Every driver is still on record, with the levels and the date that it was measured with.
+pub spec fn keeps_measurements(was: Map<Serial, Driver>, now: Map<Serial, Driver>) -> Bool {
+  every serial, driver in was {
+    now.get(serial) is some(kept)
+      and kept.levels == driver.levels
+      and kept.measured == driver.measured
   }
 }
 
@@ -240,6 +251,10 @@ pub fn Stock.pair(edit self, first: Serial, second: Serial, today: Date) {
     and written.has(first)
     and written.has(second)
     and not has_ended(written, @drivers)
+  claim @tickets.size == old @tickets.size + 1
+  claim every other: Serial {
+    other == first or other == second or @drivers.get(other) == (old @drivers).get(other)
+  }
 
   grade = @policy.tolerances.grade(@drivers[first].levels, @drivers[second].levels)
     else panic("the caller has compared them")
