@@ -65,7 +65,7 @@ pub type Stock {
   claim every method { (old @tickets).is_prefix_of(@tickets) }
   // Only a withdrawal forgets a driver, and only a replacement measures one again.
   claim every method except [withdraw, replace] { keeps_measurements(old @drivers, @drivers) }
-  // Nothing but a replacement touches a driver that has left the shelf.
+  // Nothing but a replacement touches a driver that has left the shelf. `replace` says which.
   claim every method except [replace] {
     every serial, driver in old @drivers {
       driver.place is :shelf or @drivers.get(serial) == driver
@@ -110,6 +110,25 @@ pub spec fn keeps_measurements(was: Map<Serial, Driver>, now: Map<Serial, Driver
   }
 }
 
+// The same drivers are on record, with the same dates. Only the survivor may have other levels, and
+// only the failed driver and the two on the new ticket have moved.
+pub spec fn records_replacement(
+  was: Map<Serial, Driver>,
+  now: Map<Serial, Driver>,
+  failed: Serial,
+  written: Ticket,
+) -> Bool {
+  now.size == was.size and every serial, driver in was {
+    now.get(serial) is some(kept)
+      and kept.measured == driver.measured
+      and (kept.levels == driver.levels or serial == written.first)
+      and (kept.place == driver.place
+        or serial == failed
+        or serial == written.first
+        or serial == written.second)
+  }
+}
+
 spec fn has_left_shelf(serial: Serial, drivers: Map<Serial, Driver>) -> Bool {
   drivers.get(serial) is some(driver) and driver.place is not :shelf
 }
@@ -149,7 +168,7 @@ pub proof fn no_driver_is_in_two_pairs(stock: Stock, serial: Serial) {
 pub fn Ticket.has(self, serial: Serial) -> Bool { @first == serial or @second == serial }
 
 pub fn Ticket.partner_of(self, serial: Serial) -> Serial {
-  claim @has(result) and (result != serial or @first == @second)
+  claim (result == @first or result == @second) and (result != serial or @first == @second)
 
   if @first == serial { @second } else { @first }
 }
@@ -173,6 +192,13 @@ pub fn Stock.is_overdue(self, serial: Serial, today: Date) -> Bool {
 }
 
 pub fn Stock.current_ticket(self, serial: Serial) -> Ticket {
+  claim succeeds == (@drivers.get(serial)?.place is some(:paired(_)))
+  claim if succeeds {
+    @tickets.has(result)
+      and (result.first == serial or result.second == serial)
+      and not has_ended(result, @drivers)
+  }
+
   driver = @drivers.get(serial) else fail Refusal.unknown_driver(serial)
   match driver.place {
     :paired(number) => @tickets[number - 1]
@@ -278,6 +304,18 @@ pub fn Stock.replace(edit self, failed: Serial, substitute: Serial, levels: Curv
   // Every other pair still stands.
   claim every ticket in old @tickets {
     if has_ended(ticket, @drivers) { has_ended(ticket, old @drivers) or ticket.has(failed) }
+  }
+
+  // It writes one ticket, and changes just these things about three drivers.
+  claim if succeeds {
+    @tickets.size == old @tickets.size + 1
+      and @tickets.last() is some(written)
+      and written.first == (old self).current_ticket(failed).partner_of(failed)
+      and written.second == substitute
+      and written.replaces == failed
+      and written.date == today
+      and @drivers[written.first].levels == levels
+      and records_replacement(old @drivers, @drivers, failed, written)
   }
 
   survivor = @current_ticket(failed).partner_of(failed)
