@@ -3,7 +3,7 @@ import time { Date }
 import ./curves { Curve }
 import ./matching
 import ./measurements { Batch, Serial }
-import ./stock { Refusal, Stock }
+import ./stock { Refusal, Stock, other_pairs_stand, records_replacement }
 
 pub data Request {
   failed: Serial,
@@ -33,6 +33,12 @@ fn survivor_levels(stock: Stock, survivor: Serial, remeasured: Batch?) -> Curve 
   batch.curves.get(survivor) else fail Obstacle.survivor_not_measured(survivor)
 }
 
+// How the survivor measures: by the fresh file if there's one, and otherwise as on record.
+spec fn levels_now(stock: Stock, request: Request, survivor: Serial) -> Curve? {
+  batch = request.remeasured else return stock.drivers.get(survivor)?.levels
+  if batch.frequencies == stock.frequencies { batch.curves.get(survivor) } else { none }
+}
+
 // A customer comes before a hoped-for pair, so this may take a driver that's being held.
 pub fn replace_driver(edit stock: Stock, request: Request, today: Date) {
   claim if fails { identical(stock, old stock) }
@@ -41,6 +47,20 @@ pub fn replace_driver(edit stock: Stock, request: Request, today: Date) {
     stock.tickets.last() is some(written)
       and written.first == (old stock).current_ticket(request.failed).partner_of(request.failed)
       and (old stock).is_waiting(written.second)
+  }
+
+  // Only the failed driver's pair ends, and one ticket is written in its place.
+  claim (old stock.tickets).is_prefix_of(stock.tickets)
+  claim other_pairs_stand(old stock, stock, request.failed)
+  claim if succeeds {
+    stock.drivers[request.failed].place is :failed
+      and stock.tickets.size == old stock.tickets.size + 1
+      and stock.tickets.last() is some(written)
+      and written.replaces == request.failed
+      and written.date == today
+      and stock.drivers[written.first].place == :paired(stock.tickets.size)
+      and stock.drivers[written.first].levels == levels_now(old stock, request, written.first)
+      and records_replacement(old stock.drivers, stock.drivers, request.failed, written)
   }
 
   // A customer who paid for premium isn't given less by accident.

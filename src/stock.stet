@@ -110,6 +110,15 @@ pub spec fn keeps_measurements(was: Map<Serial, Driver>, now: Map<Serial, Driver
   }
 }
 
+// Every pair that was current still is, unless `failed` is in it.
+pub spec fn other_pairs_stand(was: Stock, now: Stock, failed: Serial) -> Bool {
+  every ticket in was.tickets {
+    if has_ended(ticket, now.drivers) {
+      has_ended(ticket, was.drivers) or ticket.first == failed or ticket.second == failed
+    }
+  }
+}
+
 // The same drivers are on record, with the same dates. Only the survivor may have other levels, and
 // only the failed driver and the two on the new ticket have moved.
 pub spec fn records_replacement(
@@ -301,10 +310,7 @@ pub fn Stock.replace(edit self, failed: Serial, substitute: Serial, levels: Curv
       and not has_ended(written, @drivers)
   }
 
-  // Every other pair still stands.
-  claim every ticket in old @tickets {
-    if has_ended(ticket, @drivers) { has_ended(ticket, old @drivers) or ticket.has(failed) }
-  }
+  claim other_pairs_stand(old self, self, failed)
 
   // It writes one ticket, and changes just these things about three drivers.
   claim if succeeds {
