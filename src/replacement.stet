@@ -1,9 +1,9 @@
 // Finds a new partner for the survivor of a pair in which one driver has failed.
 import time { Date }
 import ./curves { Curve }
-import ./matching
+import ./matching { fits, is_no_closer }
 import ./measurements { Batch, Serial }
-import ./stock { Refusal, Stock, other_pairs_stand, records_replacement }
+import ./stock { Refusal, Stock, Ticket, other_pairs_stand, records_replacement }
 
 pub data Request {
   failed: Serial,
@@ -39,6 +39,21 @@ spec fn levels_now(stock: Stock, request: Request, survivor: Serial) -> Curve? {
   if batch.frequencies == stock.frequencies { batch.curves.get(survivor) } else { none }
 }
 
+// Whether this waiting driver could be the survivor's new partner.
+spec fn would_do(stock: Stock, request: Request, ticket: Ticket, spare: Serial) -> Bool {
+  survivor = if ticket.first == request.failed { ticket.second } else { ticket.first }
+  tolerances = stock.policy.tolerances
+  may_be_standard = ticket.grade is :standard or request.allows_standard
+  stock.drivers.get(spare)?.place is some(:shelf)
+    and levels_now(stock, request, survivor) is some(levels)
+    and fits(
+      stock,
+      spare,
+      levels,
+      if may_be_standard { tolerances.standard } else { tolerances.premium },
+    )
+}
+
 // A customer comes before a hoped-for pair, so this may take a driver that's being held.
 pub fn replace_driver(edit stock: Stock, request: Request, today: Date) {
   claim if fails { identical(stock, old stock) }
@@ -63,6 +78,22 @@ pub fn replace_driver(edit stock: Stock, request: Request, today: Date) {
       and records_replacement(old stock.drivers, stock.drivers, request.failed, written)
   }
 
+  // A customer is never turned away while the shelf has a driver that would do.
+  claim if (old stock).current_ticket(request.failed) returns sold {
+    every spare, _ in old stock.drivers {
+      if would_do(old stock, request, sold, spare) { succeeds }
+    }
+  }
+
+  // Nothing on the shelf was closer.
+  claim if succeeds {
+    stock.tickets.last() is some(written) and every spare, driver in old stock.drivers {
+      if driver.place is :shelf {
+        is_no_closer(old stock, stock.drivers[written.first].levels, spare, written.second)
+      }
+    }
+  }
+
   // A customer who paid for premium isn't given less by accident.
   claim if succeeds and not request.allows_standard {
     (old stock).current_ticket(request.failed).grade is :standard
@@ -74,6 +105,11 @@ pub fn replace_driver(edit stock: Stock, request: Request, today: Date) {
   levels = survivor_levels(stock, survivor, request.remeasured)
   substitute = matching.closest(stock, levels, stock.waiting(), _ => true)
     else fail Obstacle.nothing_fits(survivor)
+
+  // `closest` was offered the whole shelf.
+  prove every spare, driver in stock.drivers {
+    if driver.place is :shelf { is_no_closer(stock, levels, spare, substitute) }
+  }
 
   grade = stock.policy.tolerances.grade(levels, stock.drivers[substitute].levels)
   if ticket.grade is :premium and grade != :premium and not request.allows_standard {

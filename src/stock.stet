@@ -303,6 +303,7 @@ pub fn Stock.pair(edit self, first: Serial, second: Serial, today: Date) {
 pub fn Stock.replace(edit self, failed: Serial, substitute: Serial, levels: Curve, today: Date) {
   require @is_waiting(substitute)
   proved require agree(levels, @drivers[substitute].levels, @policy.tolerances.standard)
+  claim succeeds == ((old @drivers).get(failed)?.place is some(:paired(_)))
   claim if fails { identical(self, old self) }
   claim if succeeds {
     @drivers[failed].place is :failed
