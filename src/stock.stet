@@ -61,6 +61,10 @@ pub type Stock {
     "a driver isn't on the ticket that it names"
   // The tolerances that a pair was sold under never move, and nor do the days that a driver waits.
   claim every method { @policy == old @policy }
+  // A level on record never comes to stand for another frequency.
+  claim every method {
+    (old @drivers).is_empty() or @frequencies == old @frequencies
+  }
   // A ticket is never changed or taken back.
   claim every method { (old @tickets).is_prefix_of(@tickets) }
   // Only a withdrawal forgets a driver, and only a replacement measures one again.
@@ -138,6 +142,14 @@ pub spec fn records_replacement(
   }
 }
 
+// The batch has the shelf's frequencies, and contradicts nothing that's on record.
+spec fn accepts(stock: Stock, batch: Batch) -> Bool {
+  (stock.drivers.is_empty() or batch.frequencies == stock.frequencies)
+    and every serial, levels in batch.curves {
+      if stock.drivers.get(serial) is some(known) { known.levels == levels }
+    }
+}
+
 spec fn has_left_shelf(serial: Serial, drivers: Map<Serial, Driver>) -> Bool {
   drivers.get(serial) is some(driver) and driver.place is not :shelf
 }
@@ -189,6 +201,8 @@ pub fn Stock.new(policy: Policy) -> Stock {
 }
 
 pub fn Stock.is_waiting(self, serial: Serial) -> Bool {
+  claim result == (@drivers.get(serial)?.place is some(:shelf))
+
   @drivers.get(serial) is some(driver) and driver.place is :shelf
 }
 
@@ -229,6 +243,10 @@ pub fn Stock.waiting(self) -> List<Serial> {
 
 // Refuses a day that would date a ticket before its drivers, or before an older ticket.
 pub fn Stock.check_day(self, today: Date) {
+  claim succeeds
+    == ((every driver in @drivers.values() { driver.measured <= today })
+      and every ticket in @tickets { ticket.date <= today })
+
   dates = @drivers.map((_, driver) => driver.measured) + @tickets.map(ticket => ticket.date)
   if dates.max() is some(latest) and today < latest { fail Refusal.earlier_day(today, latest) }
 }
@@ -241,6 +259,17 @@ pub fn Stock.admit(edit self, batch: Batch, today: Date) -> Int {
   claim if succeeds {
     every serial, levels in batch.curves { @drivers.get(serial)?.levels == levels }
   }
+
+  // A new driver comes from the batch, and its wait starts today.
+  claim every serial, driver in @drivers {
+    if not (old @drivers).has(serial) {
+      batch.curves.has(serial) and driver.place is :shelf and driver.measured == today
+    }
+  }
+
+  // Levels are only ever compared at the same frequency.
+  claim if succeeds { @frequencies == batch.frequencies }
+  claim succeeds == accepts(old self, batch)
 
   if not @drivers.is_empty() and batch.frequencies != @frequencies {
     fail Refusal.other_frequencies(@frequencies)
@@ -270,8 +299,10 @@ pub fn Stock.admit(edit self, batch: Batch, today: Date) -> Int {
 // Forgets a waiting driver that was damaged or badly measured. Its serial can then be used again.
 pub fn Stock.withdraw(edit self, serial: Serial) {
   claim succeeds == (old self).is_waiting(serial)
-  claim not @is_waiting(serial)
-  claim every other, driver in old @drivers { other == serial or @drivers.get(other) == driver }
+  claim if succeeds { not @drivers.has(serial) } else { identical(self, old self) }
+  claim every other: Serial {
+    other == serial or @drivers.get(other) == (old @drivers).get(other)
+  }
 
   if not @drivers.has(serial) { fail Refusal.unknown_driver(serial) }
   if not @is_waiting(serial) { fail Refusal.not_waiting(serial) }
@@ -285,6 +316,7 @@ pub fn Stock.pair(edit self, first: Serial, second: Serial, today: Date) {
   claim @tickets.last() is some(written)
     and written.has(first)
     and written.has(second)
+    and written.date == today
     and not has_ended(written, @drivers)
   claim @tickets.size == old @tickets.size + 1
   claim every other: Serial {
