@@ -10,7 +10,7 @@ import ./measurements { Batch, Serial }
 import ./replacement
 import ./reports
 import ./shelf_file
-import ./stock { Days, Period, Policy, Refusal }
+import ./stock { Days, Period, Policy, Refusal, Stock, keeps_driver, keeps_pairs }
 
 // Matches loudspeaker drivers into stereo pairs.
 data Options {
@@ -65,6 +65,23 @@ Tickets is cli.Cli { date as "--date YYYY-MM-DD" }
 
 // Nothing else writes to the shelf, so every save is of a Stock, and is whole or not at all.
 claim never uses files except [files.read, shelf_file.create, shelf_file.change]
+
+// These compare each save with the shelf that was read for it. So they cover a command that's added
+// later, even one that swaps the whole stock for another.
+claim before shelf_file.encode(now) {
+  last shelf_file.decode returned was
+    and now.policy == was.policy
+    and (was.drivers.is_empty() or now.frequencies == was.frequencies)
+    and was.tickets.is_prefix_of(now.tickets)
+    and keeps_pairs(was, now)
+}
+
+claim before shelf_file.encode(now) {
+  last shelf_file.decode returned was and every serial, driver in was.drivers {
+    keeps_driver(was, now, serial)
+      or (driver.place is :shelf and last Stock.withdraw(_, asked) returned _ and asked == serial)
+  }
+}
 
 type BadInput { message: Text }
 

@@ -19,6 +19,8 @@ fn decode(saved: [u8]) -> Stock {
   json.decode_saved<Stock>(saved) catch e { fail Trouble.damaged("{e}") }
 }
 
+fn encode(stock: Stock) -> List<u8> { json.encode(stock).into_bytes() }
+
 pub fn create(path: Path, policy: Policy) {
   io.save_new(path, json.encode(Stock.new(policy))) catch io.Error { reason: :exists, .. } {
     fail Trouble.exists
@@ -46,7 +48,7 @@ pub fn change<E>(
   io.update(path, saved => {
     var stock = decode(saved else fail Trouble.missing)
     report = make_change(edit stock)
-    json.encode(stock).into_bytes()
+    encode(stock)
   })
 
   report

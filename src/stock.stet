@@ -142,6 +142,29 @@ pub spec fn records_replacement(
   }
 }
 
+// No pair has ended, except by a new ticket that replaces one of its drivers.
+pub spec fn keeps_pairs(was: Stock, now: Stock) -> Bool {
+  every ticket in was.tickets {
+    if has_ended(ticket, now.drivers) and not has_ended(ticket, was.drivers) {
+      now.tickets.size > was.tickets.size
+        and now.tickets.last()?.replaces is some(failed)
+        and (ticket.first == failed or ticket.second == failed)
+    }
+  }
+}
+
+// The driver is on record as it was measured, though a new ticket's survivor may have fresh levels.
+pub spec fn keeps_driver(was: Stock, now: Stock, serial: Serial) -> Bool {
+  is_survivor = now.tickets.size > was.tickets.size
+    and now.tickets.last() is some(written)
+    and written.replaces is not none
+    and written.first == serial
+  was.drivers.get(serial) is some(driver)
+    and now.drivers.get(serial) is some(kept)
+    and kept.measured == driver.measured
+    and (kept.levels == driver.levels or is_survivor)
+}
+
 // The batch has the shelf's frequencies, and contradicts nothing that's on record.
 spec fn accepts(stock: Stock, batch: Batch) -> Bool {
   (stock.drivers.is_empty() or batch.frequencies == stock.frequencies)
