@@ -83,6 +83,10 @@ claim before shelf_file.encode(now) {
   }
 }
 
+// Only these commands may forget a driver, or end a pair.
+claim never uses Stock.withdraw except [withdraw]
+claim never uses Stock.replace except [replace_failed]
+
 type BadInput { message: Text }
 
 // A mistyped year would make every driver overdue, and lock the shelf until then.
@@ -111,6 +115,19 @@ fn init(shelf: Path, options: Init) -> Text {
 }
 
 fn pair(shelf: Path, file: cli.File?, options: Pair) -> Text {
+  claim if options.dry_run { io.update never called } else if succeeds { io.update returned _ }
+  claim before shelf_file.encode(now) {
+    last working_day returned day and matching.overdue_have_no_partner(now, day)
+  }
+
+  // Every driver in the file is saved, as it was measured.
+  claim before shelf_file.encode(now) {
+    last read_batch returned given
+      and if given is some(measured) {
+        every serial, levels in measured.curves { now.drivers.get(serial)?.levels == levels }
+      }
+  }
+
   today = working_day(options.date)
   batch = read_batch(file)
   shelf_file.change(shelf, options.dry_run, (edit stock) => {
@@ -123,6 +140,11 @@ fn pair(shelf: Path, file: cli.File?, options: Pair) -> Text {
 }
 
 fn replace_failed(shelf: Path, options: Replace) -> Text {
+  claim if options.dry_run { io.update never called } else if succeeds { io.update returned _ }
+  claim before shelf_file.encode(now) {
+    last read_serial returned named and now.tickets.last()?.replaces == named
+  }
+
   today = working_day(options.date)
   request = replacement.Request {
     failed: read_serial(options.failed),
@@ -155,6 +177,8 @@ fn tickets(shelf: Path, typed: Text?, options: Tickets) -> Text {
 }
 
 fn run(options: Options) -> Text {
+  claim never uses Stdout
+
   shelf: Path = options.shelf?.path() else "shelf.json"
   match options.command {
     :init(given) => init(shelf, given)
@@ -171,6 +195,9 @@ fn complain(exit_code: u8, message: Str) -> u8 {
 }
 
 fn main() -> u8 {
+  // A ticket is saved before it's printed.
+  claim before io.write_stdout(text) { last run returned finished and text == finished }
+
   options = cli.read<Options>("partners") catch e { return cli.report(e) }
   report = run(options) catch e {
     return match e {

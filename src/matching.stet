@@ -100,13 +100,17 @@ spec fn has_no_partner(stock: Stock, serial: Serial) -> Bool {
   }
 }
 
+// An overdue driver is only left waiting if nothing else on the shelf fits it.
+pub spec fn overdue_have_no_partner(stock: Stock, today: Date) -> Bool {
+  every serial, _ in stock.drivers {
+    if has_waited_out(stock, serial, today) { has_no_partner(stock, serial) }
+  }
+}
+
 // Gives each waiting driver a turn, in which it takes its closest partner or is held for a better
 // one. Only an overdue driver may take one that's held.
 pub fn pair_waiting(edit stock: Stock, today: Date) {
-  // An overdue driver is only left waiting if nothing else on the shelf fits it.
-  claim every serial, _ in stock.drivers {
-    if has_waited_out(stock, serial, today) { has_no_partner(stock, serial) }
-  }
+  claim overdue_have_no_partner(stock, today)
 
   // The rules can't be met by dropping a driver, inventing one, or changing what was measured.
   claim stock.policy == old stock.policy and stock.frequencies == old stock.frequencies
