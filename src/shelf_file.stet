@@ -38,6 +38,7 @@ pub fn change<E>(
   make_change: readonly fn(edit Stock) -> Text fails E,
 ) -> Text {
   claim if is_dry_run { io.update never called } else if succeeds { io.update returned _ }
+  claim never uses json.encode except [encode]  // The rules in main.stet are about `encode`.
 
   if is_dry_run {
     var stock = load(path)
