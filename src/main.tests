@@ -62,6 +62,54 @@ test "a dry run, or a file that's given again, changes nothing" with scenarios {
   })
 }
 
+test "a dry run is refused when the real one would be" with scenarios {
+  with_shelf(() => {
+    expect_refused(
+      "replace --failed B --remeasured drifted.csv --dry-run",
+      1,
+      "A has no premium match: --allow-standard would pair it with C",
+    )
+    expect_refused(
+      "{each("pair --dry-run", "waiting", "tickets")} --shelf typo.json",
+      2,
+      "there's no shelf here: make one with `partners init`, or name one with --shelf",
+    )
+  })
+}
+
+// The simulated clock starts on 2027-03-01 at 09:00 UTC, which is still February in Hawaii.
+test "work can be dated up to today in the local time zone, and no later" with scenarios {
+  with_shelf(() => {
+    (rule, today, tomorrow) =
+      each(("UTC", "2027-03-01", "2027-03-02"), ("HST10", "2027-02-28", "2027-03-01"))
+    expect_refused("TZ={rule} pair --date {tomorrow}", 1, "{tomorrow} is in the future")
+    expect printed("TZ={rule} pair {each("", "--date {today}")}")
+      .ends_with("\n{today}: 0 new drivers, 0 premium and 0 standard pairs, 1 waiting\n")
+  })
+}
+
+test "work can't be dated before a ticket from a day with no new drivers" with scenarios {
+  with_shelf(() => {
+    _ = printed("pair second.csv --date 2020-01-02")
+    _ = printed("replace --failed B --date 2020-01-09")
+    expect_refused(
+      "pair --date 2020-01-08",
+      1,
+      "2020-01-08 is before 2020-01-09, which the shelf has work from",
+    )
+    expect printed("tickets --date 2020-01-02").ends_with("\n1 ticket\n")
+  })
+}
+
+test "a shelf has the default policy unless it's given another" with scenarios {
+  with_shelf(() => {
+    expect printed("waiting").lines()[..2] == [
+      "Premium pairs are within 0.5 dB, and standard pairs within 1 dB.",
+      "A driver is overdue after 14 days. Recent production is the last 28 days.",
+    ]
+  })
+}
+
 test "each shelf has its own policy" with scenarios {
   with_shelf(() => {
     expect printed("--shelf tweeters.json init --premium 0.1 --standard 0.2 --wait 1 --recent 7")
@@ -71,6 +119,8 @@ test "each shelf has its own policy" with scenarios {
 
         """
     expect printed("pair first.csv --shelf tweeters.json").starts_with("Ticket 1  STANDARD")
+    expect printed("waiting --shelf tweeters.json")
+      .contains("overdue after 1 day. Recent production is the last 7 days.")
     expect run_command(
       "--shelf other.json init {each("--premium 2", "--wait -1", "--recent 0")}"
     ).exit_code == 2
@@ -91,6 +141,13 @@ test "a mistake is refused, and changes nothing" with scenarios {
       "pair --date 2019-12-31",
       1,
       "2019-12-31 is before 2020-01-01, which the shelf has work from",
+    )
+    expect_refused("replace --failed 'A B'", 1, "'A B' isn't a serial")
+    expect_refused("replace --failed C", 1, "C is on the shelf, and not in a pair")
+    expect_refused(
+      "replace --failed B --remeasured second.csv",
+      1,
+      "the new measurements don't have the survivor, A",
     )
     write_file("bad.csv", "serial,100,1000\nG,87,90\nH,87\n")
     expect_refused("pair bad.csv", 1, "bad.csv: line 3: expected 3 cells, but found 2")
