@@ -21,7 +21,7 @@ test "a file has to begin with its frequencies" {
 }
 
 test "a level is never guessed or rounded" {
-  cell = each("", "NaN", "88 dB", "88.1234567", "1000.1", "-1000.1", "99999999999999999999")
+  cell = each("", "NaN", "88 dB", "88.1234567", "1e-7", "1000.1", "-1000.1", "99999999999999999999")
   expect complaint("serial,100\nA,88\n\nB,{cell}\n")
     == "line 4: '{cell}' isn't a level in dB, from -1000 to 1000 with at most 6 decimals"
 }
@@ -33,6 +33,42 @@ test "a row has one new serial and every level" {
   expect complaint("serial,100\n\"A,88\n") == "line 2: a quote isn't closed"
   cell = each("", "A 1", "É", "A\u{1b}")
   expect parse("serial,100\n{cell},88\n") fails BadLine { line: 2, problem: :bad_serial(_) }
+}
+
+test "a row with a blank cell is refused, and isn't skipped as an empty one" {
+  expect parse("serial,100,200\n{each("A,88,", "A,,88", "A,,", ",88,88")}\n") fails BadLine {
+    line: 2,
+    ..,
+  }
+}
+
+type Millionths = Int where -1_000_000_000 <= it <= 1_000_000_000
+type Row = driver([Millionths; 5]) | empty | only_commas
+
+fn level_text(level: Millionths) -> Text {
+  "{if level < 0 { "-" } else { "" }}{level.abs() / 1_000_000}.{(level.abs() % 1_000_000).zero_pad(6)}"
+}
+
+// Every proof about tolerance starts from these levels.
+test "every level is read exactly, for its own driver and frequency" (rows: List<Row>) {
+  var file = "serial,50,20,31.5,8000,100\n", expected = List<Text>()
+  for at, row in rows + [:empty, :only_commas, :driver([1_000_000_000, -1_000_000_000, 1, -1, 0])] {
+    match row {
+      :driver(levels) => {
+        line = "W{at},{levels.map(level_text).join(",")}"
+        expected.push(line)
+        file += "{line}\n"
+      }
+      :empty => file += "\n"
+      :only_commas => file += ",,,,,\n"
+    }
+  }
+
+  batch = parse(file)
+  expect batch.frequencies == [50, 20, 31.5, 8000, 100]
+  expect batch.curves.map(
+    (serial, curve) => "{serial},{curve.map(level => level.text()).join(",")}"
+  ) == expected
 }
 
 test "a damaged file is read or refused, with no panic" (position: u16, new_byte: u8?) {

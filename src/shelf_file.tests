@@ -1,0 +1,60 @@
+import ./curves { Tolerances }
+import ./samples { day }
+import ./stock { Driver, Ticket }
+
+// A shelf as the first release saved it. Replacements are asked for years later, so this text must
+// never be edited to suit a new layout.
+const first_release = concat([
+  `{"policy":{"tolerances":{"premium":0.250000,"standard":0.750000},"wait_days":3,"recent_days":9},`,
+  `"frequencies":[100.000000,31.500000],"drivers":{`,
+  `"A":{"measured":"2020-01-01","levels":[85.000000,90.000001],"place":{"paired":2}},`,
+  `"B":{"measured":"2020-01-01","levels":[85.100000,90.200000],"place":"failed"},`,
+  `"C":{"measured":"2020-01-02","levels":[85.500000,90.000000],"place":{"paired":2}},`,
+  `"D":{"measured":"2020-01-03","levels":[-3.000000,70.000000],"place":"shelf"}},"tickets":[`,
+  `{"date":"2020-01-01","grade":"premium","first":"A","second":"B"},`,
+  `{"date":"2020-01-04","grade":"standard","first":"A","second":"C","replaces":"B"}]}`,
+])
+
+test "a shelf from the first release is read with the same meaning" {
+  stock = decode(first_release)
+  expect stock.policy == Policy {
+    tolerances: Tolerances { premium: 0.25, standard: 0.75 },
+    wait_days: 3,
+    recent_days: 9,
+  }
+
+  expect stock.frequencies == [100, 31.5]
+  expect stock.drivers.keys() == ["A", "B", "C", "D"]
+  expect stock.drivers.values() == [
+    Driver { measured: day(1), levels: [85, 90.000001], place: :paired(2) },
+    Driver { measured: day(1), levels: [85.1, 90.2], place: :failed },
+    Driver { measured: day(2), levels: [85.5, 90], place: :paired(2) },
+    Driver { measured: day(3), levels: [-3, 70], place: :shelf },
+  ]
+  expect stock.tickets == [
+    Ticket { date: day(1), grade: :premium, first: "A", second: "B" },
+    Ticket { date: day(4), grade: :standard, first: "A", second: "C", replaces: "B" },
+  ]
+  expect decode(encode(stock)) == stock
+}
+
+test "a shelf that breaks a rule is refused, with that rule" {
+  (was, now, reason) = each(
+    (`"standard","first"`, `"premium","first"`, "a pair is outside its tolerance"),
+    ("0.750000", "0.499999", "a pair is outside its tolerance"),
+    ("-3.000000,", "", "a driver doesn't have one level for each frequency"),
+    (`"B":{`, `"E":{`, "a pair is outside its tolerance"),
+    (`"failed"`, `"shelf"`, "a ticketed driver is missing, or is on the shelf"),
+    // This would put A in two current pairs.
+    (`"failed"`, `{"paired":1}`, "a ticket's drivers aren't recorded as that pair"),
+    (`"shelf"`, `{"paired":3}`, "a driver isn't on the ticket that it names"),
+    (`"D":{`, `"A":{`, "appears twice"),
+  )
+
+  _ = decode(first_release.replace(was, now)) catch e {
+    expect "{e}".contains(reason)
+    return
+  }
+
+  panic("it was accepted")
+}
