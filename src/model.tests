@@ -1,16 +1,26 @@
-// Compares the matching with a slow model of README.md's rules, which shares no code with it.
+// Compares a shelf's life with a slow model of README.md's rules, which shares no code with it.
 // Levels are in quarters of a dB, so premium is 2 and standard is 4.
+import json
 import random
 import ./matching
-import ./measurements
+import ./measurements { Batch }
+import ./replacement { Request }
 import ./samples { day }
 import ./stock { Policy, Stock }
 
 type Quarters = Int where 0 <= it <= 11
 type Small = Int where 0 <= it <= 6
-type Step = measure(Quarters, Small) | finish_day | take_days_off(Small)
 
-data Unit { serial: Text, day: Int, bass: Int, treble: Int, is_paired: Bool = false }
+// `which` counts back from the newest driver, so it may name one that the command has to refuse.
+type Step =
+  | measure(Quarters, Small)
+  | finish_day
+  | take_days_off(Small)
+  | withdraw(which: Size)
+  | replace(which: Size, drifted_bass: Quarters?, allows_standard: Bool)
+
+type State = waiting | sold(partner: Text, is_premium: Bool) | broken
+data Unit { serial: Text, day: Int, bass: Int, treble: Int, state: State = :waiting }
 data Model { wait_days: Int, recent_days: Int, units: List<Unit> = [], tickets: List<Text> = [] }
 
 fn distance(a: Unit, b: Unit) -> Int { max((a.bass - b.bass).abs(), (a.treble - b.treble).abs()) }
@@ -23,45 +33,114 @@ fn Model.recent_within(self, unit: Unit, limit: Int, today: Int) -> Int {
   })
 }
 
+fn Model.expects_premium(self, unit: Unit, today: Int) -> Bool {
+  days_on_record = min(@recent_days, today - @units[0].day + 1)
+  @recent_within(unit, 2, today) * (unit.day + @wait_days - today) >= days_on_record
+}
+
+// Returns the waiting driver that's closest to this one, if any is within tolerance.
+fn Model.closest(self, unit: Unit) -> Int? {
+  List
+    .filled_by(@units.size, at => at)
+    .filter(at => {
+      @units[at].serial != unit.serial
+        and @units[at].state is :waiting
+        and distance(unit, @units[at]) <= 4
+    })
+    .sorted_by(at => (distance(unit, @units[at]), at))
+    .first()
+}
+
+fn Model.sell(edit self, first: Int, second: Int) {
+  is_premium = distance(@units[first], @units[second]) <= 2
+  grade = if is_premium { "premium" } else { "standard" }
+  @tickets.push("{@units[first].serial}+{@units[second].serial} {grade}")
+  @units[first].state = :sold(@units[second].serial, is_premium)
+  @units[second].state = :sold(@units[first].serial, is_premium)
+}
+
 fn Model.match_day(edit self, today: Int) {
   var order = List.filled_by(@units.size, at => at), held = List<Int>()
   order.sort_by(at => (@recent_within(@units[at], 4, today), at))
 
   for at in order {
     unit = @units[at]
-    if unit.is_paired { continue }
+    if unit.state is not :waiting { continue }
     days_left = unit.day + @wait_days - today
     offers = List.filled_by(@units.size, other => other).filter(other => {
       other != at
-        and not @units[other].is_paired
+        and @units[other].state is :waiting
         and distance(unit, @units[other]) <= 4
         and (days_left <= 0 or not held.has(other))
     })
 
     best = offers.sorted_by(other => (distance(unit, @units[other]), other)).first()
     is_premium = offers.any(other => distance(unit, @units[other]) <= 2)
-    days_on_record = min(@recent_days, today - @units[0].day + 1)
-    if not is_premium and @recent_within(unit, 2, today) * days_left >= days_on_record {
+    if not is_premium and @expects_premium(unit, today) {
       held.push(at)
     } else if best is some(other) {
-      grade = if is_premium { "premium" } else { "standard" }
-      @tickets.push("{unit.serial}+{@units[other].serial} {grade}")
-      @units[at].is_paired = true
-      @units[other].is_paired = true
+      @sell(at, other)
     }
   }
+}
+
+fn Model.wait_reasons(self, today: Int) -> List<Text> {
+  @units.filter(unit => unit.state is :waiting).map(unit => {
+    offer = @closest(unit) else return "{unit.serial} has no partner"
+    verb = if @expects_premium(unit, today) { "is held from" } else { "waits for" }
+    "{unit.serial} {verb} {@units[offer].serial}"
+  })
+}
+
+// Returns the position of this driver's partner, or its own if it has none.
+fn Model.partner(self, at: Int) -> Int {
+  :sold(partner, _) = @units[at].state else return at
+  @units.find_where(unit => unit.serial == partner) else panic("a sold driver is never withdrawn")
+}
+
+// Returns false if the request is refused.
+fn Model.replace(edit self, failed: Int, survivor: Unit, allows_standard: Bool) -> Bool {
+  :sold(_, was_premium) = @units[failed].state else return false
+  spare = @closest(survivor) else return false
+  if was_premium and not allows_standard and distance(survivor, @units[spare]) > 2 { return false }
+
+  at = @partner(failed)
+  @units[at] = survivor
+  @units[failed].state = :broken
+  @sell(at, spare)
+  true
+}
+
+fn measured(unit: Unit) -> Batch {
+  measurements.parse(
+    "serial,100,5000\n{unit.serial},{F64(unit.bass) / 4.0},{F64(unit.treble) / 4.0}"
+  )
+}
+
+fn wait_reasons(stock: Stock, today: Int) -> List<Text> {
+  matching.wait_reasons(stock, day(today)).map(((serial, reason)) => match reason {
+    :no_partner => "{serial} has no partner"
+    :held(offer, _) => "{serial} is held from {offer}"
+    :partner_held(offer) => "{serial} waits for {offer}"
+  })
+}
+
+fn expect_same(stock: Stock, model: Model) {
+  expect stock.tickets.map(ticket => "{ticket.first}+{ticket.second} {ticket.grade.name}")
+    == model.tickets
+  expect stock.waiting()
+    == model.units.filter(unit => unit.state is :waiting).map(unit => unit.serial)
 }
 
 fn compare(steps: [Step], wait_days: Small, recent_days: Int) {
   var model = Model { wait_days, recent_days }, today = 1
   var stock = Stock.new(Policy { ..samples.usual, wait_days, recent_days })
-  for step in steps {
+  for number, step in steps {
     match step {
       :measure(bass, treble) => {
-        serial = model.units.size.zero_pad(6)
-        model.units.push(Unit { serial, day: today, bass, treble })
-        file = "serial,100,5000\n{serial},{F64(bass) / 4.0},{F64(treble) / 4.0}"
-        _ = stock.admit(measurements.parse(file), day(today))
+        unit = Unit { serial: number.zero_pad(6), day: today, bass, treble }
+        _ = stock.admit(measured(unit), day(today))
+        model.units.push(unit)
       }
       :take_days_off(days) => today += days
       :finish_day => {
@@ -70,14 +149,39 @@ fn compare(steps: [Step], wait_days: Small, recent_days: Int) {
         // A second run on the same day has nothing left to do.
         for _ in 0..2 {
           matching.pair_waiting(edit stock, day(today))
-          expect stock.tickets.map(ticket => "{ticket.first}+{ticket.second} {ticket.grade.name}")
-            == model.tickets
+          expect_same(stock, model)
         }
 
+        expect wait_reasons(stock, today) == model.wait_reasons(today)
         today += 1
       }
+      :withdraw(_) | :replace(_, _, _) if model.units.is_empty() => {}
+      :withdraw(which) => {
+        at = model.units.size - 1 - which % model.units.size
+        if model.units[at].state is :waiting {
+          stock.withdraw(model.units.remove(at).serial)
+        } else {
+          expect stock.withdraw(model.units[at].serial) fails :not_waiting(_)
+        }
+      }
+      :replace(which, drifted_bass, allows_standard) => {
+        at = model.units.size - 1 - which % model.units.size
+        partner = model.units[model.partner(at)]
+        survivor = Unit { ..partner, bass: drifted_bass else partner.bass }
+        remeasured = drifted_bass.map(_ => measured(survivor))
+        request = Request { failed: model.units[at].serial, remeasured, allows_standard }
+        if model.replace(at, survivor, allows_standard) {
+          replacement.replace_driver(edit stock, request, day(today))
+        } else {
+          expect replacement.replace_driver(edit stock, request, day(today)) fails _
+        }
+      }
     }
+
+    expect_same(stock, model)
   }
+
+  expect json.decode_saved<Stock>(json.encode(stock)) == stock
 }
 
 test "any run of days matches the model" (steps: List<Step>, wait_days: Small, recent: Small) {
@@ -93,4 +197,18 @@ test "a month of steady production matches the model" {
   }
 
   compare(steps, each(0, 2, 6), each(1, 4, 20))
+}
+
+// Generated runs seldom have both a sold pair and a spare that fits it.
+test "a month with failures and withdrawals matches the model" {
+  var rng = random.new(each(0..10)), steps = List<Step>()
+  for _ in 0..30 {
+    for _ in 0..rng.below(6) { steps.push(:measure(rng.below(12), rng.below(7))) }
+    steps.push(:finish_day)
+    drifted_bass: Quarters? = if rng.below(2) == 0 { rng.below(12) } else { none }
+    steps.push(:replace(rng.below(20), drifted_bass, rng.below(2) == 0))
+    steps.push(:withdraw(rng.below(10)))
+  }
+
+  compare(steps, each(2, 6), each(4, 20))
 }
