@@ -83,7 +83,8 @@ claim before shelf_file.encode(now) {
   }
 }
 
-// Only these commands may forget a driver, or end a pair.
+// Only these commands may make a shelf, forget a driver, or end a pair.
+claim never uses shelf_file.create except [init]
 claim never uses Stock.withdraw except [withdraw]
 claim never uses Stock.replace except [replace_failed]
 
@@ -118,6 +119,13 @@ fn pair(shelf: Path, file: cli.File?, options: Pair) -> Text {
   claim if options.dry_run { io.update never called } else if succeeds { io.update returned _ }
   claim before shelf_file.encode(now) {
     last working_day returned day and matching.overdue_have_no_partner(now, day)
+  }
+
+  // A new driver's wait starts on the day of this work.
+  claim before shelf_file.encode(now) {
+    last working_day returned day
+      and last shelf_file.decode returned was
+      and every serial, driver in now.drivers { was.drivers.has(serial) or driver.measured == day }
   }
 
   // Every driver in the file is saved, as it was measured.
