@@ -16,6 +16,7 @@ SPEC.md is a short brief, so these were decided here. The owner may want other a
 3. A ticketed pair is never broken up for a better match. It only ends when one of its drivers fails and is replaced.
 4. A day's matching never leaves two overdue drivers waiting that could be paired.
 5. No driver or ticket is lost: a command is saved whole or not at all, and a ticket is saved before it's printed.
+6. A driver keeps the date and the levels that it was measured with, unless it's withdrawn, or measured again as a survivor.
 
 ## Other rules
 

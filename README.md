@@ -47,16 +47,29 @@ After `--wait` days a driver is overdue. It's never held, and it alone may take 
 
 ## What's proved, and what's tested
 
-Proved, of the shelf's records:
+Proved, of the records that any command saves:
 
 - Every current pair is within its grade's tolerance at every measured frequency.
 - No driver is in two current pairs, or both in a pair and on the shelf.
-- A ticket is never changed or removed. Only a replacement ends a pair, and only the pair of the driver that failed.
-- After a day's matching, no overdue driver is left waiting beside any driver that it could be paired with.
-- A replacement joins the survivor to a driver from the shelf, and doesn't lower a premium pair's grade unless that's allowed.
+- A ticket is never changed or removed. Only `replace` ends a pair, and only the pair of the driver that failed.
+- A driver stays on record, with the date and the levels that it was measured with. The two exceptions are that `withdraw` forgets a waiting driver, and that `replace` may give its survivor fresh levels.
+- A shelf's tolerances and days never change, and nor do its frequencies while it has drivers.
 
-The first two are also checked whenever the shelf's file is read, so a file that was edited to break them is refused.
+The first two are also checked whenever the shelf's file is read, so a file that was edited to break them is refused. Other edits to the file aren't noticed.
 
-Only tested: reading the CSV and the options, the text of tickets, the order of turns and when to hold (against a plain model), that a replacement is the closest one, and that a save is whole and comes before the printing, through crashes, power cuts and simultaneous runs.
+Proved, of `pair` and `replace`:
+
+- What `pair` saves has every driver that was read from its file, with those levels, and a new one's wait starts on that day.
+- It leaves no overdue driver waiting beside any driver that it could be paired with.
+- A replacement joins the survivor to the closest driver on the shelf, going by the survivor's fresh levels if they're given. It doesn't lower a premium pair's grade unless that's allowed, and the search always finds a driver if one would do.
+- A dry run saves nothing. Otherwise the report isn't printed until the save has returned.
+
+The proofs start from the options, the measurements and the shelf as they were read, and stop at the records that are handed over to be saved. They don't rule out a panic. These are only tested:
+
+- Reading the CSV, working out today's date, and passing each option on to the code that uses it.
+- That the saved file holds those records and reads back the same, as does one from the first release.
+- That a save is whole, through crashes, power cuts and simultaneous runs.
+- The text of tickets and lists.
+- The order of turns, which partner a driver takes, ties, when to hold, and the reasons for waiting. They're compared with a plain model, through months with replacements and withdrawals.
 
 A day of 100 drivers takes about 0.1 s, and reading and saving a history of 50,000 adds about 0.4 s. The time grows with waiting drivers times recent ones, so 20,000 in one batch take about a minute.
