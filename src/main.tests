@@ -158,6 +158,18 @@ test "a mistake is refused, and changes nothing" with scenarios {
   })
 }
 
+// H's columns are the other way round, so it's 5 dB from G.
+test "two files joined into one are refused at the second header" with scenarios {
+  with_shelf(() => {
+    write_file("joined.csv", "serial,100,1000\nG,70,75\n" + "serial,1000,100\nH,70,75\n")
+    expect_refused(
+      "pair joined.csv",
+      1,
+      "joined.csv: line 3: this is a second header, so give each file by itself",
+    )
+  })
+}
+
 test "a file that's been edited to break a rule is refused, and kept" with scenarios {
   with_shelf(() => {
     saved = read_file("shelf.json") else panic("init made it")
