@@ -71,6 +71,54 @@ test "every level is read exactly, for its own driver and frequency" (rows: List
   ) == expected
 }
 
+// The ways in which one bench's file may differ from another's.
+data Export { title: Title, frequencies: Frequencies, levels: List<[u8; 2]>, ends_last_line: Bool }
+
+table Title | cell: Str {
+  lower     | "serial"
+  padded    | " Serial "
+  quoted    | `"SERIAL"`
+}
+
+table Frequencies | left: Int | right: Int {
+  bass            | 50        | 500
+  swapped         | 500       | 50
+  other_bass      | 40        | 1000
+  treble          | 500       | 5000
+}
+
+test "joined files never invent a driver, or move a level to another frequency" (
+  exports: List<Export>,
+) {
+  var file = "", measured = List<Text>()
+  for bench, export in exports {
+    (left, right) = (export.frequencies.left, export.frequencies.right)
+    file += "{export.title.cell},{left},{right}"
+    for at, levels in export.levels {
+      serial = "W{bench}-{at}"
+      file += "\n{serial},{levels[0]},{levels[1]}"
+      measured += ["{serial} {left} Hz {levels[0]} dB", "{serial} {right} Hz {levels[1]} dB"]
+    }
+
+    if export.ends_last_line { file += "\n" }
+  }
+
+  batch = parse(file) catch _ {
+    expect exports.size != 1
+    return
+  }
+
+  var read = List<Text>()
+  for serial, curve in batch.curves {
+    for at, level in curve {
+      hertz = batch.frequencies[at].text().without_trailing_zeros()
+      read.push("{serial} {hertz} Hz {level.text().without_trailing_zeros()} dB")
+    }
+  }
+
+  expect read == measured
+}
+
 test "a damaged file is read or refused, with no panic" (position: u16, new_byte: u8?) {
   var input = copy "serial,100,2000.5\r\n\"A-1\",86.25,-3\nB,1,2\n".bytes
   at = Int(position) % input.size
