@@ -24,7 +24,7 @@ SPEC.md is a short brief, so these were decided here. The owner may want other a
 - The first file sets a shelf's frequencies. Later files need the same ones in the same order, until the shelf has no drivers on record.
 - Levels are from -1000 to 1000 dB, with at most 6 decimals. They're never rounded, and a difference of exactly the tolerance meets it.
 - A serial is printable ASCII with no spaces. Case is ignored, and it's printed in capitals.
-- One bad row refuses the whole file.
+- One bad row refuses the whole file. So does a second header, as in two files that were joined, which means that no driver can be called SERIAL.
 - A known serial is skipped if its levels are the same as on record, and refuses the file if they aren't. To measure a waiting driver again, withdraw it first, which restarts its wait.
 - A withdrawn driver is forgotten, so giving its old file again puts it back on the shelf.
 - Ties, for a turn or a partner, go to the driver that was measured on the earlier day, and then to the lower serial.

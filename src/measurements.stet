@@ -19,6 +19,7 @@ pub data BadLine { line: Int, problem: Problem }
 pub type Problem =
   | not_csv(csv.ErrorKind)
   | no_header
+  | second_header
   | bad_frequency(Text)
   | repeated_frequency(Text)
   | wrong_cell_count(expected: Int, found: Int)
@@ -34,6 +35,7 @@ fn Problem.message(self) -> Text {
   match self {
     :not_csv(kind) => "{kind.message()}"
     :no_header => "expected a header such as serial,100,1000,10000"
+    :second_header => "this is a second header, so give each file by itself"
     :bad_frequency(cell) => "'{cell}' isn't a frequency in Hz, above 0 and with at most 6 decimals"
     :repeated_frequency(cell) => "{cell} Hz has two columns"
     :wrong_cell_count(expected, found) => "expected {expected} cells, but found {found}"
@@ -49,8 +51,12 @@ fn is_serial(text: Str) -> Bool {
 
 pub fn read_serial(text: Str) -> Serial? { Serial.of(text.trim().upper_ascii()) }
 
+fn is_header(row: [Text]) -> Bool {
+  row.size >= 2 and row[0].trim().equals_no_case_ascii("serial")
+}
+
 fn read_header(row: [Text]) -> List<Hertz> {
-  if row.size < 2 or not row[0].trim().equals_no_case_ascii("serial") { fail Problem.no_header }
+  if not is_header(row) { fail Problem.no_header }
 
   var frequencies = Set<Hertz>()
   for cell in row[1..] {
@@ -83,6 +89,9 @@ fn read_rows(edit reader: csv.Reader) -> Batch {
   while reader.next() {
     // A spreadsheet may export rows that only have commas.
     if reader.row.all(cell => cell.is_blank()) { continue }
+
+    // Low frequencies would pass for levels, and the rows below may have other columns.
+    if is_header(reader.row) { fail Problem.second_header }
     (serial, curve) = read_driver(reader.row, frequencies.size)
     if by_serial.has(serial) { fail Problem.repeated_serial(serial) }
     by_serial[serial] = curve
