@@ -256,6 +256,18 @@ test "a drifted survivor can settle for a standard partner" with scenarios {
   })
 }
 
+// By its record C fits the first A and not the second. By these files it's the other way round.
+test "a replacement isn't chosen by levels that the fresh file contradicts" with scenarios {
+  with_shelf(() => {
+    write_file("fresh.csv", "serial,100,1000\n{each("A,87,90\nC,91,90", "A,85,90\nC,85,90")}\n")
+    expect_refused(
+      "replace --failed B --remeasured fresh.csv",
+      1,
+      "C was measured on 2020-01-01, with other levels",
+    )
+  })
+}
+
 test "a waiting driver can be withdrawn and measured again, but not a paired one" with scenarios {
   with_shelf(() => {
     expect_refused("withdraw A", 1, "A has been ticketed, so its record has to stay")
