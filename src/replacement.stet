@@ -78,6 +78,13 @@ pub fn replace_driver(edit stock: Stock, request: Request, today: Date) {
       and records_replacement(old stock.drivers, stock.drivers, request.failed, written)
   }
 
+  // The new pair's grade is judged by its levels on record, so those have to be the freshest.
+  claim if succeeds and request.remeasured is some(batch) {
+    stock.tickets.last() is some(written) and every serial, levels in batch.curves {
+      if written.has(serial) { stock.drivers[serial].levels == levels }
+    }
+  }
+
   // A customer is never turned away while the shelf has a driver that would do.
   claim if (old stock).current_ticket(request.failed) returns sold {
     every spare, _ in old stock.drivers {
