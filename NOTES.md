@@ -33,4 +33,4 @@ SPEC.md is a short brief, so these were decided here. The owner may want other a
 - `--date` can't be after today in the local time zone, or before the shelf's latest measurement or ticket.
 - A replacement may be a held driver. Its ticket has the best grade that it meets, so a standard pair can become premium.
 - If no replacement is found, nothing is recorded, and the pair stays current.
-- A survivor's fresh measurement takes the place of its old one once it has a new partner. The file's other drivers are ignored.
+- A survivor's fresh measurement takes the place of its old one once it has a new partner. The file is refused if it gives a waiting driver other levels than are on record. Its other drivers are ignored.

@@ -61,7 +61,8 @@ Proved, of `pair` and `replace`:
 
 - What `pair` saves has every driver that was read from its file, with those levels, and a new one's wait starts on that day.
 - It leaves no overdue driver waiting beside any driver that it could be paired with.
-- A replacement joins the survivor to the closest driver on the shelf, going by the survivor's fresh levels if they're given. It doesn't lower a premium pair's grade unless that's allowed, and the search always finds a driver if one would do.
+- A replacement joins the survivor to the closest driver on the shelf, going by the survivor's fresh levels if they're given. It's within tolerance by that file's levels for either driver, and doesn't lower a premium pair's grade unless that's allowed.
+- The search always finds a driver if one on the shelf would do, unless the fresh file is refused: for other frequencies, for lacking the survivor, or for contradicting a waiting driver's record.
 - A dry run saves nothing. Otherwise the report isn't printed until the save has returned.
 
 The proofs start from the options, the measurements and the shelf as they were read, and stop at the records that are handed over to be saved. They don't rule out a panic. These are only tested:

@@ -27,16 +27,38 @@ Obstacle is Shown {
   }
 }
 
+// The file has the shelf's frequencies, and any waiting driver in it measures as it's on record.
+spec fn agrees_with_shelf(stock: Stock, batch: Batch) -> Bool {
+  batch.frequencies == stock.frequencies and every serial, levels in batch.curves {
+    if stock.drivers.get(serial) is some(known) and known.place is :shelf { known.levels == levels }
+  }
+}
+
+// Spares are judged by their records, so a file that shows one of those to be wrong is refused.
+fn check_against_shelf(stock: Stock, batch: Batch) {
+  claim succeeds == agrees_with_shelf(stock, batch)
+
+  if batch.frequencies != stock.frequencies { fail Refusal.other_frequencies(stock.frequencies) }
+  for serial, levels in batch.curves {
+    if stock.drivers.get(serial) is some(known)
+        and known.place is :shelf
+        and known.levels != levels {
+      fail Refusal.measured_differently(serial, known.measured)
+    }
+  }
+}
+
 fn survivor_levels(stock: Stock, survivor: Serial, remeasured: Batch?) -> Curve {
   batch = remeasured else return stock.drivers[survivor].levels
-  if batch.frequencies != stock.frequencies { fail Refusal.other_frequencies(stock.frequencies) }
+  check_against_shelf(stock, batch)
   batch.curves.get(survivor) else fail Obstacle.survivor_not_measured(survivor)
 }
 
-// How the survivor measures: by the fresh file if there's one, and otherwise as on record.
+// How the survivor measures: by the fresh file if there's one, and otherwise as on record. It's
+// none if the file is of no use.
 spec fn levels_now(stock: Stock, request: Request, survivor: Serial) -> Curve? {
   batch = request.remeasured else return stock.drivers.get(survivor)?.levels
-  if batch.frequencies == stock.frequencies { batch.curves.get(survivor) } else { none }
+  if agrees_with_shelf(stock, batch) { batch.curves.get(survivor) } else { none }
 }
 
 // Whether this waiting driver could be the survivor's new partner.

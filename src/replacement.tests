@@ -62,6 +62,19 @@ test "a survivor that has drifted is matched as it measures now" {
   expect stock.drivers["A"].levels == [88.2]
 }
 
+test "the fresh file may have other drivers, unless it contradicts a waiting one" {
+  var stock = with_spares("E,90 F,88")
+  expect replaced(edit stock, Request {
+    failed: "B",
+    remeasured: batch(each("A,88 F,88.000001", "E,91 A,88")),
+  }) fails :measured_differently(_, _)
+
+  // E and F are as on record, C is in another pair, and Z is new.
+  remeasured = batch("E,90 F,88 A,88.2 C,70 Z,88.2")
+  expect replaced(edit stock, Request { failed: "B", remeasured }) == "A+F premium"
+  expect stock.drivers["C"].levels == [90] and not stock.drivers.has("Z")
+}
+
 test "only a driver in a current pair can be replaced" {
   var stock = with_spares("E,90 F,90")
   expect replaced(edit stock, Request { failed: "A" }) == "B+E premium"
