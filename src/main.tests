@@ -248,6 +248,18 @@ test "a failed driver is replaced years later, once" with scenarios {
   })
 }
 
+test "an option that's given twice is refused, so that neither value is lost" with scenarios {
+  with_shelf(() => {
+    _ = printed("pair second.csv --date 2020-01-02")
+    (arguments, option) = each(
+      ("replace --failed A --failed B", "--failed"),
+      ("replace --failed B --remeasured drifted.csv --remeasured first.csv", "--remeasured"),
+      ("--shelf tweeters.json pair rival.csv --shelf shelf.json", "--shelf"),
+    )
+    expect_refused(arguments, 2, "{option} was given twice (see --help)")
+  })
+}
+
 test "a drifted survivor can settle for a standard partner" with scenarios {
   with_shelf(() => {
     command = "replace --failed B --remeasured drifted.csv"
