@@ -29,6 +29,7 @@ SPEC.md is a short brief, so these were decided here. The owner may want other a
 - A withdrawn driver is forgotten, so giving its old file again puts it back on the shelf.
 - Ties, for a turn or a partner, go to the driver that was measured on the earlier day, and then to the lower serial.
 - On a shelf that's younger than `--recent` days, the rate of production is taken over the days since its first driver.
+- An option that's given twice is refused.
 - Drivers are only paired when `pair` runs, so run it with no file on a day without production.
 - `--date` can't be after today in the local time zone, or before the shelf's latest measurement or ticket.
 - A replacement may be a held driver. Its ticket has the best grade that it meets, so a standard pair can become premium.

@@ -206,7 +206,7 @@ fn main() -> u8 {
   // A ticket is saved before it's printed.
   claim before io.write_stdout(text) { last run returned finished and text == finished }
 
-  options = cli.read<Options>("partners") catch e { return cli.report(e) }
+  options = cli.read<Options>("partners", reject_repeats: true) catch e { return cli.report(e) }
   report = run(options) catch e {
     return match e {
       BadInput(input) => complain(1, input.message)
