@@ -8,6 +8,11 @@ SPEC.md is a short brief, so these were decided here. The owner may want other a
 - **What is a "better" partner, and when is one "likely"?** Better means premium in place of standard. It's likely if, at the rate of recent production, at least one premium partner is due before the driver is overdue.
 - **Does an unusual driver come before an overdue one?** Yes. Being overdue doesn't move a driver up the queue. It means that the driver is no longer held, and may take a partner that is.
 - **What about a pair that was sold before this program was used?** It has no record, so no replacement can be found for it.
+- **Should a customer who's waiting for a replacement come before new pairs?** Not as it's built. If `replace` finds nothing, the request isn't remembered, and the next `pair` may ticket two drivers together that would each have suited the survivor. The way round is to give `pair` a file with just one of them, and then run `replace`. The alternative is to keep the request, and serve it first each day.
+- **Should a withdrawn driver be remembered?** It's forgotten, so a damaged driver goes back on the shelf, and can be ticketed, if any later file still has its row. The alternative is to refuse that serial with those levels, which changes the shelf's file and makes a mistaken withdrawal harder to undo.
+- **Should there be a way to cancel a ticket?** There's none. So a ticket stands even if it came from a bad measurement, from a file that was given to the wrong shelf, or from naming the wrong driver as failed. Nor can a pair be retired when both of its drivers fail.
+- **Should a file have to end with a line break?** It doesn't, since some spreadsheets write none. So a file that's cut off inside its last number is accepted, with 90.9 read as 90, and that driver may be ticketed by the wrong level.
+- **Are 007 and 7 the same driver?** No. So if a spreadsheet drops the zeros and its file is given again, each of those drivers is on record twice, and may be paired with itself.
 
 ## Rules that must always hold
 
@@ -26,7 +31,6 @@ SPEC.md is a short brief, so these were decided here. The owner may want other a
 - A serial is printable ASCII with no spaces. Case is ignored, and it's printed in capitals.
 - One bad row refuses the whole file. So does a second header, as in two files that were joined, which means that no driver can be called SERIAL.
 - A known serial is skipped if its levels are the same as on record, and refuses the file if they aren't. To measure a waiting driver again, withdraw it first, which restarts its wait.
-- A withdrawn driver is forgotten, so giving its old file again puts it back on the shelf.
 - Ties, for a turn or a partner, go to the driver that was measured on the earlier day, and then to the lower serial.
 - On a shelf that's younger than `--recent` days, the rate of production is taken over the days since its first driver.
 - An option that's given twice is refused.
@@ -34,4 +38,5 @@ SPEC.md is a short brief, so these were decided here. The owner may want other a
 - `--date` can't be after today in the local time zone, or before the shelf's latest measurement or ticket.
 - A replacement may be a held driver. Its ticket has the best grade that it meets, so a standard pair can become premium.
 - If no replacement is found, nothing is recorded, and the pair stays current.
-- A survivor's fresh measurement takes the place of its old one once it has a new partner. The file is refused if it gives a waiting driver other levels than are on record. Its other drivers are ignored.
+- A survivor's fresh measurement takes the place of its old one once it has a new partner, so `pair` then refuses a file that has the old one.
+- `replace` refuses a fresh file that gives a waiting driver other levels than are on record. It ignores new drivers in that file, and those in other pairs.

@@ -55,13 +55,13 @@ Proved, of the records that any command saves:
 - A driver stays on record, with the date and the levels that it was measured with. The two exceptions are that `withdraw` forgets a waiting driver, and that `replace` may give its survivor fresh levels.
 - A shelf's tolerances and days never change, and nor do its frequencies while it has drivers.
 
-The first two are also checked whenever the shelf's file is read, so a file that was edited to break them is refused. Other edits to the file aren't noticed.
+The first two are also checked whenever the shelf's file is read, so a file that was edited to break them is refused. Other edits to the file aren't noticed. In all of these a driver is a serial on one shelf, so nothing notices one that's entered under two serials, or on two shelves.
 
 Proved, of `pair` and `replace`:
 
 - What `pair` saves has every driver that was read from its file, with those levels, and a new one's wait starts on that day.
 - It leaves no overdue driver waiting beside any driver that it could be paired with.
-- A replacement joins the survivor to the closest driver on the shelf, going by the survivor's fresh levels if they're given. It's within tolerance by that file's levels for either driver, and doesn't lower a premium pair's grade unless that's allowed.
+- A replacement joins the survivor to the closest driver on the shelf, going by the survivor's fresh levels if they're given. If the fresh file has the new partner too, the pair is within tolerance by those levels. A premium pair's grade isn't lowered unless that's allowed.
 - The search always finds a driver if one on the shelf would do, unless the fresh file is refused: for other frequencies, for lacking the survivor, or for contradicting a waiting driver's record.
 - A dry run saves nothing. Otherwise the report isn't printed until the save has returned.
 
@@ -71,6 +71,6 @@ The proofs start from the options, the measurements and the shelf as they were r
 - That the saved file holds those records and reads back the same, as does one from the first release.
 - That a save is whole, through crashes, power cuts and simultaneous runs.
 - The text of tickets and lists.
-- The order of turns, which partner a driver takes, ties, when to hold, and the reasons for waiting. They're compared with a plain model, through months with replacements and withdrawals.
+- The order of turns, which partner a driver takes, that its ticket has the best grade that it meets, ties, when to hold, and the reasons for waiting. They're compared with a plain model, through months with replacements and withdrawals.
 
 A day of 100 drivers takes about 0.1 s, and reading and saving a history of 50,000 adds about 0.4 s. The time grows with waiting drivers times recent ones, so 20,000 in one batch take about a minute.
