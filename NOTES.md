@@ -6,7 +6,7 @@ SPEC.md is a short brief, so these were decided here. The owner may want other a
 
 - **What are the tolerances, and when is a driver overdue?** Each shelf sets its own when it's made. The defaults are 0.5 dB for premium, 1 dB for standard, and overdue 14 calendar days after the driver was measured. A tolerance is the same at every frequency.
 - **What is a "better" partner, and when is one "likely"?** Better means premium in place of standard. It's likely if, at the rate of recent production, at least one premium partner is due before the driver is overdue.
-- **Does an unusual driver come before an overdue one?** Yes. Being overdue doesn't move a driver up the queue. It means that the driver is no longer held, and may take a partner that is.
+- **Does an unusual driver come before an overdue one?** Yes. Being overdue doesn't move a driver up the queue. It means that the driver is no longer held, and may take a partner that is. So new drivers may take all of its partners first, however long it has waited, and the report then says that it has none.
 - **What about a pair that was sold before this program was used?** It has no record, so no replacement can be found for it.
 - **Should a customer who's waiting for a replacement come before new pairs?** Not as it's built. If `replace` finds nothing, the request isn't remembered, and the next `pair` may ticket two drivers together that would each have suited the survivor. The way round is to give `pair` a file with just one of them, and then run `replace`. The alternative is to keep the request, and serve it first each day.
 - **Should a withdrawn driver be remembered?** It's forgotten, so a damaged driver goes back on the shelf, and can be ticketed, if any later file still has its row. The alternative is to refuse that serial with those levels, which changes the shelf's file and makes a mistaken withdrawal harder to undo.
