@@ -291,6 +291,19 @@ test "a waiting driver can be withdrawn and measured again, but not a paired one
   })
 }
 
+test "a file that has lost its leading zeros doesn't pair a driver with itself" with scenarios {
+  with_shelf(() => {
+    write_file("day.csv", "serial,100,1000\n007,90,90\n")
+    _ = printed("pair day.csv")
+    write_file("saved.csv", "serial,100,1000\n7,90,90\n")
+    expect_refused(
+      "pair saved.csv",
+      1,
+      "7 and 007 differ only in leading zeros, so they may be one driver",
+    )
+  })
+}
+
 // Each of these wants C.
 table Work    | arguments: Str {
   pair_second | "pair second.csv --date 2020-01-02"
