@@ -10,7 +10,9 @@ import ./measurements { Batch, Serial }
 import ./replacement
 import ./reports
 import ./shelf_file
-import ./stock { Days, Period, Policy, Refusal, Stock, keeps_driver, keeps_pairs }
+import ./stock {
+  Days, Period, Policy, Refusal, Stock, adds_no_second_spelling, keeps_driver, keeps_pairs,
+}
 
 // Matches loudspeaker drivers into stereo pairs.
 data Options {
@@ -81,6 +83,10 @@ claim before shelf_file.encode(now) {
     keeps_driver(was, now, serial)
       or (driver.place is :shelf and last Stock.withdraw(_, asked) returned _ and asked == serial)
   }
+}
+
+claim before shelf_file.encode(now) {
+  last shelf_file.decode returned was and adds_no_second_spelling(was.drivers, now.drivers)
 }
 
 // Only these commands may make a shelf, forget a driver, or end a pair.

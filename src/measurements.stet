@@ -51,6 +51,19 @@ fn is_serial(text: Str) -> Bool {
 
 pub fn read_serial(text: Str) -> Serial? { Serial.of(text.trim().upper_ascii()) }
 
+// `long` is all digits, and is `short` with zeros in front.
+spec fn is_padded(long: [u8], short: [u8]) -> Bool {
+  zeros = long.size - short.size
+  zeros > 0
+    and long[zeros..] == short
+    and (every byte in long[..zeros] { byte == '0' })
+    and every byte in short { byte is '0'..='9' }
+}
+
+pub spec fn differ_only_in_zeros(a: Serial, b: Serial) -> Bool {
+  is_padded(a.bytes, b.bytes) or is_padded(b.bytes, a.bytes)
+}
+
 fn is_header(row: [Text]) -> Bool {
   row.size >= 2 and row[0].trim().equals_no_case_ascii("serial")
 }

@@ -11,19 +11,81 @@ import ./stock { Policy, Stock }
 type Quarters = Int where 0 <= it <= 11
 type Small = Int where 0 <= it <= 6
 
+// An earlier row, perhaps with another number of leading zeros, or measured again.
+data Repeat { which: Size, width: Small?, bass: Quarters? }
+
 // `which` counts back from the newest driver, so it may name one that the command has to refuse.
 type Step =
   | measure(Quarters, Small)
+  | give_again(List<Repeat>)
   | finish_day
   | take_days_off(Small)
   | withdraw(which: Size)
-  | replace(which: Size, drifted_bass: Quarters?, allows_standard: Bool)
+  | replace(which: Size, drifted_bass: Quarters?, allows_standard: Bool, others: List<Repeat>)
 
 type State = waiting | sold(partner: Text, is_premium: Bool) | broken
 data Unit { serial: Text, day: Int, bass: Int, treble: Int, state: State = :waiting }
-data Model { wait_days: Int, recent_days: Int, units: List<Unit> = [], tickets: List<Text> = [] }
+
+data Model {
+  wait_days: Int,
+  recent_days: Int,
+  units: List<Unit> = [],
+  tickets: List<Text> = [],
+  log: List<Unit> = [],  // Every row that has been accepted, which is what `Repeat` picks from.
+}
+
+// The model's serials are all digits.
+fn Unit.number(self) -> Int { @serial.to_int() else panic("it's all digits") }
 
 fn distance(a: Unit, b: Unit) -> Int { max((a.bass - b.bass).abs(), (a.treble - b.treble).abs()) }
+
+fn Model.on_record(self, serial: Str) -> Unit? { @units.first_where(unit => unit.serial == serial) }
+
+// Makes a file of `first` and the repeated rows, with no serial in it twice.
+fn Model.file(self, first: [Unit], repeats: [Repeat], today: Int) -> List<Unit> {
+  var rows = copy first
+  for repeat in repeats {
+    logged = @log[@log.size - 1 - repeat.which % @log.size]
+    serial = repeat.width.map(width => logged.number().zero_pad(width)) else logged.serial
+    if rows.any(row => row.serial == serial) { continue }
+    rows.push(Unit {
+      serial,
+      day: today,
+      bass: repeat.bass else logged.bass,
+      treble: logged.treble,
+    })
+  }
+
+  rows
+}
+
+fn Model.has_second_spelling(self, rows: [Unit]) -> Bool {
+  rows.any(row => {
+    @on_record(row.serial) is none
+      and (@units + rows).any(
+        other => other.number() == row.number() and other.serial != row.serial
+      )
+  })
+}
+
+// Returns how many drivers are new, or none if the file is refused.
+fn Model.admit(edit self, rows: [Unit]) -> Int? {
+  if @has_second_spelling(rows) { return none }
+
+  var joining = List<Unit>()
+  for row in rows {
+    if @on_record(row.serial) is some(known) {
+      if distance(known, row) > 0 { return none }
+    } else {
+      joining.push(row)
+    }
+  }
+
+  @log += joining
+  @units += joining
+  @units.sort_by(unit => (unit.day, unit.serial[..]))
+  joining.size
+}
 
 fn Model.recent_within(self, unit: Unit, limit: Int, today: Int) -> Int {
   @units.count(other => {
@@ -98,6 +160,12 @@ fn Model.partner(self, at: Int) -> Int {
   @units.find_where(unit => unit.serial == partner) else panic("a sold driver is never withdrawn")
 }
 
+fn Model.refuses_fresh_file(self, rows: [Unit]) -> Bool {
+  @has_second_spelling(rows) or rows.any(row => {
+    @on_record(row.serial) is some(known) and known.state is :waiting and distance(known, row) > 0
+  })
+}
+
 // Returns false if the request is refused.
 fn Model.replace(edit self, failed: Int, survivor: Unit, allows_standard: Bool) -> Bool {
   :sold(_, was_premium) = @units[failed].state else return false
@@ -111,10 +179,17 @@ fn Model.replace(edit self, failed: Int, survivor: Unit, allows_standard: Bool) 
   true
 }
 
-fn measured(unit: Unit) -> Batch {
-  measurements.parse(
-    "serial,100,5000\n{unit.serial},{F64(unit.bass) / 4.0},{F64(unit.treble) / 4.0}"
-  )
+fn measured(rows: [Unit]) -> Batch {
+  lines = rows.map(row => "{row.serial},{F64(row.bass) / 4.0},{F64(row.treble) / 4.0}")
+  measurements.parse("serial,100,5000\n{lines.join("\n")}")
+}
+
+fn give(edit stock: Stock, edit model: Model, rows: [Unit], today: Int) {
+  if model.admit(rows) is some(new_drivers) {
+    expect stock.admit(measured(rows), day(today)) == new_drivers
+  } else {
+    expect stock.admit(measured(rows), day(today)) fails _
+  }
 }
 
 fn wait_reasons(stock: Stock, today: Int) -> List<Text> {
@@ -139,9 +214,10 @@ fn compare(steps: [Step], wait_days: Small, recent_days: Int) {
     match step {
       :measure(bass, treble) => {
         unit = Unit { serial: number.zero_pad(6), day: today, bass, treble }
-        _ = stock.admit(measured(unit), day(today))
-        model.units.push(unit)
+        give(edit stock, edit model, [unit], today)
       }
+      :give_again(_) if model.log.is_empty() => {}
+      :give_again(repeats) => give(edit stock, edit model, model.file([], repeats, today), today)
       :take_days_off(days) => today += days
       :finish_day => {
         model.match_day(today)
@@ -155,7 +231,7 @@ fn compare(steps: [Step], wait_days: Small, recent_days: Int) {
         expect wait_reasons(stock, today) == model.wait_reasons(today)
         today += 1
       }
-      :withdraw(_) | :replace(_, _, _) if model.units.is_empty() => {}
+      :withdraw(_) | :replace(_, _, _, _) if model.units.is_empty() => {}
       :withdraw(which) => {
         at = model.units.size - 1 - which % model.units.size
         if model.units[at].state is :waiting {
@@ -164,13 +240,15 @@ fn compare(steps: [Step], wait_days: Small, recent_days: Int) {
           expect stock.withdraw(model.units[at].serial) fails :not_waiting(_)
         }
       }
-      :replace(which, drifted_bass, allows_standard) => {
+      :replace(which, drifted_bass, allows_standard, others) => {
         at = model.units.size - 1 - which % model.units.size
         partner = model.units[model.partner(at)]
         survivor = Unit { ..partner, bass: drifted_bass else partner.bass }
-        remeasured = drifted_bass.map(_ => measured(survivor))
+        rows = model.file([survivor], others, today)
+        remeasured = drifted_bass.map(_ => measured(rows))
+        is_file_refused = remeasured is not none and model.refuses_fresh_file(rows)
         request = Request { failed: model.units[at].serial, remeasured, allows_standard }
-        if model.replace(at, survivor, allows_standard) {
+        if not is_file_refused and model.replace(at, survivor, allows_standard) {
           replacement.replace_driver(edit stock, request, day(today))
         } else {
           expect replacement.replace_driver(edit stock, request, day(today)) fails _
@@ -206,9 +284,31 @@ test "a month with failures and withdrawals matches the model" {
     for _ in 0..rng.below(6) { steps.push(:measure(rng.below(12), rng.below(7))) }
     steps.push(:finish_day)
     drifted_bass: Quarters? = if rng.below(2) == 0 { rng.below(12) } else { none }
-    steps.push(:replace(rng.below(20), drifted_bass, rng.below(2) == 0))
+    steps.push(:replace(rng.below(20), drifted_bass, rng.below(2) == 0, []))
     steps.push(:withdraw(rng.below(10)))
   }
 
   compare(steps, each(2, 6), each(4, 20))
+}
+
+// Most rows are as they were, or nearly every file would be refused.
+fn some_repeats(edit rng: random.Rng) -> List<Repeat> {
+  List.filled_by(rng.below(5), _ => Repeat {
+    which: rng.below(15),
+    width: if rng.below(6) == 0 { rng.below(7) } else { none },
+    bass: if rng.below(6) == 0 { rng.below(12) } else { none },
+  })
+}
+
+test "a month in which old rows keep coming back matches the model" {
+  var rng = random.new(each(0..30)), steps = List<Step>()
+  for _ in 0..30 {
+    for _ in 0..rng.below(4) { steps.push(:measure(rng.below(12), rng.below(7))) }
+    for _ in 0..3 { steps.push(:give_again(some_repeats(edit rng))) }
+    steps.push(:finish_day)
+    steps.push(:replace(rng.below(10), rng.below(12), true, some_repeats(edit rng)))
+    steps.push(:withdraw(rng.below(5)))
+  }
+
+  compare(steps, 6, 4)
 }

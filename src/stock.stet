@@ -3,7 +3,7 @@
 import json { Json }
 import time { Date }
 import ./curves { Curve, Grade, Tolerances, agree }
-import ./measurements { Batch, Hertz, Serial }
+import ./measurements { Batch, Hertz, Serial, differ_only_in_zeros }
 
 pub type Days = Int where it >= 0
 pub type Period = Int where it >= 1
@@ -69,6 +69,8 @@ pub type Stock {
   claim every method { (old @tickets).is_prefix_of(@tickets) }
   // Only a withdrawal forgets a driver, and only a replacement measures one again.
   claim every method except [withdraw, replace] { keeps_measurements(old @drivers, @drivers) }
+  // This is about each change, since an older shelf may have both 007 and 7.
+  claim every method { adds_no_second_spelling(old @drivers, @drivers) }
   // Nothing but a replacement touches a driver that has left the shelf. `replace` says which.
   claim every method except [replace] {
     every serial, driver in old @drivers {
@@ -111,6 +113,13 @@ pub spec fn keeps_measurements(was: Map<Serial, Driver>, now: Map<Serial, Driver
     now.get(serial) is some(kept)
       and kept.levels == driver.levels
       and kept.measured == driver.measured
+  }
+}
+
+// No new serial differs only in leading zeros from another on record.
+pub spec fn adds_no_second_spelling(was: Map<Serial, Driver>, now: Map<Serial, Driver>) -> Bool {
+  every serial, _ in now {
+    was.has(serial) or every other, _ in now { not differ_only_in_zeros(serial, other) }
   }
 }
 
