@@ -12,7 +12,6 @@ SPEC.md is a short brief, so these were decided here. The owner may want other a
 - **Should a withdrawn driver be remembered?** It's forgotten, so a damaged driver goes back on the shelf, and can be ticketed, if any later file still has its row. The alternative is to refuse that serial with those levels, which changes the shelf's file and makes a mistaken withdrawal harder to undo.
 - **Should there be a way to cancel a ticket?** There's none. So a ticket stands even if it came from a bad measurement, from a file that was given to the wrong shelf, or from naming the wrong driver as failed. Nor can a pair be retired when both of its drivers fail.
 - **Should a file have to end with a line break?** It doesn't, since some spreadsheets write none. So a file that's cut off inside its last number is accepted, with 90.9 read as 90, and that driver may be ticketed by the wrong level.
-- **Are 007 and 7 the same driver?** No. So if a spreadsheet drops the zeros and its file is given again, each of those drivers is on record twice, and may be paired with itself.
 
 ## Rules that must always hold
 
@@ -22,6 +21,8 @@ SPEC.md is a short brief, so these were decided here. The owner may want other a
 4. A day's matching never leaves two overdue drivers waiting that could be paired.
 5. No driver or ticket is lost: a command is saved whole or not at all, and a ticket is saved before it's printed.
 6. A driver keeps the date and the levels that it was measured with, unless it's withdrawn, or measured again as a survivor.
+7. No file adds a serial that's all digits and differs only in leading zeros from another on record.
+8. Every shelf that an earlier release wrote still opens, with the same drivers and tickets.
 
 ## Other rules
 

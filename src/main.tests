@@ -304,6 +304,57 @@ test "a file that has lost its leading zeros doesn't pair a driver with itself" 
   })
 }
 
+test "a fresh file is refused if the survivor or a spare has lost its zeros" with scenarios {
+  with_shelf(() => {
+    write_file("day.csv", "serial,100,1000\n01,70,70\n02,70,70\n03,75,75\n")
+    _ = printed("pair day.csv")
+    (rows, serials) = each(
+      ("1,75,75", "1 and 01"),
+      ("01,75,75\n3,79,79", "3 and 03"),
+      ("01,75,75\n4,60,60\n04,61,61", "04 and 4"),
+    )
+    write_file("fresh.csv", "serial,100,1000\n{rows}\n")
+    expect_refused(
+      "replace --failed 02 --remeasured fresh.csv",
+      1,
+      "{serials} differ only in leading zeros, so they may be one driver",
+    )
+  })
+}
+
+// A shelf as it was saved before leading zeros were checked, or anything was retired.
+const with_both_spellings = concat([
+  `{"policy":{"tolerances":{"premium":0.500000,"standard":1.000000},"wait_days":14,`,
+  `"recent_days":28},"frequencies":[100.000000,1000.000000],"drivers":{`,
+  `"007":{"measured":"2026-03-02","levels":[90.000000,90.000000],"place":"shelf"},`,
+  `"7":{"measured":"2026-03-02","levels":[93.000000,93.000000],"place":"shelf"}},"tickets":[]}`,
+])
+
+test "a shelf that already has 007 and 7 keeps them as two drivers" with scenarios {
+  scenarios.run(main, autostart: false, () => {
+    write_file("shelf.json", with_both_spellings)
+    write_file(
+      "day.csv",
+      "serial,100,1000\n007,90,90\n7,93,93\n70,90.1,90\nA07,96,96\nA7,96,96.3\n",
+    )
+    expect printed("pair day.csv --date 2026-03-03") == """
+      Ticket 1  PREMIUM  2026-03-03
+        007 + 70
+        largest difference 0.1 dB at 100 Hz (limit 0.5 dB)
+
+      Ticket 2  PREMIUM  2026-03-03
+        A07 + A7
+        largest difference 0.3 dB at 1000 Hz (limit 0.5 dB)
+
+      Waiting
+        7  1 day  no partner within tolerance
+
+      2026-03-03: 3 new drivers, 2 premium and 0 standard pairs, 1 waiting
+
+      """
+  })
+}
+
 // Each of these wants C.
 table Work    | arguments: Str {
   pair_second | "pair second.csv --date 2020-01-02"

@@ -64,6 +64,18 @@ pub spec fn differ_only_in_zeros(a: Serial, b: Serial) -> Bool {
   is_padded(a.bytes, b.bytes) or is_padded(b.bytes, a.bytes)
 }
 
+// A spreadsheet takes a serial that's all digits for a number, and may drop its leading zeros.
+pub fn without_leading_zeros(serial: Serial) -> Serial {
+  if not serial.bytes.all(byte => byte.is_digit()) { return serial }
+  digits = serial.trim_start_chars("0")
+  if digits.is_empty() { "0" } else { digits }
+}
+
+pub proof fn only_zeros_are_ignored(a: Serial, b: Serial) {
+  claim (without_leading_zeros(a) == without_leading_zeros(b))
+    == (a == b or differ_only_in_zeros(a, b))
+}
+
 fn is_header(row: [Text]) -> Bool {
   row.size >= 2 and row[0].trim().equals_no_case_ascii("serial")
 }

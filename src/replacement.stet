@@ -3,7 +3,9 @@ import time { Date }
 import ./curves { Curve }
 import ./matching { fits, is_no_closer }
 import ./measurements { Batch, Serial }
-import ./stock { Refusal, Stock, Ticket, other_pairs_stand, records_replacement }
+import ./stock {
+  Refusal, Stock, Ticket, has_no_second_spelling, other_pairs_stand, records_replacement,
+}
 
 pub data Request {
   failed: Serial,
@@ -27,17 +29,23 @@ Obstacle is Shown {
   }
 }
 
-// The file has the shelf's frequencies, and any waiting driver in it measures as it's on record.
+// The file has the shelf's frequencies and spellings, and any waiting driver in it measures as it's
+// on record.
 spec fn agrees_with_shelf(stock: Stock, batch: Batch) -> Bool {
-  batch.frequencies == stock.frequencies and every serial, levels in batch.curves {
-    if stock.drivers.get(serial) is some(known) and known.place is :shelf { known.levels == levels }
-  }
+  has_no_second_spelling(stock, batch)
+    and batch.frequencies == stock.frequencies
+    and every serial, levels in batch.curves {
+      if stock.drivers.get(serial) is some(known) and known.place is :shelf {
+        known.levels == levels
+      }
+    }
 }
 
 // Spares are judged by their records, so a file that shows one of those to be wrong is refused.
 fn check_against_shelf(stock: Stock, batch: Batch) {
   claim succeeds == agrees_with_shelf(stock, batch)
 
+  stock.check_spellings(batch)
   if batch.frequencies != stock.frequencies { fail Refusal.other_frequencies(stock.frequencies) }
   for serial, levels in batch.curves {
     if stock.drivers.get(serial) is some(known)

@@ -3,7 +3,7 @@
 import json { Json }
 import time { Date }
 import ./curves { Curve, Grade, Tolerances, agree }
-import ./measurements { Batch, Hertz, Serial, differ_only_in_zeros }
+import ./measurements { Batch, Hertz, Serial, differ_only_in_zeros, without_leading_zeros }
 
 pub type Days = Int where it >= 0
 pub type Period = Int where it >= 1
@@ -84,6 +84,7 @@ pub Stock is Json { is_saved = true }
 pub type Refusal =
   | other_frequencies(expected: List<Hertz>)
   | measured_differently(Serial, Date)
+  | second_spelling(given: Serial, other: Serial)
   | earlier_day(asked: Date, latest: Date)
   | unknown_driver(Serial)
   | not_paired(Serial)
@@ -98,6 +99,8 @@ Refusal is Shown {
         "this shelf's measurements need the header serial,{columns}"
       }
       :measured_differently(serial, date) => "{serial} was measured on {date}, with other levels"
+      :second_spelling(given, other) =>
+        "{given} and {other} differ only in leading zeros, so they may be one driver"
       :earlier_day(asked, latest) => "{asked} is before {latest}, which the shelf has work from"
       :unknown_driver(serial) => "there's no record of {serial}"
       :not_paired(serial) => "{serial} is on the shelf, and not in a pair"
@@ -174,9 +177,19 @@ pub spec fn keeps_driver(was: Stock, now: Stock, serial: Serial) -> Bool {
     and (kept.levels == driver.levels or is_survivor)
 }
 
+// No new serial differs only in leading zeros from one that's on record or in the batch.
+pub spec fn has_no_second_spelling(stock: Stock, batch: Batch) -> Bool {
+  every serial, _ in batch.curves {
+    stock.drivers.has(serial)
+      or ((every other, _ in stock.drivers { not differ_only_in_zeros(serial, other) })
+        and every other, _ in batch.curves { not differ_only_in_zeros(serial, other) })
+  }
+}
+
 // The batch has the shelf's frequencies, and contradicts nothing that's on record.
 spec fn accepts(stock: Stock, batch: Batch) -> Bool {
-  (stock.drivers.is_empty() or batch.frequencies == stock.frequencies)
+  has_no_second_spelling(stock, batch)
+    and (stock.drivers.is_empty() or batch.frequencies == stock.frequencies)
     and every serial, levels in batch.curves {
       if stock.drivers.get(serial) is some(known) { known.levels == levels }
     }
@@ -283,6 +296,19 @@ pub fn Stock.check_day(self, today: Date) {
   if dates.max() is some(latest) and today < latest { fail Refusal.earlier_day(today, latest) }
 }
 
+// Refuses a batch in which a new serial may be another driver's, with more or fewer leading zeros.
+pub fn Stock.check_spellings(self, batch: Batch) {
+  claim succeeds == has_no_second_spelling(self, batch)
+
+  var spellings = Map.of(@drivers.keys(), serial => (without_leading_zeros(serial), serial))
+  for serial, _ in batch.curves {
+    if @drivers.has(serial) { continue }
+    number = without_leading_zeros(serial)
+    if spellings.get(number) is some(other) { fail Refusal.second_spelling(serial, other) }
+    spellings[number] = serial
+  }
+}
+
 // Puts a batch on the shelf, and returns how many of its drivers are new. One that's known already
 // with the same levels is skipped, so that it's safe to give a file twice.
 pub fn Stock.admit(edit self, batch: Batch, today: Date) -> Int {
@@ -303,6 +329,7 @@ pub fn Stock.admit(edit self, batch: Batch, today: Date) -> Int {
   claim if succeeds { @frequencies == batch.frequencies }
   claim succeeds == accepts(old self, batch)
 
+  @check_spellings(batch)
   if not @drivers.is_empty() and batch.frequencies != @frequencies {
     fail Refusal.other_frequencies(@frequencies)
   }

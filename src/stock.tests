@@ -19,6 +19,22 @@ test "a known serial with other levels refuses the whole batch" {
   expect stock.waiting() == ["A"]
 }
 
+test "a new serial is refused beside another spelling of its number" {
+  (one, other) =
+    each(("007", "7"), ("7", "07"), ("0", "000"), ("0{"9".repeat(40)}", "9".repeat(40)))
+  var stock = stock_of("{one},90")
+  expect stock.admit(batch("B,90 {other},{each(90, 95)}"), day(2)) fails :second_spelling(_, _)
+  expect stock.waiting() == [one]
+
+  stock = stock_of("")
+  expect stock.admit(batch("{one},90 {other},95"), day(2)) fails :second_spelling(_, _)
+}
+
+test "only the leading zeros of a serial that's all digits are in doubt" {
+  var stock = stock_of("7,90 A7,90 7A,90 -7,90 +7,90 7.0,90 1E1,90")
+  expect stock.admit(batch("70,90 A07,90 07A,90 -07,90 +07,90 07.0,90 10,90"), day(2)) == 7
+}
+
 test "every batch has the first one's frequencies" {
   var stock = stock_of("A,90")
   other = measurements.parse(each("serial,999\nB,90", "serial,1000,2000\nB,90,90"))
