@@ -355,6 +355,25 @@ test "a shelf that already has 007 and 7 keeps them as two drivers" with scenari
   })
 }
 
+test "a withdrawn driver isn't brought back by its old row" with scenarios {
+  scenarios.run(main, autostart: false, () => {
+    _ = printed("init")
+    write_file("log.csv", "serial,100,1000\nA,90,90\n")
+    _ = printed("pair log.csv --date 2026-03-02")
+    _ = printed("withdraw A")
+    write_file("log.csv", "serial,100,1000\nA,90,90\nB,90.1,90.2\n")
+    expect printed("pair log.csv --date 2026-03-03") == """
+      Skipped as withdrawn: A
+
+      Waiting
+        B  0 days  no partner within tolerance
+
+      2026-03-03: 1 new driver, 0 premium and 0 standard pairs, 1 waiting
+
+      """
+  })
+}
+
 // Each of these wants C.
 table Work    | arguments: Str {
   pair_second | "pair second.csv --date 2020-01-02"
