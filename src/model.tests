@@ -31,6 +31,7 @@ data Model {
   recent_days: Int,
   units: List<Unit> = [],
   tickets: List<Text> = [],
+  retired: List<Unit> = [],
   log: List<Unit> = [],  // Every row that has been accepted, which is what `Repeat` picks from.
 }
 
@@ -74,6 +75,7 @@ fn Model.admit(edit self, rows: [Unit]) -> Int? {
 
   var joining = List<Unit>()
   for row in rows {
+    if @retired.any(past => past.number() == row.number() and distance(past, row) == 0) { continue }
     if @on_record(row.serial) is some(known) {
       if distance(known, row) > 0 { return none }
     } else {
@@ -235,6 +237,7 @@ fn compare(steps: [Step], wait_days: Small, recent_days: Int) {
       :withdraw(which) => {
         at = model.units.size - 1 - which % model.units.size
         if model.units[at].state is :waiting {
+          model.retired.push(model.units[at])
           stock.withdraw(model.units.remove(at).serial)
         } else {
           expect stock.withdraw(model.units[at].serial) fails :not_waiting(_)
