@@ -9,7 +9,6 @@ SPEC.md is a short brief, so these were decided here. The owner may want other a
 - **Does an unusual driver come before an overdue one?** Yes. Being overdue doesn't move a driver up the queue. It means that the driver is no longer held, and may take a partner that is. So new drivers may take all of its partners first, however long it has waited, and the report then says that it has none.
 - **What about a pair that was sold before this program was used?** It has no record, so no replacement can be found for it.
 - **Should a customer who's waiting for a replacement come before new pairs?** Not as it's built. If `replace` finds nothing, the request isn't remembered, and the next `pair` may ticket two drivers together that would each have suited the survivor. The way round is to give `pair` a file with just one of them, and then run `replace`. The alternative is to keep the request, and serve it first each day.
-- **Should a withdrawn driver be remembered?** It's forgotten, so a damaged driver goes back on the shelf, and can be ticketed, if any later file still has its row. The alternative is to refuse that serial with those levels, which changes the shelf's file and makes a mistaken withdrawal harder to undo.
 - **Should there be a way to cancel a ticket?** There's none. So a ticket stands even if it came from a bad measurement, from a file that was given to the wrong shelf, or from naming the wrong driver as failed. Nor can a pair be retired when both of its drivers fail.
 - **Should a file have to end with a line break?** It doesn't, since some spreadsheets write none. So a file that's cut off inside its last number is accepted, with 90.9 read as 90, and that driver may be ticketed by the wrong level.
 
@@ -23,15 +22,17 @@ SPEC.md is a short brief, so these were decided here. The owner may want other a
 6. A driver keeps the date and the levels that it was measured with, unless it's withdrawn, or measured again as a survivor.
 7. No file adds a serial that's all digits and differs only in leading zeros from another on record.
 8. Every shelf that an earlier release wrote still opens, with the same drivers and tickets.
+9. A withdrawn driver never returns to the shelf by a measurement that it was withdrawn with, while the shelf keeps its frequencies.
 
 ## Other rules
 
 - A shelf's tolerances and days can't be changed after `init`.
-- The first file sets a shelf's frequencies. Later files need the same ones in the same order, until the shelf has no drivers on record.
+- The first file sets a shelf's frequencies. Later files need the same ones in the same order, until the shelf has no drivers on record. Then any other header, even one with no rows below it or with the same columns in another order, makes it forget what it had retired.
 - Levels are from -1000 to 1000 dB, with at most 6 decimals. They're never rounded, and a difference of exactly the tolerance meets it.
 - A serial is printable ASCII with no spaces. Case is ignored, and it's printed in capitals.
 - One bad row refuses the whole file. So does a second header, as in two files that were joined, which means that no driver can be called SERIAL.
-- A known serial is skipped if its levels are the same as on record, and refuses the file if they aren't. To measure a waiting driver again, withdraw it first, which restarts its wait.
+- A known serial is skipped if its levels are the same as on record, or are retired, and refuses the file otherwise. To measure a waiting driver again, withdraw it first, which restarts its wait.
+- `Skipped as withdrawn` spells each serial as the file does, in capitals.
 - Ties, for a turn or a partner, go to the driver that was measured on the earlier day, and then to the lower serial.
 - On a shelf that's younger than `--recent` days, the rate of production is taken over the days since its first driver.
 - An option that's given twice is refused.

@@ -28,7 +28,7 @@ And later:
     ./partners pair --dry-run           # see what would be paired today, with no new drivers
     ./partners replace --failed W-02    # find a new partner for W-02's survivor
     ./partners tickets W-02             # print tickets again: all, a driver's, or with --date a day's
-    ./partners withdraw W-12            # forget a waiting driver that's damaged or badly measured
+    ./partners withdraw W-12            # remove a waiting driver that's damaged or badly measured
 
 `replace` matches the survivor by its last measurement, or by a fresh one if you give `--remeasured FILE`. A premium pair stays premium unless you add `--allow-standard`.
 
@@ -37,6 +37,10 @@ Everything is kept in shelf.json, so back that up. Give each model of driver its
 The exit code is 1 if the request was refused, 2 for a wrong option or trouble with a file, and 3 if the report couldn't be printed. If a run is cut off, it's safe to run it again, and `tickets --date` prints what it had saved.
 
 ## Giving a file again
+
+A measurement, meaning a serial with its levels, is retired when its driver is withdrawn. The shelf remembers every one, until it has no drivers and takes other frequencies. `pair` skips such a row, whatever leading zeros an all-digit serial has. If the serial isn't on record, the report begins with a line such as `Skipped as withdrawn: A, C`. A retired measurement isn't recent production, and `replace` takes no notice of it.
+
+A withdrawn serial with other levels has been measured again, and joins the shelf. That's also how to undo a mistaken withdrawal.
 
 A spreadsheet may save 007 as 7. So `pair` and `replace` refuse a file with a serial that's all digits, isn't on record, and differs only in leading zeros from one that's on record or in the same file. A07 and A7 are different drivers, and so are 007 and 7 on an older shelf that has both.
 

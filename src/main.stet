@@ -12,6 +12,7 @@ import ./reports
 import ./shelf_file
 import ./stock {
   Days, Period, Policy, Refusal, Stock, adds_no_second_spelling, keeps_driver, keeps_pairs,
+  keeps_retired_out, retires_what_it_drops,
 }
 
 // Matches loudspeaker drivers into stereo pairs.
@@ -24,7 +25,7 @@ type Command =
   | init(Init)                       // make an empty shelf
   | pair(file: cli.File?, Pair)      // add a CSV file of measurements, if any, and pair the shelf
   | replace(Replace)                 // find a new partner for the survivor of a pair
-  | withdraw(serial: Text)           // forget a waiting driver that's damaged or was badly measured
+  | withdraw(serial: Text)           // remove a waiting driver that's damaged or was badly measured
   | waiting                          // list the drivers on the shelf
   | tickets(serial: Text?, Tickets)  // print tickets again: all of them, or one driver's
 
@@ -89,7 +90,13 @@ claim before shelf_file.encode(now) {
   last shelf_file.decode returned was and adds_no_second_spelling(was.drivers, now.drivers)
 }
 
-// Only these commands may make a shelf, forget a driver, or end a pair.
+claim before shelf_file.encode(now) {
+  last shelf_file.decode returned was
+    and retires_what_it_drops(was, now)
+    and keeps_retired_out(was, now)
+}
+
+// Only these commands may make a shelf, remove a driver, or end a pair.
 claim never uses shelf_file.create except [init]
 claim never uses Stock.withdraw except [withdraw]
 claim never uses Stock.replace except [replace_failed]
@@ -134,11 +141,13 @@ fn pair(shelf: Path, file: cli.File?, options: Pair) -> Text {
       and every serial, driver in now.drivers { was.drivers.has(serial) or driver.measured == day }
   }
 
-  // Every driver in the file is saved, as it was measured.
+  // Every driver in the file is saved, as it was measured, unless that measurement is retired.
   claim before shelf_file.encode(now) {
     last read_batch returned given
       and if given is some(measured) {
-        every serial, levels in measured.curves { now.drivers.get(serial)?.levels == levels }
+        every serial, levels in measured.curves {
+          now.drivers.get(serial)?.levels == levels or now.is_retired(serial, levels)
+        }
       }
   }
 
@@ -149,7 +158,7 @@ fn pair(shelf: Path, file: cli.File?, options: Pair) -> Text {
     new_drivers = if batch is some(measured) { stock.admit(measured, today) } else { 0 }
     earlier_tickets = stock.tickets.size
     matching.pair_waiting(edit stock, today)
-    reports.days_work(stock, today, new_drivers, earlier_tickets)
+    reports.skipped(stock, batch) + reports.days_work(stock, today, new_drivers, earlier_tickets)
   })
 }
 

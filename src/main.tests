@@ -374,6 +374,43 @@ test "a withdrawn driver isn't brought back by its old row" with scenarios {
   })
 }
 
+test "the report names the withdrawn drivers that it skipped, as the file has them" with scenarios {
+  with_shelf(() => {
+    write_file("log.csv", "serial,100,1000\n007,60,60\nG,65,65\nH,70,70\n")
+    _ = printed("pair log.csv")
+    for serial in ["007", "C", "G", "H"] { _ = printed("withdraw {serial}") }
+
+    // G is measured again, so it's on record, and its old row is skipped without a word.
+    write_file("again.csv", "serial,100,1000\nG,65,65.000001\n")
+    expect printed("pair again.csv").contains(": 1 new driver,")
+    write_file("log.csv", "serial,100,1000\nh,70,70\nG,65,65\nA,85,90\n7,60.0,60\nC,87,90\n")
+    preview = printed("pair log.csv --dry-run")
+    report = printed("pair log.csv")
+    expect preview == "DRY RUN: nothing below was saved.\n\n{report}" and report == """
+      Skipped as withdrawn: H, 7, C
+
+      Waiting
+        G  0 days  no partner within tolerance
+
+      2027-03-01: 0 new drivers, 0 premium and 0 standard pairs, 1 waiting
+
+      """
+  })
+}
+
+test "a second spelling is refused even if its row is a retired measurement" with scenarios {
+  scenarios.run(main, autostart: false, () => {
+    write_file("shelf.json", with_both_spellings)
+    _ = printed("withdraw 7")
+    write_file("log.csv", "serial,100,1000\n7,93,93\n")
+    expect_refused(
+      "pair log.csv",
+      1,
+      "7 and 007 differ only in leading zeros, so they may be one driver",
+    )
+  })
+}
+
 // Each of these wants C.
 table Work    | arguments: Str {
   pair_second | "pair second.csv --date 2020-01-02"

@@ -3,7 +3,7 @@ import time { Date }
 import unicode
 import ./curves { Decibels }
 import ./matching { WaitReason }
-import ./measurements { Serial }
+import ./measurements { Batch, Serial }
 import ./stock { Policy, Stock, Ticket, TicketNumber }
 
 fn decibels(amount: Decibels) -> Text { "{amount.text().without_trailing_zeros()} dB" }
@@ -69,6 +69,13 @@ fn reason_text(reason: WaitReason) -> Text {
 fn wait_text(stock: Stock, serial: Serial, today: Date) -> Text {
   waited = days(stock.days_waited(serial, today))
   if stock.is_overdue(serial, today) { "{waited}, overdue" } else { waited }
+}
+
+// Names the drivers that still aren't on record after their batch has been admitted.
+pub fn skipped(stock: Stock, admitted: Batch?) -> Text {
+  batch = admitted else return ""
+  withdrawn = batch.curves.keys().filter(serial => not stock.drivers.has(serial))
+  if withdrawn.is_empty() { "" } else { "Skipped as withdrawn: {withdrawn.join(", ")}\n\n" }
 }
 
 // Reports on a day's matching, which wrote all but the first `earlier_tickets` of the tickets.

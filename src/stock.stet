@@ -1,5 +1,5 @@
-// Every driver that has been measured, and every ticket. Only this module can change them, so the
-// rules about pairs are stated here.
+// Every driver that has been measured, every ticket, and every retired measurement. Only this
+// module can change them, so the rules about pairs are stated here.
 import json { Json }
 import time { Date }
 import ./curves { Curve, Grade, Tolerances, agree }
@@ -30,11 +30,16 @@ pub data Ticket {
   replaces: Serial? = none,  // The failed driver that `second` takes over from.
 }
 
+// What's compared to recognise a row. A serial that's all digits has no leading zeros here.
+pub data Measurement { serial: Serial, levels: Curve }
+
 pub type Stock {
   pub readonly policy: Policy,
   pub readonly frequencies: List<Hertz>,
   pub readonly drivers: Map<Serial, Driver>,
   pub readonly tickets: List<Ticket>,
+  // No longer true of any driver, but still in old files.
+  pub readonly retired: Set<Measurement> = Set(),
 }
   claim every _, driver in @drivers { driver.levels.size == @frequencies.size > 0 },
     "a driver doesn't have one level for each frequency"
@@ -67,8 +72,10 @@ pub type Stock {
   }
   // A ticket is never changed or taken back.
   claim every method { (old @tickets).is_prefix_of(@tickets) }
-  // Only a withdrawal forgets a driver, and only a replacement measures one again.
+  // Only a withdrawal takes a driver off the record, and only a replacement measures one again.
   claim every method except [withdraw, replace] { keeps_measurements(old @drivers, @drivers) }
+  claim every method { retires_what_it_drops(old self, self) }
+  claim every method { keeps_retired_out(old self, self) }
   // This is about each change, since an older shelf may have both 007 and 7.
   claim every method { adds_no_second_spelling(old @drivers, @drivers) }
   // Nothing but a replacement touches a driver that has left the shelf. `replace` says which.
@@ -117,6 +124,21 @@ pub spec fn keeps_measurements(was: Map<Serial, Driver>, now: Map<Serial, Driver
       and kept.levels == driver.levels
       and kept.measured == driver.measured
   }
+}
+
+// A measurement that leaves the record is retired.
+pub spec fn retires_what_it_drops(was: Stock, now: Stock) -> Bool {
+  every serial, driver in was.drivers {
+    now.drivers.has(serial) or now.is_retired(serial, driver.levels)
+  }
+}
+
+// A retired measurement stays retired while the shelf keeps its frequencies, and adds no driver.
+pub spec fn keeps_retired_out(was: Stock, now: Stock) -> Bool {
+  (now.frequencies != was.frequencies or every past in was.retired { now.retired.has(past) })
+    and every serial, driver in now.drivers {
+      was.drivers.has(serial) or not now.is_retired(serial, driver.levels)
+    }
 }
 
 // No new serial differs only in leading zeros from another on record.
@@ -191,7 +213,9 @@ spec fn accepts(stock: Stock, batch: Batch) -> Bool {
   has_no_second_spelling(stock, batch)
     and (stock.drivers.is_empty() or batch.frequencies == stock.frequencies)
     and every serial, levels in batch.curves {
-      if stock.drivers.get(serial) is some(known) { known.levels == levels }
+      if stock.drivers.get(serial) is some(known) {
+        known.levels == levels or stock.is_retired(serial, levels)
+      }
     }
 }
 
@@ -231,6 +255,10 @@ pub proof fn no_driver_is_in_two_pairs(stock: Stock, serial: Serial) {
   }
 }
 
+fn Measurement.new(serial: Serial, levels: Curve) -> Measurement {
+  Measurement { serial: without_leading_zeros(serial), levels }
+}
+
 pub fn Ticket.has(self, serial: Serial) -> Bool { @first == serial or @second == serial }
 
 pub fn Ticket.partner_of(self, serial: Serial) -> Serial {
@@ -249,6 +277,10 @@ pub fn Stock.is_waiting(self, serial: Serial) -> Bool {
   claim result == (@drivers.get(serial)?.place is some(:shelf))
 
   @drivers.get(serial) is some(driver) and driver.place is :shelf
+}
+
+pub fn Stock.is_retired(self, serial: Serial, levels: Curve) -> Bool {
+  @retired.has(Measurement(serial, levels))
 }
 
 pub fn Stock.days_waited(self, serial: Serial, today: Date) -> Int {
@@ -310,12 +342,15 @@ pub fn Stock.check_spellings(self, batch: Batch) {
 }
 
 // Puts a batch on the shelf, and returns how many of its drivers are new. One that's known already
-// with the same levels is skipped, so that it's safe to give a file twice.
+// with the same levels is skipped, and so is a retired measurement, so that it's safe to give a
+// file twice.
 pub fn Stock.admit(edit self, batch: Batch, today: Date) -> Int {
   claim if fails { identical(self, old self) }
   claim every serial, driver in old @drivers { @drivers.get(serial) == driver }
   claim if succeeds {
-    every serial, levels in batch.curves { @drivers.get(serial)?.levels == levels }
+    every serial, levels in batch.curves {
+      @drivers.get(serial)?.levels == levels or @is_retired(serial, levels)
+    }
   }
 
   // A new driver comes from the batch, and its wait starts today.
@@ -327,6 +362,12 @@ pub fn Stock.admit(edit self, batch: Batch, today: Date) -> Int {
 
   // Levels are only ever compared at the same frequency.
   claim if succeeds { @frequencies == batch.frequencies }
+  claim if @frequencies == old @frequencies {
+    @retired == old @retired
+  } else {
+    @retired.is_empty()
+  }
+
   claim succeeds == accepts(old self, batch)
 
   @check_spellings(batch)
@@ -335,19 +376,27 @@ pub fn Stock.admit(edit self, batch: Batch, today: Date) -> Int {
   }
 
   for serial, levels in batch.curves {
-    if @drivers.get(serial) is some(known) and known.levels != levels {
+    if @drivers.get(serial) is some(known)
+        and known.levels != levels
+        and not @is_retired(serial, levels) {
       fail Refusal.measured_differently(serial, known.measured)
     }
   }
 
   known_count = @drivers.size
+  if batch.frequencies != @frequencies { @retired.clear() }
   @frequencies = batch.frequencies
   for serial, levels in batch.curves {
     invariant every given, curve in batch.curves {
-      if @drivers.get(given) is some(driver) { driver.levels == curve } else { _rest.has(given) }
+      @is_retired(given, curve)
+        or if @drivers.get(given) is some(driver) {
+          driver.levels == curve
+        } else {
+          _rest.has(given)
+        }
     }
 
-    if not @drivers.has(serial) {
+    if not @drivers.has(serial) and not @is_retired(serial, levels) {
       @drivers[serial] = Driver { measured: today, levels, place: :shelf }
     }
   }
@@ -355,7 +404,8 @@ pub fn Stock.admit(edit self, batch: Batch, today: Date) -> Int {
   @drivers.size - known_count
 }
 
-// Forgets a waiting driver that was damaged or badly measured. Its serial can then be used again.
+// Removes a waiting driver that was damaged or badly measured, and retires its measurement. Its
+// serial can then be used again, with other levels.
 pub fn Stock.withdraw(edit self, serial: Serial) {
   claim succeeds == (old self).is_waiting(serial)
   claim if succeeds { not @drivers.has(serial) } else { identical(self, old self) }
@@ -365,6 +415,7 @@ pub fn Stock.withdraw(edit self, serial: Serial) {
 
   if not @drivers.has(serial) { fail Refusal.unknown_driver(serial) }
   if not @is_waiting(serial) { fail Refusal.not_waiting(serial) }
+  @retired.add(Measurement(serial, @drivers[serial].levels))
   _ = @drivers.swap_remove(serial)
 }
 

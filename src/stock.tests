@@ -41,6 +41,19 @@ test "every batch has the first one's frequencies" {
   expect stock.admit(other, day(2)) fails :other_frequencies(_)
 }
 
+test "a shelf with no drivers forgets what it retired only if it takes other frequencies" {
+  var stock = stock_of("A,90")
+  stock.withdraw("A")
+  expect stock.admit(batch("A,90"), day(2)) == 0
+
+  refused = measurements.parse("serial,999\n7,90\n07,90")
+  expect stock.admit(refused, day(2)) fails :second_spelling(_, _)
+  expect stock.admit(batch("A,90"), day(2)) == 0
+
+  expect stock.admit(measurements.parse("serial,999\nA,90"), day(2)) == 1
+  expect stock.retired.is_empty()
+}
+
 test "a pair leaves the shelf with the best grade that it meets" {
   var stock = stock_of("A,90 B,90.5 C,92 D,93 E,99")
   stock.pair("A", "B", day(1))
