@@ -374,6 +374,41 @@ test "a withdrawn driver isn't brought back by its old row" with scenarios {
   })
 }
 
+test "a survivor's old row is skipped after it has been measured again" with scenarios {
+  scenarios.run(main, autostart: false, () => {
+    _ = printed("init")
+    write_file("first.csv", "serial,100,1000\nA,90,90\n")
+    _ = printed("pair first.csv --date 2026-03-02")
+    _ = printed("withdraw A")
+    write_file("log.csv", "serial,100,1000\nA,90,90\nB,90.1,90.2\n")
+    _ = printed("pair log.csv --date 2026-03-03")
+    write_file("again.csv", "serial,100,1000\nA,90.2,90.1\nC,90.6,90.5\n")
+    expect printed("pair again.csv --date 2026-03-03") == """
+      Ticket 1  PREMIUM  2026-03-03
+        A + B
+        largest difference 0.1 dB at 100 Hz (limit 0.5 dB)
+
+      Waiting
+        C  0 days  no partner within tolerance
+
+      2026-03-03: 2 new drivers, 1 premium and 0 standard pairs, 1 waiting
+
+      """
+    write_file("fresh.csv", "serial,100,1000\nA,90.4,90.4\n")
+    expect printed("replace --failed B --remeasured fresh.csv --date 2026-03-04") == """
+      Ticket 2  PREMIUM  2026-03-04
+        A + C  (C replaces B)
+        largest difference 0.2 dB at 100 Hz (limit 0.5 dB)
+
+
+      """
+    for file in ["again.csv", "log.csv", "fresh.csv"] {
+      expect printed("pair {file} --date 2026-03-05")
+        == "2026-03-05: 0 new drivers, 0 premium and 0 standard pairs, 0 waiting\n"
+    }
+  })
+}
+
 test "the report names the withdrawn drivers that it skipped, as the file has them" with scenarios {
   with_shelf(() => {
     write_file("log.csv", "serial,100,1000\n007,60,60\nG,65,65\nH,70,70\n")
