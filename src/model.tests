@@ -175,6 +175,11 @@ fn Model.replace(edit self, failed: Int, survivor: Unit, allows_standard: Bool) 
   if was_premium and not allows_standard and distance(survivor, @units[spare]) > 2 { return false }
 
   at = @partner(failed)
+  if distance(@units[at], survivor) > 0 {
+    @retired.push(@units[at])
+    @log.push(survivor)
+  }
+
   @units[at] = survivor
   @units[failed].state = :broken
   @sell(at, spare)

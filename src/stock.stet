@@ -129,7 +129,7 @@ pub spec fn keeps_measurements(was: Map<Serial, Driver>, now: Map<Serial, Driver
 // A measurement that leaves the record is retired.
 pub spec fn retires_what_it_drops(was: Stock, now: Stock) -> Bool {
   every serial, driver in was.drivers {
-    now.drivers.has(serial) or now.is_retired(serial, driver.levels)
+    now.drivers.get(serial)?.levels == driver.levels or now.is_retired(serial, driver.levels)
   }
 }
 
