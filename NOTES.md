@@ -40,5 +40,5 @@ SPEC.md is a short brief, so these were decided here. The owner may want other a
 - `--date` can't be after today in the local time zone, or before the shelf's latest measurement or ticket.
 - A replacement may be a held driver. Its ticket has the best grade that it meets, so a standard pair can become premium.
 - If no replacement is found, nothing is recorded, and the pair stays current.
-- A survivor's fresh measurement takes the place of its old one once it has a new partner, so `pair` then refuses a file that has the old one.
+- A survivor's fresh measurement takes the place of its old one once it has a new partner. Only then is the old one retired, and only if its levels were different.
 - `replace` refuses a fresh file that gives a waiting driver other levels than are on record. It ignores new drivers in that file, and those in other pairs.

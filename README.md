@@ -38,7 +38,7 @@ The exit code is 1 if the request was refused, 2 for a wrong option or trouble w
 
 ## Giving a file again
 
-A measurement, meaning a serial with its levels, is retired when its driver is withdrawn. The shelf remembers every one, until it has no drivers and takes other frequencies. `pair` skips such a row, whatever leading zeros an all-digit serial has. If the serial isn't on record, the report begins with a line such as `Skipped as withdrawn: A, C`. A retired measurement isn't recent production, and `replace` takes no notice of it.
+A measurement, meaning a serial with its levels, is retired when its driver is withdrawn, or when a survivor's fresh one takes its place. The shelf remembers every one, until it has no drivers and takes other frequencies. `pair` skips such a row, whatever leading zeros an all-digit serial has. If the serial isn't on record, the report begins with a line such as `Skipped as withdrawn: A, C`. A retired measurement isn't recent production, and `replace` takes no notice of it.
 
 A withdrawn serial with other levels has been measured again, and joins the shelf. That's also how to undo a mistaken withdrawal.
 

@@ -75,6 +75,38 @@ test "the fresh file may have other drivers, unless it contradicts a waiting one
   expect stock.drivers["C"].levels == [90] and not stock.drivers.has("Z")
 }
 
+test "a survivor's measurement is retired each time that another takes its place" {
+  var stock = with_spares("E,90 F,88 G,86 H,90")
+  expect replaced(edit stock, Request {
+    failed: "B",
+    remeasured: batch("A,70"),
+  }) fails :nothing_fits("A")
+
+  expect replaced(edit stock, Request { failed: "B", remeasured: batch("A,90") }) == "A+E premium"
+  expect stock.retired.is_empty()
+
+  expect replaced(edit stock, Request { failed: "E", remeasured: batch("A,88") }) == "A+F premium"
+  expect replaced(edit stock, Request { failed: "F", remeasured: batch("A,86") }) == "A+G premium"
+  for level in [90, 88, 86] { expect stock.admit(batch("A,{level}"), years_later) == 0 }
+  expect stock.admit(batch("A,70"), years_later) fails :measured_differently("A", _)
+  expect stock.drivers["A"].levels == [86]
+}
+
+test "a replacement takes no notice of what's retired" {
+  var stock = with_spares("E,70 F,88")
+  stock.withdraw("E")
+  _ = stock.admit(batch("E,90"), years_later)
+  expect replaced(edit stock, Request {
+    failed: "B",
+    remeasured: batch("A,88 E,70"),
+  }) fails :measured_differently("E", _)
+
+  // A drifts, and then measures as it first did.
+  expect replaced(edit stock, Request { failed: "B", remeasured: batch("A,88") }) == "A+F premium"
+  expect replaced(edit stock, Request { failed: "F", remeasured: batch("A,90") }) == "A+E premium"
+  expect stock.drivers["A"].levels == [90]
+}
+
 test "only a driver in a current pair can be replaced" {
   var stock = with_spares("E,90 F,90")
   expect replaced(edit stock, Request { failed: "A" }) == "B+E premium"

@@ -441,7 +441,7 @@ pub fn Stock.pair(edit self, first: Serial, second: Serial, today: Date) {
 }
 
 // Ends the pair that `failed` is in, and pairs its survivor, which now measures `levels`, with a
-// driver from the shelf.
+// driver from the shelf. If the survivor had other levels, that measurement is retired.
 pub fn Stock.replace(edit self, failed: Serial, substitute: Serial, levels: Curve, today: Date) {
   require @is_waiting(substitute)
   proved require agree(levels, @drivers[substitute].levels, @policy.tolerances.standard)
@@ -479,6 +479,8 @@ pub fn Stock.replace(edit self, failed: Serial, substitute: Serial, levels: Curv
   })
 
   @drivers[failed].place = :failed
+  earlier = @drivers[survivor].levels
+  if levels != earlier { @retired.add(Measurement(survivor, earlier)) }
   @drivers[survivor].levels = levels
   @drivers[survivor].place = :paired(@tickets.size)
   @drivers[substitute].place = :paired(@tickets.size)
