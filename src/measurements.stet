@@ -71,9 +71,13 @@ pub fn without_leading_zeros(serial: Serial) -> Serial {
   if digits.is_empty() { "0" } else { digits }
 }
 
-pub proof fn only_zeros_are_ignored(a: Serial, b: Serial) {
-  claim (without_leading_zeros(a) == without_leading_zeros(b))
-    == (a == b or differ_only_in_zeros(a, b))
+pub proof fn only_zeros_are_ignored() {
+  claim every a: Serial {
+    every b: Serial {
+      (without_leading_zeros(a) == without_leading_zeros(b))
+        == (a == b or differ_only_in_zeros(a, b))
+    }
+  }
 }
 
 fn is_header(row: [Text]) -> Bool {

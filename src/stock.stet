@@ -332,8 +332,22 @@ pub fn Stock.check_day(self, today: Date) {
 pub fn Stock.check_spellings(self, batch: Batch) {
   claim succeeds == has_no_second_spelling(self, batch)
 
+  proof measurements.only_zeros_are_ignored()
   var spellings = Map.of(@drivers.keys(), serial => (without_leading_zeros(serial), serial))
   for serial, _ in batch.curves {
+    invariant every number, spelling in spellings {
+      without_leading_zeros(spelling) == number
+        and (@drivers.has(spelling) or (batch.curves.has(spelling) and not _rest.has(spelling)))
+    }
+
+    invariant every known, _ in @drivers { spellings.has(without_leading_zeros(known)) }
+    invariant every given, _ in batch.curves {
+      _rest.has(given)
+        or @drivers.has(given)
+        or (spellings.get(without_leading_zeros(given)) == given
+          and every known, _ in @drivers { not differ_only_in_zeros(given, known) })
+    }
+
     if @drivers.has(serial) { continue }
     number = without_leading_zeros(serial)
     if spellings.get(number) is some(other) { fail Refusal.second_spelling(serial, other) }
