@@ -12,7 +12,7 @@ import ./reports
 import ./shelf_file
 import ./stock {
   Days, Period, Policy, Refusal, Stock, adds_no_second_spelling, keeps_driver, keeps_pairs,
-  keeps_retired_out, retires_what_it_drops,
+  keeps_retired_out, retires_nothing_else, retires_what_it_drops,
 }
 
 // Matches loudspeaker drivers into stereo pairs.
@@ -93,6 +93,7 @@ claim before shelf_file.encode(now) {
 claim before shelf_file.encode(now) {
   last shelf_file.decode returned was
     and retires_what_it_drops(was, now)
+    and retires_nothing_else(was, now)
     and keeps_retired_out(was, now)
 }
 

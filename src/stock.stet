@@ -75,6 +75,7 @@ pub type Stock {
   // Only a withdrawal takes a driver off the record, and only a replacement measures one again.
   claim every method except [withdraw, replace] { keeps_measurements(old @drivers, @drivers) }
   claim every method { retires_what_it_drops(old self, self) }
+  claim every method { retires_nothing_else(old self, self) }
   claim every method { keeps_retired_out(old self, self) }
   // This is about each change, since an older shelf may have both 007 and 7.
   claim every method { adds_no_second_spelling(old @drivers, @drivers) }
@@ -130,6 +131,16 @@ pub spec fn keeps_measurements(was: Map<Serial, Driver>, now: Map<Serial, Driver
 pub spec fn retires_what_it_drops(was: Stock, now: Stock) -> Bool {
   every serial, driver in was.drivers {
     now.drivers.get(serial)?.levels == driver.levels or now.is_retired(serial, driver.levels)
+  }
+}
+
+// Nothing else is retired, so `pair` never skips a measurement that wasn't once on record.
+pub spec fn retires_nothing_else(was: Stock, now: Stock) -> Bool {
+  every past in now.retired {
+    was.retired.has(past) or any serial, driver in was.drivers {
+      past == Measurement(serial, driver.levels)
+        and now.drivers.get(serial)?.levels != driver.levels
+    }
   }
 }
 
