@@ -38,8 +38,7 @@ pub type Stock {
   pub readonly frequencies: List<Hertz>,
   pub readonly drivers: Map<Serial, Driver>,
   pub readonly tickets: List<Ticket>,
-  // No longer true of any driver, but still in old files.
-  pub readonly retired: Set<Measurement> = Set(),
+  pub readonly retired: Set<Measurement> = Set(),  // Withdrawn, or replaced by fresh levels.
 }
   claim every _, driver in @drivers { driver.levels.size == @frequencies.size > 0 },
     "a driver doesn't have one level for each frequency"
@@ -291,6 +290,10 @@ pub fn Stock.is_waiting(self, serial: Serial) -> Bool {
 }
 
 pub fn Stock.is_retired(self, serial: Serial, levels: Curve) -> Bool {
+  claim result == any past in @retired {
+    past.serial == without_leading_zeros(serial) and past.levels == levels
+  }
+
   @retired.has(Measurement(serial, levels))
 }
 
