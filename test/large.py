@@ -83,3 +83,9 @@ write_measurements({survivor: large.curves[spare]})
 ticket = run("replace", "--shelf", "large.json", "--failed", failed, "--remeasured", "day.csv")
 assert f"{survivor} + {spare}  ({spare} replaces {failed})" in ticket
 assert run("withdraw", "--shelf", "large.json", others[0]) == f"{others[0]} was withdrawn\n"
+
+# The whole ten years are given again, with the survivor's first row and the withdrawn driver's.
+write_measurements(large.curves)
+report = run("pair", "day.csv", "--shelf", "large.json")
+assert report.startswith(f"Skipped as withdrawn: {others[0]}\n\n")
+assert ": 0 new drivers, " in report
