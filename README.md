@@ -4,7 +4,7 @@
 
 ## Running it
 
-Build it with `stet build -o partners`. Measurements are a CSV file, with a column for each frequency in Hz and a row of levels in dB for each driver, as in [examples/](examples/monday.csv).
+Build it with `stet build -o partners`. Measurements are a CSV file, with a column for each frequency in Hz and a row of levels in dB for each driver, as in [examples/](examples/monday.csv). A file needn't end with a line break, so one that's cut off inside its last number is accepted, with 90.9 read as 90, and that driver may be ticketed by the wrong level.
 
     ./partners init --premium 0.5 --standard 1 --wait 14 --recent 28
     ./partners pair examples/monday.csv --date 2027-01-04
@@ -44,6 +44,8 @@ A withdrawn serial with other levels has been measured again, and joins the shel
 
 A spreadsheet may save 007 as 7. So `pair` and `replace` refuse a file with a serial that's all digits, isn't on record, and differs only in leading zeros from one that's on record or in the same file. A07 and A7 are different drivers, and so are 007 and 7 on an older shelf that has both.
 
+A row whose levels were rounded, or whose serial was changed in any other way, isn't recognised. So it can bring back a withdrawn driver, or put one driver on record twice. Nor does a shelf know what was withdrawn or measured again under a release that didn't retire measurements.
+
 ## How it chooses
 
 1. Each waiting driver gets a turn, the most unusual first. That's the one that could pair with the fewest drivers of the last `--recent` days, paired or not.
@@ -60,17 +62,19 @@ Proved, of the records that any command saves:
 - Every current pair is within its grade's tolerance at every measured frequency.
 - No driver is in two current pairs, or both in a pair and on the shelf.
 - A ticket is never changed or removed. Only `replace` ends a pair, and only the pair of the driver that failed.
-- A driver stays on record, with the date and the levels that it was measured with. The two exceptions are that `withdraw` forgets a waiting driver, and that `replace` may give its survivor fresh levels.
+- A driver stays on record, with the date and the levels that it was measured with. The two exceptions are that `withdraw` removes a waiting driver, and that `replace` may give its survivor fresh levels.
+- The measurement that either of those takes off the record is retired, and no other is. While the shelf keeps its frequencies it stays retired, and no driver is added by it. So a withdrawn driver never returns by a measurement that it was withdrawn with.
+- No serial is added that's all digits and differs only in leading zeros from another on record.
 - A shelf's tolerances and days never change, and nor do its frequencies while it has drivers.
 
-The first two are also checked whenever the shelf's file is read, so a file that was edited to break them is refused. Other edits to the file aren't noticed. In all of these a driver is a serial on one shelf, so nothing notices one that's entered under two serials, or on two shelves.
+The first two are also checked whenever the shelf's file is read, so a file that was edited to break them is refused. Other edits to the file aren't noticed. In all of these a driver is a serial on one shelf, so nothing notices one that's on two shelves, or is entered under two serials that differ in more than leading zeros.
 
 Proved, of `pair` and `replace`:
 
-- What `pair` saves has every driver that was read from its file, with those levels, and a new one's wait starts on that day.
+- What `pair` saves has every driver that was read from its file, with those levels, apart from retired measurements. A new driver's wait starts on that day.
 - It leaves no overdue driver waiting beside any driver that it could be paired with.
 - A replacement joins the survivor to the closest driver on the shelf, going by the survivor's fresh levels if they're given. If the fresh file has the new partner too, the pair is within tolerance by those levels. A premium pair's grade isn't lowered unless that's allowed.
-- The search always finds a driver if one on the shelf would do, unless the fresh file is refused: for other frequencies, for lacking the survivor, or for contradicting a waiting driver's record.
+- The search always finds a driver if one on the shelf would do, unless the fresh file is refused: for leading zeros, for other frequencies, for lacking the survivor, or for contradicting a waiting driver's record.
 - A dry run saves nothing. Otherwise the report isn't printed until the save has returned.
 
 The proofs start from the options, the measurements and the shelf as they were read, and stop at the records that are handed over to be saved. They don't rule out a panic. These are only tested:
@@ -78,7 +82,7 @@ The proofs start from the options, the measurements and the shelf as they were r
 - Reading the CSV, working out today's date, and passing each option on to the code that uses it.
 - That the saved file holds those records and reads back the same, as does one from the first release.
 - That a save is whole, through crashes, power cuts and simultaneous runs.
-- The text of tickets and lists.
-- The order of turns, which partner a driver takes, that its ticket has the best grade that it meets, ties, when to hold, and the reasons for waiting. They're compared with a plain model, through months with replacements and withdrawals.
+- The text of tickets, lists and refusals, with the count of new drivers and the names of those skipped.
+- The order of turns, which partner a driver takes, that its ticket has the best grade that it meets, ties, when to hold, and the reasons for waiting. They're compared with a plain model, through months with replacements, withdrawals and rows that are given again.
 
 A day of 100 drivers takes about 0.1 s, and reading and saving a history of 50,000 adds about 0.4 s. The time grows with waiting drivers times recent ones, so 20,000 in one batch take about a minute.
