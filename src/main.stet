@@ -25,6 +25,7 @@ type Command =
   | init(Init)                       // make an empty shelf
   | pair(file: cli.File?, Pair)      // add a CSV file of measurements, if any, and pair the shelf
   | replace(Replace)                 // find a new partner for the survivor of a pair
+  | orders                           // list the replacements that are on order
   | withdraw(serial: Text)           // remove a waiting driver that's damaged or was badly measured
   | waiting                          // list the drivers on the shelf
   | tickets(serial: Text?, Tickets)  // print tickets again: all of them, or one driver's
@@ -45,6 +46,7 @@ data Replace {
   failed: Text,           // the driver that no longer works
   remeasured: cli.File?,  // a CSV file with the survivor as it measures now
   allow_standard: Bool,   // let a premium pair become a standard one
+  order: Bool,            // if nothing on the shelf is close enough, have `pair` find one later
   date: Date?,            // the day of this work (default: today)
   dry_run: Bool,          // show the result, and save nothing
 }
@@ -178,7 +180,12 @@ fn replace_failed(shelf: Path, options: Replace) -> Text {
 
   shelf_file.change(shelf, options.dry_run, (edit stock) => {
     stock.check_day(today)
-    replacement.replace_driver(edit stock, request, today)
+    if not options.order {
+      replacement.replace_driver(edit stock, request, today)
+    } else if replacement.replace_or_order(edit stock, request, today) is some(number) {
+      return reports.order_line(stock, number)
+    }
+
     reports.tickets(stock, [stock.tickets.size])
   })
 }
@@ -208,6 +215,7 @@ fn run(options: Options) -> Text {
     :init(given) => init(shelf, given)
     :pair(file, given) => pair(shelf, file, given)
     :replace(given) => replace_failed(shelf, given)
+    :orders => reports.orders(shelf_file.load(shelf))
     :withdraw(serial) => withdraw(shelf, read_serial(serial))
     :waiting => reports.shelf(shelf_file.load(shelf), working_day(none))
     :tickets(serial, given) => tickets(shelf, serial, given)

@@ -446,6 +446,64 @@ test "a second spelling is refused even if its row is a retired measurement" wit
   })
 }
 
+test "an order is opened when nothing is close enough, and the pair stays current" with scenarios {
+  with_shelf(() => {
+    (options, grade) = each(
+      ("", "premium"),
+      ("--remeasured drifted.csv", "premium"),  // C would do as standard.
+      ("--allow-standard", "standard"),
+    )
+    command = "replace --failed b --order --date 2020-01-05 {options}"
+    line = "Order 1  2020-01-05  A needs a {grade} partner  (B failed)\n"
+    sold = printed("tickets")
+    expect printed("{command} --dry-run") == "DRY RUN: nothing below was saved.\n\n{line}"
+    expect printed("orders") == "0 open orders\n"
+    expect printed(command) == line
+    expect printed("orders") == "{line}1 open order\n"
+    expect printed("tickets") == sold
+  })
+}
+
+test "a standard pair's order is for a standard partner" with scenarios {
+  with_shelf(() => {
+    _ = printed("pair second.csv --date 2020-01-02")
+    expect printed("replace --failed C --order --date 2020-01-02")
+      == "Order 1  2020-01-02  D needs a standard partner  (C failed)\n"
+  })
+}
+
+test "no order is opened if the shelf can meet it, or for any other refusal" with scenarios {
+  with_shelf(() => {
+    expect_refused("replace --failed C --order", 1, "C is on the shelf, and not in a pair")
+    expect_refused(
+      "replace --failed B --remeasured second.csv --order",
+      1,
+      "the new measurements don't have the survivor, A",
+    )
+    expect printed("replace --failed B --remeasured drifted.csv --allow-standard --order")
+      .contains("  A + C  (C replaces B)\n")
+    expect printed("orders") == "0 open orders\n"
+  })
+}
+
+test "an open order stops another replacement in its pair, and work before its date"
+    with scenarios {
+  with_shelf(() => {
+    _ = printed("replace --failed B --order --date 2020-01-05")
+    serial = each("A", "B")
+    expect_refused(
+      "replace --failed {serial} {each("--order", "--remeasured drifted.csv --allow-standard")}",
+      1,
+      "{serial} is in order 1, which is still open",
+    )
+    expect_refused(
+      "pair --date 2020-01-04",
+      1,
+      "2020-01-04 is before 2020-01-05, which the shelf has work from",
+    )
+  })
+}
+
 // Each of these wants C.
 table Work    | arguments: Str {
   pair_second | "pair second.csv --date 2020-01-02"

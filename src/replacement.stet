@@ -1,10 +1,11 @@
 // Finds a new partner for the survivor of a pair in which one driver has failed.
 import time { Date }
-import ./curves { Curve }
+import ./curves { Curve, Grade }
 import ./matching { fits, is_no_closer }
 import ./measurements { Batch, Serial }
 import ./stock {
-  Refusal, Stock, Ticket, has_no_second_spelling, other_pairs_stand, records_replacement,
+  Order, OrderNumber, Refusal, Stock, Ticket, has_no_second_spelling, other_pairs_stand,
+  records_replacement,
 }
 
 pub data Request {
@@ -84,7 +85,28 @@ spec fn would_do(stock: Stock, request: Request, ticket: Ticket, spare: Serial) 
     )
 }
 
-// A customer comes before a hoped-for pair, so this may take a driver that's being held.
+// Checks the request, and says what its survivor needs.
+fn order_for(stock: Stock, request: Request, today: Date) -> Order {
+  stock.check_not_on_order(request.failed)
+  ticket = stock.current_ticket(request.failed)
+  survivor = ticket.partner_of(request.failed)
+  levels = survivor_levels(stock, survivor, request.remeasured)
+  grade: Grade = if request.allows_standard { :standard } else { ticket.grade }
+  Order { date: today, failed: request.failed, survivor, levels, grade }
+}
+
+// A customer comes before a hoped-for pair, so this may choose a driver that's being held.
+fn choose_substitute(stock: Stock, order: Order, shelf: [Serial]) -> Serial {
+  substitute = matching.closest(stock, order.levels, shelf, _ => true)
+    else fail Obstacle.nothing_fits(order.survivor)
+  grade = stock.policy.tolerances.grade(order.levels, stock.drivers[substitute].levels)
+  if order.grade is :premium and grade != :premium {
+    fail Obstacle.only_standard(order.survivor, substitute)
+  }
+
+  substitute
+}
+
 pub fn replace_driver(edit stock: Stock, request: Request, today: Date) {
   claim if fails { identical(stock, old stock) }
   claim stock.policy == old stock.policy
@@ -137,21 +159,18 @@ pub fn replace_driver(edit stock: Stock, request: Request, today: Date) {
       or stock.tickets.last()?.grade == :premium
   }
 
-  ticket = stock.current_ticket(request.failed)
-  survivor = ticket.partner_of(request.failed)
-  levels = survivor_levels(stock, survivor, request.remeasured)
-  substitute = matching.closest(stock, levels, stock.waiting(), _ => true)
-    else fail Obstacle.nothing_fits(survivor)
+  order = order_for(stock, request, today)
+  substitute = choose_substitute(stock, order, stock.waiting())
+  stock.replace(order.failed, substitute, order.levels, today)
+}
 
-  // `closest` was offered the whole shelf.
-  prove every spare, driver in stock.drivers {
-    if driver.place is :shelf { is_no_closer(stock, levels, spare, substitute) }
+// Returns the number of a new order, if nothing on the shelf is close enough.
+pub fn replace_or_order(edit stock: Stock, request: Request, today: Date) -> OrderNumber? {
+  replace_driver(edit stock, request, today) catch Obstacle(
+    :nothing_fits(_) | :only_standard(_, _)
+  ) {
+    return stock.add_order(order_for(stock, request, today))
   }
 
-  grade = stock.policy.tolerances.grade(levels, stock.drivers[substitute].levels)
-  if ticket.grade is :premium and grade != :premium and not request.allows_standard {
-    fail Obstacle.only_standard(survivor, substitute)
-  }
-
-  stock.replace(request.failed, substitute, levels, today)
+  none
 }

@@ -4,7 +4,7 @@ import unicode
 import ./curves { Decibels }
 import ./matching { WaitReason }
 import ./measurements { Batch, Serial }
-import ./stock { Policy, Stock, Ticket, TicketNumber }
+import ./stock { OrderNumber, Policy, Stock, Ticket, TicketNumber }
 
 fn decibels(amount: Decibels) -> Text { "{amount.text().without_trailing_zeros()} dB" }
 
@@ -53,6 +53,17 @@ fn ticket_text(stock: Stock, number: TicketNumber) -> Text {
 // Each ticket is followed by a blank line, to cut along.
 pub fn tickets(stock: Stock, numbers: [TicketNumber]) -> Text {
   numbers.map(number => ticket_text(stock, number) + "\n").join("")
+}
+
+pub fn order_line(stock: Stock, number: OrderNumber) -> Text {
+  order = stock.orders[number]
+  need = "{order.survivor} needs a {order.grade.name} partner"
+  "Order {number}  {order.date}  {need}  ({order.failed} failed)\n"
+}
+
+pub fn orders(stock: Stock) -> Text {
+  lines = stock.open_orders().map(number => order_line(stock, number))
+  "{lines.join("")}{lines.size.with_noun("open order", "open orders")}\n"
 }
 
 fn reason_text(reason: WaitReason) -> Text {

@@ -1,5 +1,7 @@
-// Every driver that has been measured, every ticket, and every retired measurement. Only this
-// module can change them, so the rules about pairs are stated here.
+// Every driver that has been measured, every ticket, every open order and every retired
+// measurement. Only this module can change them, so the rules about pairs are stated here.
+part orders
+
 import json { Json }
 import time { Date }
 import ./curves { Curve, Grade, Tolerances, agree }
@@ -39,6 +41,8 @@ pub type Stock {
   pub readonly drivers: Map<Serial, Driver>,
   pub readonly tickets: List<Ticket>,
   pub readonly retired: Set<Measurement> = Set(),  // Withdrawn, or replaced by fresh levels.
+  pub readonly orders: Map<OrderNumber, Order> = Map(),  // Only the open ones.
+  pub readonly orders_opened: Size = 0,  // Counts closed ones too, so that no number is reused.
 }
   claim every _, driver in @drivers { driver.levels.size == @frequencies.size > 0 },
     "a driver doesn't have one level for each frequency"
@@ -97,6 +101,7 @@ pub type Refusal =
   | not_paired(Serial)
   | not_waiting(Serial)
   | already_replaced(Serial)
+  | on_order(Serial, OrderNumber)
 
 Refusal is Shown {
   fn text(self) -> Text {
@@ -113,6 +118,7 @@ Refusal is Shown {
       :not_paired(serial) => "{serial} is on the shelf, and not in a pair"
       :not_waiting(serial) => "{serial} has been ticketed, so its record has to stay"
       :already_replaced(serial) => "{serial} has been replaced already"
+      :on_order(serial, number) => "{serial} is in order {number}, which is still open"
     }
   }
 }
@@ -332,13 +338,16 @@ pub fn Stock.waiting(self) -> List<Serial> {
   serials.sorted_by(serial => (@drivers[serial].measured, serial[..]))
 }
 
-// Refuses a day that would date a ticket before its drivers, or before an older ticket.
+// Refuses a day that would date a ticket before its drivers, its order or an older ticket.
 pub fn Stock.check_day(self, today: Date) {
   claim succeeds
     == ((every driver in @drivers.values() { driver.measured <= today })
-      and every ticket in @tickets { ticket.date <= today })
+      and (every ticket in @tickets { ticket.date <= today })
+      and every order in @orders.values() { order.date <= today })
 
-  dates = @drivers.map((_, driver) => driver.measured) + @tickets.map(ticket => ticket.date)
+  dates = @drivers.map((_, driver) => driver.measured)
+    + @tickets.map(ticket => ticket.date)
+    + @orders.map((_, order) => order.date)
   if dates.max() is some(latest) and today < latest { fail Refusal.earlier_day(today, latest) }
 }
 

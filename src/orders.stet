@@ -1,0 +1,32 @@
+// Replacements that the shelf couldn't meet when they were asked for.
+part of stock
+
+// Orders are numbered from 1, in the order that they were opened.
+pub type OrderNumber = Int where it >= 1
+
+// What the survivor of a pair needs. The pair's own records don't change until it's filled.
+pub data Order {
+  date: Date,
+  failed: Serial,
+  survivor: Serial,
+  levels: Curve,  // The survivor's, which may be fresher than its record.
+  grade: Grade,   // The lowest that will do.
+}
+
+pub fn Order.has(self, serial: Serial) -> Bool { @failed == serial or @survivor == serial }
+
+// Returns the numbers of the open orders, lowest first.
+pub fn Stock.open_orders(self) -> List<OrderNumber> { @orders.keys().sorted() }
+
+// Refuses a driver that's in an open order.
+pub fn Stock.check_not_on_order(self, serial: Serial) {
+  for number, order in @orders {
+    if order.has(serial) { fail Refusal.on_order(serial, number) }
+  }
+}
+
+pub fn Stock.add_order(edit self, order: Order) -> OrderNumber {
+  @orders_opened += 1
+  @orders[@orders_opened] = order
+  @orders_opened
+}
