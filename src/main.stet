@@ -102,7 +102,8 @@ claim before shelf_file.encode(now) {
 // Only these commands may make a shelf, remove a driver, or end a pair.
 claim never uses shelf_file.create except [init]
 claim never uses Stock.withdraw except [withdraw]
-claim never uses Stock.replace except [replace_failed]
+claim never uses Stock.replace except [replace_failed, Stock.fill]
+claim never uses Stock.fill except [pair]
 
 type BadInput { message: Text }
 
@@ -160,6 +161,7 @@ fn pair(shelf: Path, file: cli.File?, options: Pair) -> Text {
     stock.check_day(today)
     new_drivers = if batch is some(measured) { stock.admit(measured, today) } else { 0 }
     earlier_tickets = stock.tickets.size
+    replacement.fill_orders(edit stock, today)
     matching.pair_waiting(edit stock, today)
     reports.skipped(stock, batch) + reports.days_work(stock, today, new_drivers, earlier_tickets)
   })

@@ -504,6 +504,56 @@ test "an open order stops another replacement in its pair, and work before its d
   })
 }
 
+// G and H are closer to each other than either is to A.
+test "an order is filled before any pair is made, and only once" with scenarios {
+  with_shelf(() => {
+    _ = printed("replace --failed B --order --date 2020-01-02")
+    write_file("day.csv", "serial,100,1000\nG,85.4,90\nH,85.3,90\n")
+    preview = printed("pair day.csv --date 2020-01-03 --dry-run")
+    report = printed("pair day.csv --date 2020-01-03")
+    expect preview == "DRY RUN: nothing below was saved.\n\n{report}" and report == """
+      Ticket 2  PREMIUM  2020-01-03
+        A + H  (H replaces B, order 1)
+        largest difference 0.3 dB at 100 Hz (limit 0.5 dB)
+
+      Waiting
+        C  2 days  no partner within tolerance
+        G  0 days  no partner within tolerance
+
+      2020-01-03: 2 new drivers, 0 premium and 0 standard pairs, 2 waiting; orders: 1 filled, 0 open
+
+      """
+    (ticket, _) = report.cut_text("Waiting")
+    expect printed("tickets B")
+      == "Ticket 1  PREMIUM  2020-01-01\n  A + B\n  ENDED: B failed\n\n{ticket}2 tickets\n"
+    expect printed("pair day.csv").ends_with("0 premium and 0 standard pairs, 2 waiting\n")
+    expect printed("replace --failed H").contains("  A + G  (G replaces H)\n")
+    expect printed("replace --failed G --order").starts_with("Order 2  ")
+  })
+}
+
+test "a survivor's fresh row and its old one are skipped, before and after filling" with scenarios {
+  with_shelf(() => {
+    _ = printed("replace --failed B --remeasured drifted.csv --order --date 2020-01-02")
+    file = each("drifted.csv", "first.csv")
+    expect printed("pair {file} --date 2020-01-02") == """
+      Waiting
+        C  1 day  no partner within tolerance
+
+      2020-01-02: 0 new drivers, 0 premium and 0 standard pairs, 1 waiting; orders: 0 filled, 1 open
+
+      """
+    for (serial, level) in [("A", "86.4"), ("B", "86.3")] {
+      write_file("day.csv", "serial,100,1000\n{serial},{level},90\n")
+      expect_refused("pair day.csv", 1, "{serial} was measured on 2020-01-01, with other levels")
+    }
+
+    write_file("day.csv", "serial,100,1000\nG,86.2,90\n")
+    expect printed("pair day.csv").contains("order 1)\n  largest difference 0.1 dB at 100 Hz")
+    expect printed("pair {file}").starts_with("Waiting\n")
+  })
+}
+
 // Each of these wants C.
 table Work    | arguments: Str {
   pair_second | "pair second.csv --date 2020-01-02"

@@ -18,6 +18,11 @@ pub fn Order.has(self, serial: Serial) -> Bool { @failed == serial or @survivor 
 // Returns the numbers of the open orders, lowest first.
 pub fn Stock.open_orders(self) -> List<OrderNumber> { @orders.keys().sorted() }
 
+// Whether an open order has this survivor, with these levels.
+pub fn Stock.is_ordered_for(self, serial: Serial, levels: Curve) -> Bool {
+  @orders.any((_, order) => order.survivor == serial and order.levels == levels)
+}
+
 // Refuses a driver that's in an open order.
 pub fn Stock.check_not_on_order(self, serial: Serial) {
   for number, order in @orders {
@@ -29,4 +34,10 @@ pub fn Stock.add_order(edit self, order: Order) -> OrderNumber {
   @orders_opened += 1
   @orders[@orders_opened] = order
   @orders_opened
+}
+
+// Closes an order, by making the replacement that it asked for.
+pub fn Stock.fill(edit self, number: OrderNumber, substitute: Serial, today: Date) {
+  order = @orders.swap_remove(number) else panic("the caller found it open")
+  @replace(order.failed, substitute, order.levels, today, number)
 }

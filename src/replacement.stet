@@ -174,3 +174,17 @@ pub fn replace_or_order(edit stock: Stock, request: Request, today: Date) -> Ord
 
   none
 }
+
+// Gives each open order its turn at the shelf, lowest number first.
+pub fn fill_orders(edit stock: Stock, today: Date) {
+  if stock.orders.is_empty() { return }
+
+  shelf = stock.waiting()
+  for number in stock.open_orders() {
+    substitute = choose_substitute(stock, stock.orders[number], shelf) catch Obstacle(_) {
+      continue
+    }
+
+    stock.fill(number, substitute, today)
+  }
+}

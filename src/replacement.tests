@@ -114,3 +114,44 @@ test "only a driver in a current pair can be replaced" {
   expect replaced(edit stock, Request { failed: "F" }) fails :not_paired("F")
   expect replaced(edit stock, Request { failed: "Z" }) fails :unknown_driver("Z")
 }
+
+// Adds drivers, and returns the orders that they fill, such as "1: A+E premium".
+fn filled_by(edit stock: Stock, drivers: Str) -> List<Text> {
+  _ = stock.admit(batch(drivers), years_later)
+  earlier = stock.tickets.size
+  fill_orders(edit stock, years_later)
+  stock.tickets[earlier..].map(ticket => {
+    "{ticket.order else panic("it fills one")}: {ticket.first}+{ticket.second} {ticket.grade.name}"
+  })
+}
+
+test "the lower order chooses first, even if the other is closer or needs a better grade" {
+  var stock = with_spares("")
+  expect replace_or_order(edit stock, Request { failed: "C" }, years_later) == 1
+  expect replace_or_order(edit stock, Request { failed: "B" }, years_later) == 2
+  expect filled_by(edit stock, "E,90 F,89.4") == ["1: D+E standard"]
+  expect stock.open_orders() == [2] and stock.waiting() == ["F"]
+}
+
+test "an order that nothing suits delays no other" {
+  var stock = with_spares("")
+  expect replace_or_order(edit stock, Request { failed: "B" }, years_later) == 1
+  expect replace_or_order(edit stock, Request { failed: "D" }, years_later) == 2
+  expect filled_by(edit stock, "E,89.499999") == ["2: C+E standard"]
+  expect filled_by(edit stock, "F,89.5") == ["1: A+F premium"]
+}
+
+test "a standard order gets the best grade that its driver meets" {
+  var stock = with_spares("")
+  _ = replace_or_order(edit stock, Request { failed: "B", allows_standard: true }, years_later)
+  expect filled_by(edit stock, "E,90.9 F,90.1") == ["1: A+F premium"]
+}
+
+test "an order's fresh levels only go on record once it's filled" {
+  var stock = with_spares("")
+  sold = stock.drivers
+  _ = replace_or_order(edit stock, Request { failed: "B", remeasured: batch("A,80") }, years_later)
+  expect stock.drivers == sold and stock.retired.is_empty()
+  expect filled_by(edit stock, "E,90 F,80") == ["1: A+F premium"]
+  expect stock.drivers["A"].levels == [80] and stock.is_retired("A", [90])
+}

@@ -28,6 +28,12 @@ fn largest_difference(stock: Stock, ticket: Ticket) -> Text {
   "largest difference {decibels(differences[worst])} at {hertz} Hz (limit {decibels(limit)})"
 }
 
+fn replacement_note(ticket: Ticket) -> Text {
+  failed = ticket.replaces else return ""
+  order = if ticket.order is some(number) { ", order {number}" } else { "" }
+  "  ({ticket.second} replaces {failed}{order})"
+}
+
 fn ticket_text(stock: Stock, number: TicketNumber) -> Text {
   ticket = stock.tickets[number - 1]
   drivers = [ticket.first, ticket.second]
@@ -40,11 +46,9 @@ fn ticket_text(stock: Stock, number: TicketNumber) -> Text {
     "ENDED: {failed.join(" and ")} failed"
   }
 
-  note = if ticket.replaces is some(serial) { "  ({ticket.second} replaces {serial})" } else { "" }
-
   """
     Ticket {number}  {ticket.grade.name.upper_ascii()}  {ticket.date}
-      {drivers.join(" + ")}{note}
+      {drivers.join(" + ")}{replacement_note(ticket)}
       {status}
 
     """
@@ -104,9 +108,16 @@ pub fn days_work(stock: Stock, today: Date, new_drivers: Int, earlier_tickets: S
     report += "Waiting\n{unicode.format_table(rows, [])}\n"
   }
 
-  premium = written.count(ticket => ticket.grade is :premium)
+  filled = written.count(ticket => ticket.order is not none)
+  premium = written.count(ticket => ticket.order is none and ticket.grade is :premium)
+  standard = written.size - filled - premium
   report += "{today}: {new_drivers.with_noun("new driver", "new drivers")}, "
-  report + "{premium} premium and {written.size - premium} standard pairs, {reasons.size} waiting\n"
+  report += "{premium} premium and {standard} standard pairs, {reasons.size} waiting"
+  if filled > 0 or not stock.orders.is_empty() {
+    report += "; orders: {filled} filled, {stock.orders.size} open"
+  }
+
+  report + "\n"
 }
 
 pub fn shelf(stock: Stock, today: Date) -> Text {

@@ -29,7 +29,8 @@ pub data Ticket {
   grade: Grade,
   first: Serial,
   second: Serial,
-  replaces: Serial? = none,  // The failed driver that `second` takes over from.
+  replaces: Serial? = none,    // The failed driver that `second` takes over from.
+  order: OrderNumber? = none,  // The order that it fills.
 }
 
 // What's compared to recognise a row. A serial that's all digits has no leading zeros here.
@@ -379,8 +380,8 @@ pub fn Stock.check_spellings(self, batch: Batch) {
 }
 
 // Puts a batch on the shelf, and returns how many of its drivers are new. One that's known already
-// with the same levels is skipped, and so is a retired measurement, so that it's safe to give a
-// file twice.
+// with the same levels is skipped, and so is a retired measurement or an open order's, so that it's
+// safe to give a file twice.
 pub fn Stock.admit(edit self, batch: Batch, today: Date) -> Int {
   claim if fails { identical(self, old self) }
   claim every serial, driver in old @drivers { @drivers.get(serial) == driver }
@@ -415,7 +416,8 @@ pub fn Stock.admit(edit self, batch: Batch, today: Date) -> Int {
   for serial, levels in batch.curves {
     if @drivers.get(serial) is some(known)
         and known.levels != levels
-        and not @is_retired(serial, levels) {
+        and not @is_retired(serial, levels)
+        and not @is_ordered_for(serial, levels) {
       fail Refusal.measured_differently(serial, known.measured)
     }
   }
@@ -479,7 +481,14 @@ pub fn Stock.pair(edit self, first: Serial, second: Serial, today: Date) {
 
 // Ends the pair that `failed` is in, and pairs its survivor, which now measures `levels`, with a
 // driver from the shelf. If the survivor had other levels, that measurement is retired.
-pub fn Stock.replace(edit self, failed: Serial, substitute: Serial, levels: Curve, today: Date) {
+pub fn Stock.replace(
+  edit self,
+  failed: Serial,
+  substitute: Serial,
+  levels: Curve,
+  today: Date,
+  order: OrderNumber? = none,
+) {
   require @is_waiting(substitute)
   proved require agree(levels, @drivers[substitute].levels, @policy.tolerances.standard)
   claim succeeds == ((old @drivers).get(failed)?.place is some(:paired(_)))
@@ -513,6 +522,7 @@ pub fn Stock.replace(edit self, failed: Serial, substitute: Serial, levels: Curv
     first: survivor,
     second: substitute,
     replaces: failed,
+    order,
   })
 
   @drivers[failed].place = :failed
