@@ -25,7 +25,7 @@ type Command =
   | init(Init)                       // make an empty shelf
   | pair(file: cli.File?, Pair)      // add a CSV file of measurements, if any, and pair the shelf
   | replace(Replace)                 // find a new partner for the survivor of a pair
-  | orders                           // list the replacements that are on order
+  | orders(Orders)                   // list the replacements that are on order, or cancel one
   | withdraw(serial: Text)           // remove a waiting driver that's damaged or was badly measured
   | waiting                          // list the drivers on the shelf
   | tickets(serial: Text?, Tickets)  // print tickets again: all of them, or one driver's
@@ -51,6 +51,10 @@ data Replace {
   dry_run: Bool,          // show the result, and save nothing
 }
 
+data Orders {
+  cancel: Int?,  // close this order without filling it
+}
+
 data Tickets {
   date: Date?,  // only this day's
 }
@@ -66,6 +70,7 @@ Init is cli.Cli {
 
 Pair is cli.Cli { date as "--date YYYY-MM-DD" }
 Replace is cli.Cli { failed as "--failed SERIAL", date as "--date YYYY-MM-DD" }
+Orders is cli.Cli { cancel as "--cancel NUMBER" }
 Tickets is cli.Cli { date as "--date YYYY-MM-DD" }
 
 // Nothing else writes to the shelf, so every save is of a Stock, and is whole or not at all.
@@ -99,11 +104,12 @@ claim before shelf_file.encode(now) {
     and keeps_retired_out(was, now)
 }
 
-// Only these commands may make a shelf, remove a driver, or end a pair.
+// Only these commands may make a shelf, remove a driver, end a pair, or close an order.
 claim never uses shelf_file.create except [init]
 claim never uses Stock.withdraw except [withdraw]
 claim never uses Stock.replace except [replace_failed, Stock.fill]
 claim never uses Stock.fill except [pair]
+claim never uses Stock.cancel except [orders]
 
 type BadInput { message: Text }
 
@@ -192,6 +198,14 @@ fn replace_failed(shelf: Path, options: Replace) -> Text {
   })
 }
 
+fn orders(shelf: Path, options: Orders) -> Text {
+  number = options.cancel else return reports.orders(shelf_file.load(shelf))
+  shelf_file.change(shelf, is_dry_run: false, (edit stock) => {
+    stock.cancel(number)
+    "Order {number} was cancelled\n"
+  })
+}
+
 fn withdraw(shelf: Path, serial: Serial) -> Text {
   shelf_file.change(shelf, is_dry_run: false, (edit stock) => {
     stock.withdraw(serial)
@@ -217,7 +231,7 @@ fn run(options: Options) -> Text {
     :init(given) => init(shelf, given)
     :pair(file, given) => pair(shelf, file, given)
     :replace(given) => replace_failed(shelf, given)
-    :orders => reports.orders(shelf_file.load(shelf))
+    :orders(given) => orders(shelf, given)
     :withdraw(serial) => withdraw(shelf, read_serial(serial))
     :waiting => reports.shelf(shelf_file.load(shelf), working_day(none))
     :tickets(serial, given) => tickets(shelf, serial, given)

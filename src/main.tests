@@ -554,6 +554,25 @@ test "a survivor's fresh row and its old one are skipped, before and after filli
   })
 }
 
+test "a cancelled order is never filled, and its number isn't used again" with scenarios {
+  with_shelf(() => {
+    _ = printed("replace --failed B --order --date 2020-01-09")
+    for number in [-1, 0, 2] {
+      expect_refused("orders --cancel {number}", 1, "order {number} isn't open")
+    }
+
+    expect printed("orders --cancel 1") == "Order 1 was cancelled\n"
+    expect_refused("orders --cancel 1", 1, "order 1 isn't open")
+
+    // E would have suited it, and the order's date no longer counts.
+    expect printed("pair second.csv --date 2020-01-02").ends_with(" pairs, 1 waiting\n")
+    expect printed("replace --failed B --remeasured drifted.csv --order").starts_with("Order 2  ")
+    write_file("day.csv", "serial,100,1000\nG,86.2,90\n")
+    expect printed("pair day.csv").contains("(G replaces B, order 2)")
+    expect_refused("orders --cancel 2", 1, "order 2 isn't open")
+  })
+}
+
 // Each of these wants C.
 table Work    | arguments: Str {
   pair_second | "pair second.csv --date 2020-01-02"

@@ -41,3 +41,12 @@ pub fn Stock.fill(edit self, number: OrderNumber, substitute: Serial, today: Dat
   order = @orders.swap_remove(number) else panic("the caller found it open")
   @replace(order.failed, substitute, order.levels, today, number)
 }
+
+// Closes an order without filling it, and retires its measurement unless that's on record.
+pub fn Stock.cancel(edit self, asked: Int) {
+  number = OrderNumber.of(asked) else fail Refusal.not_open(asked)
+  order = @orders.swap_remove(number) else fail Refusal.not_open(asked)
+  if @drivers[order.survivor].levels != order.levels {
+    @retired.add(Measurement(order.survivor, order.levels))
+  }
+}

@@ -155,3 +155,23 @@ test "an order's fresh levels only go on record once it's filled" {
   expect filled_by(edit stock, "E,90 F,80") == ["1: A+F premium"]
   expect stock.drivers["A"].levels == [80] and stock.is_retired("A", [90])
 }
+
+test "cancelling an order retires its measurement, unless that's on record" {
+  var stock = with_spares("")
+  sold = stock.drivers
+  _ = replace_or_order(edit stock, Request { failed: "B", remeasured: batch("A,90") }, years_later)
+  _ = replace_or_order(edit stock, Request { failed: "D", remeasured: batch("C,80") }, years_later)
+  stock.cancel(1)
+  expect stock.retired.is_empty() and stock.open_orders() == [2]
+  stock.cancel(2)
+  expect stock.retired.size == 1 and stock.is_retired("C", [80])
+  expect stock.admit(batch("C,80"), years_later) == 0 and stock.drivers == sold
+}
+
+test "orders keep their turns when an earlier one is cancelled" {
+  var stock = stock_of("A,90 B,90 C,90 D,90 E,90 F,90")
+  matching.pair_waiting(edit stock, day(1))
+  for failed in ["B", "D", "F"] { _ = replace_or_order(edit stock, Request { failed }, day(1)) }
+  stock.cancel(1)
+  expect filled_by(edit stock, "G,90") == ["2: C+G premium"]
+}

@@ -41,7 +41,7 @@ pub type Stock {
   pub readonly frequencies: List<Hertz>,
   pub readonly drivers: Map<Serial, Driver>,
   pub readonly tickets: List<Ticket>,
-  pub readonly retired: Set<Measurement> = Set(),  // Withdrawn, or replaced by fresh levels.
+  pub readonly retired: Set<Measurement> = Set(),  // Withdrawn, superseded or cancelled.
   pub readonly orders: Map<OrderNumber, Order> = Map(),  // Only the open ones.
   pub readonly orders_opened: Size = 0,  // Counts closed ones too, so that no number is reused.
 }
@@ -103,6 +103,7 @@ pub type Refusal =
   | not_waiting(Serial)
   | already_replaced(Serial)
   | on_order(Serial, OrderNumber)
+  | not_open(Int)
 
 Refusal is Shown {
   fn text(self) -> Text {
@@ -120,6 +121,7 @@ Refusal is Shown {
       :not_waiting(serial) => "{serial} has been ticketed, so its record has to stay"
       :already_replaced(serial) => "{serial} has been replaced already"
       :on_order(serial, number) => "{serial} is in order {number}, which is still open"
+      :not_open(number) => "order {number} isn't open"
     }
   }
 }
