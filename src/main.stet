@@ -44,12 +44,13 @@ data Pair {
 
 data Replace {
   failed: Text,           // the driver that no longer works
+  survivor: Text?,        // its partner, if the pair has no record
   remeasured: cli.File?,  // a CSV file with the survivor as it measures now
   allow_standard: Bool,   // let a premium pair become a standard one
   order: Bool,            // if nothing on the shelf is close enough, have `pair` find one later
   date: Date?,            // the day of this work (default: today)
   dry_run: Bool,          // show the result, and save nothing
-}
+} where survivor is none or remeasured is not none, "--survivor needs --remeasured"
 
 data Orders {
   cancel: Int?,  // close this order without filling it
@@ -69,7 +70,11 @@ Init is cli.Cli {
 }
 
 Pair is cli.Cli { date as "--date YYYY-MM-DD" }
-Replace is cli.Cli { failed as "--failed SERIAL", date as "--date YYYY-MM-DD" }
+
+Replace is cli.Cli {
+  failed as "--failed SERIAL", survivor as "--survivor SERIAL", date as "--date YYYY-MM-DD"
+}
+
 Orders is cli.Cli { cancel as "--cancel NUMBER" }
 Tickets is cli.Cli { date as "--date YYYY-MM-DD" }
 
@@ -181,6 +186,7 @@ fn replace_failed(shelf: Path, options: Replace) -> Text {
 
   today = working_day(options.date)
   request = replacement.Request {
+    survivor: options.survivor.map(typed => read_serial(typed)),
     failed: read_serial(options.failed),
     remeasured: read_batch(options.remeasured),
     allows_standard: options.allow_standard,

@@ -573,6 +573,68 @@ test "a cancelled order is never filled, and its number isn't used again" with s
   })
 }
 
+const unrecorded = "replace --failed X --survivor Y --remeasured old.csv"
+
+test "a pair with no record is repaired as a premium one, and then has a record" with scenarios {
+  with_shelf(() => {
+    expect_refused(
+      "replace --failed X --survivor Y",
+      2,
+      "--survivor needs --remeasured (see --help)",
+    )
+    write_file("old.csv", "serial,100,1000\nY,87.6,90\n")
+    expect_refused(unrecorded, 1, "Y has no premium match: --allow-standard would pair it with C")
+    ticket = printed("{unrecorded} --allow-standard --date 2020-01-02")
+    expect ticket == """
+      Ticket 2  STANDARD  2020-01-02
+        Y + C  (C replaces X)
+        largest difference 0.6 dB at 100 Hz (limit 1 dB)
+
+
+      """
+    expect printed("tickets {each("X", "Y")}") == "{ticket}1 ticket\n"
+    expect_refused(unrecorded, 1, "X is on record, and --survivor is only for a pair that isn't")
+    expect_refused("replace --failed X", 1, "X has been replaced already")
+
+    write_file("day.csv", "serial,100,1000\nX,87.6,90\n")
+    expect_refused("pair day.csv", 1, "X is on record as a driver that failed")
+    write_file("day.csv", "serial,100,1000\nY,87.6,90\nG,87.3,90\n")
+    expect printed("pair day.csv").contains(": 1 new driver,")
+    (failed, survivor) = each(("C", "Y"), ("Y", "C"))
+    expect printed("replace --failed {failed}").contains("{survivor} + G  (G replaces {failed})")
+  })
+}
+
+test "a pair with no record is on record while it has an order" with scenarios {
+  with_shelf(() => {
+    write_file("old.csv", "serial,100,1000\nY,70,70\n")
+    _ = printed("{unrecorded} --order")
+    for serial in ["X", "Y"] {
+      expect printed("tickets {serial}") == "0 tickets\n"
+      expect_refused("withdraw {serial}", 1, "{serial} is only on record for an open order")
+      for names in [serial, "{serial} --survivor Z", "C --survivor {serial}"] {
+        expect_refused(
+          "replace --failed {names} --remeasured old.csv --order",
+          1,
+          "{serial} is in order 1, which is still open",
+        )
+      }
+    }
+
+    expect printed("pair old.csv").starts_with("Waiting\n")
+    write_file("day.csv", "serial,100,1000\nX,70,70\nY,70,70\n")
+    expect_refused("pair day.csv", 1, "X is on record as a driver that failed")
+
+    _ = printed("orders --cancel 1")
+    for serial in ["X", "Y"] {
+      expect_refused("tickets {serial}", 1, "there's no record of {serial}")
+    }
+
+    report = printed("pair day.csv")
+    expect report.starts_with("Skipped as withdrawn: Y\n") and report.contains(": 1 new driver,")
+  })
+}
+
 // Each of these wants C.
 table Work    | arguments: Str {
   pair_second | "pair second.csv --date 2020-01-02"

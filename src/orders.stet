@@ -13,6 +13,19 @@ pub data Order {
   grade: Grade,   // The lowest that will do.
 }
 
+// A pair that had no record has just what its order says, so cancelling that loses nothing else.
+spec fn is_for_current_pair(order: Order, drivers: Map<Serial, Driver>) -> Bool {
+  order.failed != order.survivor
+    and drivers.get(order.failed) is some(failed)
+    and drivers.get(order.survivor) is some(survivor)
+    and match survivor.place {
+      :paired(_) => failed.place == survivor.place
+      :unticketed(partner) =>
+        partner == order.failed and failed.levels.is_empty() and survivor.levels == order.levels
+      :shelf | :failed => false
+    }
+}
+
 pub fn Order.has(self, serial: Serial) -> Bool { @failed == serial or @survivor == serial }
 
 // Returns the numbers of the open orders, lowest first.
@@ -42,11 +55,17 @@ pub fn Stock.fill(edit self, number: OrderNumber, substitute: Serial, today: Dat
   @replace(order.failed, substitute, order.levels, today, number)
 }
 
-// Closes an order without filling it, and retires its measurement unless that's on record.
+// Closes an order without filling it, and retires its measurement unless that stays on record. A
+// pair that had no record has none again.
 pub fn Stock.cancel(edit self, asked: Int) {
   number = OrderNumber.of(asked) else fail Refusal.not_open(asked)
   order = @orders.swap_remove(number) else fail Refusal.not_open(asked)
-  if @drivers[order.survivor].levels != order.levels {
+  if @drivers[order.survivor].place is :unticketed(_) {
+    _ = @drivers.swap_remove(order.failed)
+    _ = @drivers.swap_remove(order.survivor)
+  }
+
+  if @drivers.get(order.survivor)?.levels != order.levels {
     @retired.add(Measurement(order.survivor, order.levels))
   }
 }

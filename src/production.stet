@@ -17,6 +17,7 @@ pub fn Recent.new(stock: Stock, today: Date) -> Recent {
   // A new shelf has fewer days behind it than the policy asks for.
   var drivers = List<(Serial, Curve)>(), days_on_record = 1
   for serial, driver in stock.drivers {
+    if not driver.is_production { continue }
     age = time.days_between(driver.measured, today)
     days_on_record = max(days_on_record, age + 1)
     if age < stock.policy.recent_days { drivers.push((serial, driver.levels)) }

@@ -10,9 +10,10 @@ import ./stock {
 
 pub data Request {
   failed: Serial,
+  survivor: Serial? = none,   // Only for a pair that has no record.
   remeasured: Batch? = none,  // Has the survivor as it measures now, since drivers drift with age.
   allows_standard: Bool = false,
-}
+} where survivor is none or remeasured is not none
 
 pub type Obstacle =
   | survivor_not_measured(Serial)
@@ -30,11 +31,11 @@ Obstacle is Shown {
   }
 }
 
-// The file has the shelf's frequencies and spellings, and any waiting driver in it measures as it's
-// on record.
+// The file has the frequencies and spellings of any drivers on record, and any waiting driver in it
+// measures as it's on record.
 spec fn agrees_with_shelf(stock: Stock, batch: Batch) -> Bool {
   has_no_second_spelling(stock, batch)
-    and batch.frequencies == stock.frequencies
+    and (stock.drivers.is_empty() or batch.frequencies == stock.frequencies)
     and every serial, levels in batch.curves {
       if stock.drivers.get(serial) is some(known) and known.place is :shelf {
         known.levels == levels
@@ -47,7 +48,10 @@ fn check_against_shelf(stock: Stock, batch: Batch) {
   claim succeeds == agrees_with_shelf(stock, batch)
 
   stock.check_spellings(batch)
-  if batch.frequencies != stock.frequencies { fail Refusal.other_frequencies(stock.frequencies) }
+  if not stock.drivers.is_empty() and batch.frequencies != stock.frequencies {
+    fail Refusal.other_frequencies(stock.frequencies)
+  }
+
   for serial, levels in batch.curves {
     if stock.drivers.get(serial) is some(known)
         and known.place is :shelf
@@ -85,13 +89,23 @@ spec fn would_do(stock: Stock, request: Request, ticket: Ticket, spare: Serial) 
     )
 }
 
-// Checks the request, and says what its survivor needs.
-fn order_for(stock: Stock, request: Request, today: Date) -> Order {
+// Returns the survivor, and the grade of its pair. One with no record counts as premium.
+fn broken_pair(stock: Stock, request: Request) -> (Serial, Grade) {
+  if request.survivor is some(survivor) {
+    stock.check_unrecorded(request.failed, survivor)
+    return (survivor, :premium)
+  }
+
   stock.check_not_on_order(request.failed)
   ticket = stock.current_ticket(request.failed)
-  survivor = ticket.partner_of(request.failed)
+  (ticket.partner_of(request.failed), ticket.grade)
+}
+
+// Checks the request, and says what its survivor needs.
+fn order_for(stock: Stock, request: Request, today: Date) -> Order {
+  (survivor, sold_grade) = broken_pair(stock, request)
   levels = survivor_levels(stock, survivor, request.remeasured)
-  grade: Grade = if request.allows_standard { :standard } else { ticket.grade }
+  grade: Grade = if request.allows_standard { :standard } else { sold_grade }
   Order { date: today, failed: request.failed, survivor, levels, grade }
 }
 
@@ -105,6 +119,12 @@ fn choose_substitute(stock: Stock, order: Order, shelf: [Serial]) -> Serial {
   }
 
   substitute
+}
+
+fn record_if_new(edit stock: Stock, request: Request, today: Date) {
+  if request.survivor is some(survivor) and request.remeasured is some(batch) {
+    stock.record_pair(request.failed, survivor, batch, today)
+  }
 }
 
 pub fn replace_driver(edit stock: Stock, request: Request, today: Date) {
@@ -161,6 +181,7 @@ pub fn replace_driver(edit stock: Stock, request: Request, today: Date) {
 
   order = order_for(stock, request, today)
   substitute = choose_substitute(stock, order, stock.waiting())
+  record_if_new(edit stock, request, today)
   stock.replace(order.failed, substitute, order.levels, today)
 }
 
@@ -169,7 +190,9 @@ pub fn replace_or_order(edit stock: Stock, request: Request, today: Date) -> Ord
   replace_driver(edit stock, request, today) catch Obstacle(
     :nothing_fits(_) | :only_standard(_, _)
   ) {
-    return stock.add_order(order_for(stock, request, today))
+    order = order_for(stock, request, today)
+    record_if_new(edit stock, request, today)
+    return stock.add_order(order)
   }
 
   none

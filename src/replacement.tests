@@ -175,3 +175,64 @@ test "orders keep their turns when an earlier one is cancelled" {
   stock.cancel(1)
   expect filled_by(edit stock, "G,90") == ["2: C+G premium"]
 }
+
+fn unrecorded(failed: Serial, survivor: Serial, rows: Str) -> Request {
+  Request { failed, survivor, remeasured: batch(rows) }
+}
+
+test "a pair with no record needs two new serials, whatever their leading zeros" {
+  var stock = with_spares("007,70 8,80")
+  for (failed, survivor) in [("7", "Y"), ("X", "08"), ("A", "Y"), ("X", "8"), ("A", "B")] {
+    request = unrecorded(Serial(failed), Serial(survivor), "{survivor},80")
+    expect replaced(edit stock, request) fails :on_record(_)
+  }
+
+  expect replaced(edit stock, unrecorded("Y", "Y", "Y,80")) fails :same_driver(_, _)
+  expect replaced(edit stock, unrecorded("09", "9", "9,80")) fails :same_driver(_, _)
+  expect replaced(edit stock, unrecorded("09", "A09", "A09,80")) == "A09+8 premium"
+  expect stock.admit(batch("9,80"), years_later) fails :second_spelling("9", "09")
+}
+
+test "the file for a pair with no record is checked like any other" {
+  var stock = with_spares("007,80")
+  expect replaced(edit stock, unrecorded("X", "Y", "X,80")) fails :survivor_not_measured("Y")
+  expect replaced(edit stock, unrecorded("X", "Y", "Y,80 7,80")) fails :second_spelling(_, _)
+  expect replaced(edit stock, unrecorded("X", "Y", "Y,80 007,81")) fails :measured_differently(_, _)
+  elsewhere = Request {
+    failed: "X",
+    survivor: "Y",
+    remeasured: measurements.parse("serial,9\nY,80"),
+  }
+
+  expect replaced(edit stock, elsewhere) fails :other_frequencies(_)
+  expect replaced(edit stock, unrecorded("X", "Y", "X,1 Y,80 Z,80")) == "Y+007 premium"
+  expect stock.drivers["X"].levels.is_empty() and not stock.drivers.has("Z")
+}
+
+test "a pair with no record may have serials whose measurements are retired" {
+  var stock = with_spares("X,70 Y,80 E,80")
+  stock.withdraw("X")
+  stock.withdraw("Y")
+  expect replaced(edit stock, unrecorded("X", "Y", "Y,80")) == "Y+E premium"
+  expect stock.admit(batch("X,70 Y,80"), years_later) == 0
+  expect stock.admit(batch("X,71"), years_later) fails :never_measured("X")
+}
+
+test "an order sets the frequencies of a shelf with no drivers, for as long as it has any" {
+  var stock = stock_of("A,90")
+  stock.withdraw("A")
+  hertz = each(1000, 999)
+  remeasured = measurements.parse("serial,{hertz}\nY,80")
+  request = Request { failed: "X", survivor: "Y", remeasured }
+  expect replaced(edit stock, request) fails :nothing_fits("Y")
+  expect stock.frequencies == [1000]
+
+  expect replace_or_order(edit stock, request, years_later) == 1
+  expect stock.frequencies == remeasured.frequencies
+  expect stock.is_retired("A", [90]) == (hertz == 1000)
+
+  other = measurements.parse("serial,20,50\nE,80,80")
+  expect stock.admit(other, years_later) fails :other_frequencies(_)
+  stock.cancel(1)
+  expect stock.admit(other, years_later) == 1
+}

@@ -1,6 +1,8 @@
 import ./curves { Tolerances }
+import ./replacement { Request }
 import ./samples { day }
 import ./stock { Driver, Ticket }
+import ./measurements
 
 // A shelf as the first release saved it. Replacements are asked for years later, so this text must
 // never be edited to suit a new layout.
@@ -52,6 +54,51 @@ test "a shelf that breaks a rule is refused, with that rule" {
   )
 
   _ = decode(first_release.replace(was, now)) catch e {
+    expect "{e}".contains(reason)
+    return
+  }
+
+  panic("it was accepted")
+}
+
+// A shelf as the last release before orders saved it. This must never be edited either.
+const before_orders = concat([
+  `{"policy":{"tolerances":{"premium":0.500000,"standard":1.000000},"wait_days":14,"recent_days":28},`,
+  `"frequencies":[100.000000],"drivers":{`,
+  `"A":{"measured":"2020-01-01","levels":[80.200000],"place":{"paired":2}},`,
+  `"B":{"measured":"2020-01-01","levels":[90.100000],"place":"failed"},`,
+  `"C":{"measured":"2020-01-01","levels":[80.000000],"place":{"paired":2}}},"tickets":[`,
+  `{"date":"2020-01-01","grade":"premium","first":"A","second":"B"},`,
+  `{"date":"2020-01-02","grade":"premium","first":"A","second":"C","replaces":"B"}],`,
+  `"retired":[{"serial":"7","levels":[70.000000]},{"serial":"A","levels":[90.000000]}]}`,
+])
+
+test "a shelf from before orders has none, and all of its drivers are production" {
+  stock = decode(before_orders)
+  expect stock.orders.is_empty() and stock.orders_opened == 0
+  expect stock.drivers.count((_, driver) => driver.is_production) == 3
+  expect stock.tickets.map(ticket => ticket.order) == [none, none]
+  expect stock.is_retired("007", [70]) and stock.is_retired("A", [90])
+  expect decode(encode(stock)) == stock
+}
+
+test "a shelf with an order that breaks a rule is refused, with that rule" {
+  var stock = decode(before_orders)
+  remeasured = measurements.parse("serial,100\nY,60")
+  for request in [Request { failed: "C" }, Request { failed: "X", survivor: "Y", remeasured }] {
+    _ = replacement.replace_or_order(edit stock, request, day(3))
+  }
+
+  expect decode(encode(stock)) == stock
+  (was, now, reason) = each(
+    (`"orders_opened":2`, `"orders_opened":1`, "an order has the wrong number"),
+    (`80.200000],"grade"`, `],"grade"`, "doesn't have one level for each frequency"),
+    (`"failed":"C"`, `"failed":"B"`, "an order's drivers aren't recorded as a pair"),
+    (`"failed":"X","survivor":"Y"`, `"failed":"A","survivor":"C"`, "in two open orders"),
+    (`{"unticketed":"X"}`, `"shelf"`, "a driver from a pair with no record is out of its place"),
+  )
+
+  _ = decode(encode(stock).replace(was, now)) catch e {
     expect "{e}".contains(reason)
     return
   }

@@ -19,9 +19,15 @@ pub data Policy {
 // Tickets are numbered from 1, in the order that they were written.
 pub type TicketNumber = Int where it >= 1
 
-pub type Place = shelf | paired(TicketNumber) | failed
+pub type Place =
+  | shelf
+  | paired(TicketNumber)
+  | unticketed(partner: Serial)  // In a pair that had no record, until it's repaired.
+  | failed
 
-pub data Driver { measured: Date, levels: Curve, place: Place }
+// The drivers of a pair that had no record aren't production. They're dated the day that they came
+// on record, and the failed one has no levels.
+pub data Driver { measured: Date, levels: Curve, place: Place, is_production: Bool = true }
 
 // A ticket is current until one of its drivers fails.
 pub data Ticket {
@@ -45,7 +51,13 @@ pub type Stock {
   pub readonly orders: Map<OrderNumber, Order> = Map(),  // Only the open ones.
   pub readonly orders_opened: Size = 0,  // Counts closed ones too, so that no number is reused.
 }
-  claim every _, driver in @drivers { driver.levels.size == @frequencies.size > 0 },
+  claim every _, driver in @drivers {
+    @frequencies.size > 0
+      and (driver.levels.size == @frequencies.size
+        or (driver.levels.is_empty()
+          and not driver.is_production
+          and driver.place is :unticketed(_) | :failed))
+  },
     "a driver doesn't have one level for each frequency"
   claim every ticket in @tickets {
     has_ended(ticket, @drivers) or meets_grade(ticket, @drivers, @policy.tolerances)
@@ -68,6 +80,28 @@ pub type Stock {
     }
   },
     "a driver isn't on the ticket that it names"
+  claim every serial, driver in @drivers {
+    (driver.is_production or driver.place is not :shelf)
+      and if driver.place is :unticketed(partner) {
+        partner != serial
+          and @drivers.get(partner)?.place is some(:unticketed(back))
+          and back == serial
+      }
+  },
+    "a driver from a pair with no record is out of its place"
+  claim every number, order in @orders {
+    number <= @orders_opened and order.levels.size == @frequencies.size
+  },
+    "an order has the wrong number, or doesn't have one level for each frequency"
+  claim every _, order in @orders { is_for_current_pair(order, @drivers) },
+    "an order's drivers aren't recorded as a pair"
+  // allow(slow-guard): Each open order is a customer who's waiting, so there are few.
+  claim every i, one in @orders {
+    every j, other in @orders {
+      i == j or not (other.has(one.failed) or other.has(one.survivor))
+    }
+  },
+    "a driver is in two open orders"
   // The tolerances that a pair was sold under never move, and nor do the days that a driver waits.
   claim every method { @policy == old @policy }
   // A level on record never comes to stand for another frequency.
@@ -96,12 +130,16 @@ pub Stock is Json { is_saved = true }
 pub type Refusal =
   | other_frequencies(expected: List<Hertz>)
   | measured_differently(Serial, Date)
+  | never_measured(Serial)
   | second_spelling(given: Serial, other: Serial)
   | earlier_day(asked: Date, latest: Date)
   | unknown_driver(Serial)
   | not_paired(Serial)
   | not_waiting(Serial)
   | already_replaced(Serial)
+  | on_record(Serial)
+  | same_driver(failed: Serial, survivor: Serial)
+  | no_ticket(Serial)
   | on_order(Serial, OrderNumber)
   | not_open(Int)
 
@@ -113,6 +151,7 @@ Refusal is Shown {
         "this shelf's measurements need the header serial,{columns}"
       }
       :measured_differently(serial, date) => "{serial} was measured on {date}, with other levels"
+      :never_measured(serial) => "{serial} is on record as a driver that failed"
       :second_spelling(given, other) =>
         "{given} and {other} differ only in leading zeros, so they may be one driver"
       :earlier_day(asked, latest) => "{asked} is before {latest}, which the shelf has work from"
@@ -120,6 +159,9 @@ Refusal is Shown {
       :not_paired(serial) => "{serial} is on the shelf, and not in a pair"
       :not_waiting(serial) => "{serial} has been ticketed, so its record has to stay"
       :already_replaced(serial) => "{serial} has been replaced already"
+      :on_record(serial) => "{serial} is on record, and --survivor is only for a pair that isn't"
+      :same_driver(failed, survivor) => "{failed} and {survivor} are the same driver"
+      :no_ticket(serial) => "{serial} is only on record for an open order"
       :on_order(serial, number) => "{serial} is in order {number}, which is still open"
       :not_open(number) => "order {number} isn't open"
     }
@@ -239,7 +281,7 @@ spec fn accepts(stock: Stock, batch: Batch) -> Bool {
 }
 
 spec fn has_left_shelf(serial: Serial, drivers: Map<Serial, Driver>) -> Bool {
-  drivers.get(serial) is some(driver) and driver.place is not :shelf
+  drivers.get(serial) is some(driver) and driver.place is :paired(_) | :failed
 }
 
 spec fn has_ended(ticket: Ticket, drivers: Map<Serial, Driver>) -> Bool {
@@ -326,8 +368,15 @@ pub fn Stock.current_ticket(self, serial: Serial) -> Ticket {
   match driver.place {
     :paired(number) => @tickets[number - 1]
     :shelf => fail Refusal.not_paired(serial)
+    :unticketed(_) => fail Refusal.no_ticket(serial)
     :failed => fail Refusal.already_replaced(serial)
   }
+}
+
+// Returns the other driver in this one's current pair.
+pub fn Stock.partner_of(self, serial: Serial) -> Serial {
+  if @drivers.get(serial)?.place is some(:unticketed(partner)) { return partner }
+  @current_ticket(serial).partner_of(serial)
 }
 
 // Returns the drivers on the shelf, oldest first.
@@ -420,6 +469,7 @@ pub fn Stock.admit(edit self, batch: Batch, today: Date) -> Int {
         and known.levels != levels
         and not @is_retired(serial, levels)
         and not @is_ordered_for(serial, levels) {
+      if known.levels.is_empty() { fail Refusal.never_measured(serial) }
       fail Refusal.measured_differently(serial, known.measured)
     }
   }
@@ -445,6 +495,37 @@ pub fn Stock.admit(edit self, batch: Batch, today: Date) -> Int {
   @drivers.size - known_count
 }
 
+// Refuses two serials that can't be a pair with no record, whatever leading zeros they have.
+pub fn Stock.check_unrecorded(self, failed: Serial, survivor: Serial) {
+  numbers = [without_leading_zeros(failed), without_leading_zeros(survivor)]
+  known = @drivers.keys().filter(serial => numbers.has(without_leading_zeros(serial)))
+  for serial in known { @check_not_on_order(serial) }
+  if known.first() is some(serial) { fail Refusal.on_record(serial) }
+  if numbers[0] == numbers[1] { fail Refusal.same_driver(failed, survivor) }
+}
+
+// Puts a pair on record so that it can be repaired, at once or by an order. The batch has its
+// survivor, and sets the frequencies of a shelf with no drivers.
+pub fn Stock.record_pair(edit self, failed: Serial, survivor: Serial, batch: Batch, today: Date) {
+  require @drivers.is_empty() or batch.frequencies == @frequencies
+
+  if batch.frequencies != @frequencies { @retired.clear() }
+  @frequencies = batch.frequencies
+  @drivers[failed] = Driver {
+    measured: today,
+    levels: [],
+    place: :unticketed(survivor),
+    is_production: false,
+  }
+
+  @drivers[survivor] = Driver {
+    measured: today,
+    levels: batch.curves[survivor],
+    place: :unticketed(failed),
+    is_production: false,
+  }
+}
+
 // Removes a waiting driver that was damaged or badly measured, and retires its measurement. Its
 // serial can then be used again, with other levels.
 pub fn Stock.withdraw(edit self, serial: Serial) {
@@ -455,6 +536,7 @@ pub fn Stock.withdraw(edit self, serial: Serial) {
   }
 
   if not @drivers.has(serial) { fail Refusal.unknown_driver(serial) }
+  if @drivers[serial].place is :unticketed(_) { fail Refusal.no_ticket(serial) }
   if not @is_waiting(serial) { fail Refusal.not_waiting(serial) }
   @retired.add(Measurement(serial, @drivers[serial].levels))
   _ = @drivers.swap_remove(serial)
@@ -515,7 +597,7 @@ pub fn Stock.replace(
       and records_replacement(old @drivers, @drivers, failed, written)
   }
 
-  survivor = @current_ticket(failed).partner_of(failed)
+  survivor = @partner_of(failed)
   grade = @policy.tolerances.grade(levels, @drivers[substitute].levels)
     else panic("the caller has compared them")
   @tickets.push(Ticket {
