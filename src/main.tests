@@ -635,6 +635,74 @@ test "a pair with no record is on record while it has an order" with scenarios {
   })
 }
 
+// A and B are a premium pair, and F is waiting.
+const before_orders = concat([
+  `{"policy":{"tolerances":{"premium":0.500000,"standard":1.000000},"wait_days":14,`,
+  `"recent_days":28},"frequencies":[100.000000,1000.000000],"drivers":{`,
+  `"A":{"measured":"2026-03-02","levels":[90.000000,90.000000],"place":{"paired":1}},`,
+  `"B":{"measured":"2026-03-02","levels":[90.100000,90.200000],"place":{"paired":1}},`,
+  `"F":{"measured":"2026-03-02","levels":[91.200000,91.200000],"place":"shelf"}},`,
+  `"tickets":[{"date":"2026-03-02","grade":"premium","first":"A","second":"B"}],"retired":[]}`,
+])
+
+test "of two orders, one is filled, and one is cancelled and met as standard" with scenarios {
+  scenarios.run(main, autostart: false, () => {
+    write_file("shelf.json", before_orders)
+    write_file("fresh.csv", "serial,100,1000\nA,90.4,90.4\n")
+    write_file("old.csv", "serial,100,1000\nY,90.4,89.9\n")
+    first = printed("replace --failed B --remeasured fresh.csv --order --date 2026-03-04")
+    expect first == "Order 1  2026-03-04  A needs a premium partner  (B failed)\n"
+    second = printed("{unrecorded} --order --date 2026-03-05")
+    expect second == "Order 2  2026-03-05  Y needs a premium partner  (X failed)\n"
+    expect_refused(
+      "replace --failed B --remeasured fresh.csv --allow-standard --date 2026-03-05",
+      1,
+      "B is in order 1, which is still open",
+    )
+    expect printed("orders") == "{first}{second}2 open orders\n"
+
+    write_file(
+      "log.csv",
+      "serial,100,1000\nA,90.4,90.4\nY,90.4,89.9\nG,90.5,90.3\nH,90.6,90.6\nJ,93,93\nK,93.1,93.3\n",
+    )
+    expect printed("pair log.csv --date 2026-03-06") == """
+      Ticket 2  PREMIUM  2026-03-06
+        A + G  (G replaces B, order 1)
+        largest difference 0.1 dB at 100 Hz (limit 0.5 dB)
+
+      Ticket 3  PREMIUM  2026-03-06
+        J + K
+        largest difference 0.3 dB at 1000 Hz (limit 0.5 dB)
+
+      Ticket 4  STANDARD  2026-03-06
+        F + H
+        largest difference 0.6 dB at 100 Hz (limit 1 dB)
+
+      2026-03-06: 4 new drivers, 1 premium and 1 standard pairs, 0 waiting; orders: 1 filled, 1 open
+
+      """
+    expect printed("orders --cancel 2") == "Order 2 was cancelled\n"
+
+    write_file("next.csv", "serial,100,1000\nY,90.4,89.9\nL,89.7,89.6\n")
+    expect printed("pair next.csv --date 2026-03-07") == """
+      Skipped as withdrawn: Y
+
+      Waiting
+        L  0 days  no partner within tolerance
+
+      2026-03-07: 1 new driver, 0 premium and 0 standard pairs, 1 waiting
+
+      """
+    expect printed("{unrecorded} --allow-standard --order --date 2026-03-07") == """
+      Ticket 5  STANDARD  2026-03-07
+        Y + L  (L replaces X)
+        largest difference 0.7 dB at 100 Hz (limit 1 dB)
+
+
+      """
+  })
+}
+
 // Each of these wants C.
 table Work    | arguments: Str {
   pair_second | "pair second.csv --date 2020-01-02"
@@ -649,4 +717,28 @@ test "two commands at once act as if one ran after the other" with scenarios {
 
 test "whatever fails, the shelf is the old one or the new one" with scenarios {
   with_shelf(() => check_all_or_nothing(each(Work.all).arguments))
+}
+
+// Y has order 1. E would suit that, and an order for A too.
+fn with_order(scene: fn()) {
+  with_shelf(() => {
+    write_file("old.csv", "serial,100,1000\nY,85,90\n")
+    _ = printed("{unrecorded} --order --date 2020-01-02")
+    scene()
+  })
+}
+
+table OrderWork | arguments: Str {
+  open          | "replace --failed B --order --date 2020-01-02"
+  fill          | "pair second.csv --date 2020-01-02"
+  cancel        | "orders --cancel 1"
+}
+
+test "an order is opened, filled or cancelled just once by commands at once" with scenarios {
+  with_order(() => check_concurrent(each(OrderWork.all).arguments, each(OrderWork.all).arguments))
+}
+
+test "whatever fails, an order is wholly opened, filled or cancelled, or not at all"
+    with scenarios {
+  with_order(() => check_all_or_nothing(each(OrderWork.all).arguments))
 }
