@@ -3,7 +3,7 @@
 import json
 import random
 import ./matching
-import ./measurements { Batch }
+import ./measurements { Batch, Serial }
 import ./replacement { Request }
 import ./samples { day }
 import ./stock { Policy, Stock }
@@ -14,6 +14,8 @@ type Small = Int where 0 <= it <= 6
 // An earlier row, perhaps with another number of leading zeros, or measured again.
 data Repeat { which: Size, width: Small?, bass: Quarters? }
 
+data Terms { allows_standard: Bool, may_order: Bool = false }
+
 // `which` counts back from the newest driver, so it may name one that the command has to refuse.
 type Step =
   | measure(Quarters, Small)
@@ -21,10 +23,27 @@ type Step =
   | finish_day
   | take_days_off(Small)
   | withdraw(which: Size)
-  | replace(which: Size, drifted_bass: Quarters?, allows_standard: Bool, others: List<Repeat>)
+  | replace(which: Size, drifted_bass: Quarters?, Terms, others: List<Repeat>)
+  // none is a new serial.
+  | replace_unrecorded(failed: Repeat?, survivor: Repeat?, Quarters, Terms)
+  | cancel(which: Small)
 
 type State = waiting | sold(partner: Text, is_premium: Bool) | broken
-data Unit { serial: Text, day: Int, bass: Int, treble: Int, state: State = :waiting }
+
+data Unit {
+  serial: Text,
+  day: Int,
+  bass: Int,
+  treble: Int,
+  state: State = :waiting,
+  is_production: Bool = true,
+}
+
+// No row has this level, so it stands for a driver that has none.
+const unmeasured = -1
+
+data Need { failed: Text, survivor: Unit, is_premium: Bool, has_record: Bool }
+type Answer = refused | ticket | order(Int)
 
 data Model {
   wait_days: Int,
@@ -32,7 +51,8 @@ data Model {
   units: List<Unit> = [],
   tickets: List<Text> = [],
   retired: List<Unit> = [],
-  log: List<Unit> = [],  // Every row that has been accepted, which is what `Repeat` picks from.
+  orders: List<Need?> = [],  // A closed order leaves a gap.
+  log: List<Unit> = [],      // Every row that has been accepted, which is what `Repeat` picks from.
 }
 
 // The model's serials are all digits.
@@ -40,7 +60,20 @@ fn Unit.number(self) -> Int { @serial.to_int() else panic("it's all digits") }
 
 fn distance(a: Unit, b: Unit) -> Int { max((a.bass - b.bass).abs(), (a.treble - b.treble).abs()) }
 
+fn Need.has(self, unit: Unit) -> Bool { unit.serial == @failed or unit.serial == @survivor.serial }
+
 fn Model.on_record(self, serial: Str) -> Unit? { @units.first_where(unit => unit.serial == serial) }
+
+fn Model.position(self, serial: Str) -> Int {
+  @units.find_where(unit => unit.serial == serial) else panic("a sold driver is never withdrawn")
+}
+
+fn Model.needs(self) -> List<Need> { @orders.filter_map(need => need) }
+
+fn Model.add(edit self, units: [Unit]) {
+  @units.extend(units)
+  @units.sort_by(unit => (unit.day, unit.serial[..]))
+}
 
 // Makes a file of `first` and the repeated rows, with no serial in it twice.
 fn Model.file(self, first: [Unit], repeats: [Repeat], today: Int) -> List<Unit> {
@@ -76,6 +109,11 @@ fn Model.admit(edit self, rows: [Unit]) -> Int? {
   var joining = List<Unit>()
   for row in rows {
     if @retired.any(past => past.number() == row.number() and distance(past, row) == 0) { continue }
+    if @needs()
+        .any(need => need.survivor.serial == row.serial and distance(need.survivor, row) == 0) {
+      continue
+    }
+
     if @on_record(row.serial) is some(known) {
       if distance(known, row) > 0 { return none }
     } else {
@@ -84,21 +122,22 @@ fn Model.admit(edit self, rows: [Unit]) -> Int? {
   }
 
   @log += joining
-  @units += joining
-  @units.sort_by(unit => (unit.day, unit.serial[..]))
+  @add(joining)
   joining.size
 }
 
 fn Model.recent_within(self, unit: Unit, limit: Int, today: Int) -> Int {
   @units.count(other => {
     other.serial != unit.serial
+      and other.is_production
       and other.day > today - @recent_days
       and distance(unit, other) <= limit
   })
 }
 
 fn Model.expects_premium(self, unit: Unit, today: Int) -> Bool {
-  days_on_record = min(@recent_days, today - @units[0].day + 1)
+  first = @units.first_where(other => other.is_production) else panic("this one is")
+  days_on_record = min(@recent_days, today - first.day + 1)
   @recent_within(unit, 2, today) * (unit.day + @wait_days - today) >= days_on_record
 }
 
@@ -115,15 +154,22 @@ fn Model.closest(self, unit: Unit) -> Int? {
     .first()
 }
 
-fn Model.sell(edit self, first: Int, second: Int) {
+fn Model.sell(edit self, first: Int, second: Int, order: Int = 0) {
   is_premium = distance(@units[first], @units[second]) <= 2
   grade = if is_premium { "premium" } else { "standard" }
-  @tickets.push("{@units[first].serial}+{@units[second].serial} {grade}")
+  @tickets.push("{@units[first].serial}+{@units[second].serial} {grade} {order}")
   @units[first].state = :sold(@units[second].serial, is_premium)
   @units[second].state = :sold(@units[first].serial, is_premium)
 }
 
 fn Model.match_day(edit self, today: Int) {
+  for at in 0..@orders.size {
+    if @orders[at] is some(need) and @suits(need) {
+      @repair(need, at + 1)
+      @orders[at] = none
+    }
+  }
+
   var order = List.filled_by(@units.size, at => at), held = List<Int>()
   order.sort_by(at => (@recent_within(@units[at], 4, today), at))
 
@@ -159,7 +205,7 @@ fn Model.wait_reasons(self, today: Int) -> List<Text> {
 // Returns the position of this driver's partner, or its own if it has none.
 fn Model.partner(self, at: Int) -> Int {
   :sold(partner, _) = @units[at].state else return at
-  @units.find_where(unit => unit.serial == partner) else panic("a sold driver is never withdrawn")
+  @position(partner)
 }
 
 fn Model.refuses_fresh_file(self, rows: [Unit]) -> Bool {
@@ -168,22 +214,80 @@ fn Model.refuses_fresh_file(self, rows: [Unit]) -> Bool {
   })
 }
 
-// Returns false if the request is refused.
-fn Model.replace(edit self, failed: Int, survivor: Unit, allows_standard: Bool) -> Bool {
-  :sold(_, was_premium) = @units[failed].state else return false
-  spare = @closest(survivor) else return false
-  if was_premium and not allows_standard and distance(survivor, @units[spare]) > 2 { return false }
+fn Model.suits(self, need: Need) -> Bool {
+  limit = if need.is_premium { 2 } else { 4 }
+  @units.any(unit => unit.state is :waiting and distance(unit, need.survivor) <= limit)
+}
 
-  at = @partner(failed)
-  if distance(@units[at], survivor) > 0 {
-    @retired.push(@units[at])
-    @log.push(survivor)
+fn Model.repair(edit self, need: Need, order: Int) {
+  spare = @closest(need.survivor) else panic("one suits it")
+  at = @position(need.survivor.serial)
+  if distance(@units[at], need.survivor) > 0 { @retired.push(@units[at]) }
+  @units[at] = need.survivor
+  @units[@position(need.failed)].state = :broken
+  @sell(at, spare, order)
+}
+
+fn Model.serve(edit self, need: Need, may_order: Bool) -> Answer {
+  if not @suits(need) and not may_order { return :refused }
+
+  @log.push(need.survivor)
+  if not need.has_record {
+    failed = Unit { ..need.survivor, serial: need.failed, state: :sold(need.survivor.serial, true) }
+    @log.push(failed)
+    @add([need.survivor, Unit { ..failed, bass: unmeasured }])
   }
 
-  @units[at] = survivor
-  @units[failed].state = :broken
-  @sell(at, spare)
+  if @suits(need) {
+    @repair(need, 0)
+    return :ticket
+  }
+
+  @orders.push(need)
+  :order(@orders.size)
+}
+
+fn Model.replace(edit self, failed: Unit, survivor: Unit, terms: Terms) -> Answer {
+  :sold(_, was_premium) = failed.state else return :refused
+  if @needs().any(need => need.has(failed)) { return :refused }
+
+  is_premium = was_premium and not terms.allows_standard
+  @serve(Need { failed: failed.serial, survivor, is_premium, has_record: true }, terms.may_order)
+}
+
+fn Model.replace_unrecorded(edit self, failed: Unit, row: Unit, terms: Terms) -> Answer {
+  if failed.number() == row.number()
+      or @units.any(unit => unit.number() == failed.number() or unit.number() == row.number()) {
+    return :refused
+  }
+
+  survivor = Unit { ..row, state: :sold(failed.serial, true), is_production: false }
+  is_premium = not terms.allows_standard
+  @serve(Need { failed: failed.serial, survivor, is_premium, has_record: false }, terms.may_order)
+}
+
+// Returns false if that order isn't open.
+fn Model.cancel(edit self, number: Int) -> Bool {
+  some(some(need)) = @orders.get(number - 1) else return false
+  if not need.has_record { @units.retain(unit => not need.has(unit)) }
+
+  if not @units.any(
+    unit => unit.serial == need.survivor.serial and distance(unit, need.survivor) == 0
+  ) {
+    @retired.push(need.survivor)
+  }
+
+  @orders[number - 1] = none
   true
+}
+
+// Returns an earlier row if one is asked for, and otherwise `fresh`.
+fn Model.row(self, repeat: Repeat?, fresh: Unit) -> Unit {
+  if repeat is some(asked) and not @log.is_empty() {
+    @file([], [asked], fresh.day)[0]
+  } else {
+    fresh
+  }
 }
 
 fn measured(rows: [Unit]) -> Batch {
@@ -199,6 +303,16 @@ fn give(edit stock: Stock, edit model: Model, rows: [Unit], today: Int) {
   }
 }
 
+fn ask(edit stock: Stock, request: Request, may_order: Bool, today: Int) -> Answer {
+  if not may_order {
+    replacement.replace_driver(edit stock, request, day(today)) catch _ { return :refused }
+    return :ticket
+  }
+
+  opened = replacement.replace_or_order(edit stock, request, day(today)) catch _ { return :refused }
+  if opened is some(number) { :order(number) } else { :ticket }
+}
+
 fn wait_reasons(stock: Stock, today: Int) -> List<Text> {
   matching.wait_reasons(stock, day(today)).map(((serial, reason)) => match reason {
     :no_partner => "{serial} has no partner"
@@ -208,10 +322,14 @@ fn wait_reasons(stock: Stock, today: Int) -> List<Text> {
 }
 
 fn expect_same(stock: Stock, model: Model) {
-  expect stock.tickets.map(ticket => "{ticket.first}+{ticket.second} {ticket.grade.name}")
-    == model.tickets
+  expect stock.tickets.map(
+    ticket => "{ticket.first}+{ticket.second} {ticket.grade.name} {ticket.order else 0}"
+  ) == model.tickets
   expect stock.waiting()
     == model.units.filter(unit => unit.state is :waiting).map(unit => unit.serial)
+  expect stock.open_orders().map(number => stock.orders[number].failed)
+    == model.needs().map(need => need.failed)
+  expect stock.drivers.size == model.units.size
 }
 
 fn compare(steps: [Step], wait_days: Small, recent_days: Int) {
@@ -231,6 +349,7 @@ fn compare(steps: [Step], wait_days: Small, recent_days: Int) {
 
         // A second run on the same day has nothing left to do.
         for _ in 0..2 {
+          replacement.fill_orders(edit stock, day(today))
           matching.pair_waiting(edit stock, day(today))
           expect_same(stock, model)
         }
@@ -244,22 +363,54 @@ fn compare(steps: [Step], wait_days: Small, recent_days: Int) {
         if model.units[at].state is :waiting {
           model.retired.push(model.units[at])
           stock.withdraw(model.units.remove(at).serial)
+        } else if model.needs().any(need => not need.has_record and need.has(model.units[at])) {
+          expect stock.withdraw(model.units[at].serial) fails :no_ticket(_)
         } else {
           expect stock.withdraw(model.units[at].serial) fails :not_waiting(_)
         }
       }
-      :replace(which, drifted_bass, allows_standard, others) => {
+      :replace(which, drifted_bass, terms, others) => {
         at = model.units.size - 1 - which % model.units.size
+        failed = copy model.units[at]
         partner = model.units[model.partner(at)]
         survivor = Unit { ..partner, bass: drifted_bass else partner.bass }
         rows = model.file([survivor], others, today)
         remeasured = drifted_bass.map(_ => measured(rows))
         is_file_refused = remeasured is not none and model.refuses_fresh_file(rows)
-        request = Request { failed: model.units[at].serial, remeasured, allows_standard }
-        if not is_file_refused and model.replace(at, survivor, allows_standard) {
-          replacement.replace_driver(edit stock, request, day(today))
+        answer: Answer = if is_file_refused {
+          :refused
         } else {
-          expect replacement.replace_driver(edit stock, request, day(today)) fails _
+          model.replace(failed, survivor, terms)
+        }
+
+        request = Request {
+          failed: failed.serial,
+          remeasured,
+          allows_standard: terms.allows_standard,
+        }
+
+        expect ask(edit stock, request, terms.may_order, today) == answer
+      }
+      :replace_unrecorded(known_failed, known_survivor, bass, terms) => {
+        fresh = Unit { serial: number.zero_pad(6), day: today, bass, treble: 3 }
+        failed = model.row(known_failed, Unit { ..fresh, serial: "9{fresh.serial}" })
+        survivor = model.row(known_survivor, fresh)
+        request = Request {
+          failed: failed.serial,
+          survivor: Serial(survivor.serial),
+          remeasured: measured([survivor]),
+          allows_standard: terms.allows_standard,
+        }
+
+        answer = model.replace_unrecorded(failed, survivor, terms)
+        expect ask(edit stock, request, terms.may_order, today) == answer
+      }
+      :cancel(which) => {
+        order = model.orders.size - which
+        if model.cancel(order) {
+          stock.cancel(order)
+        } else {
+          expect stock.cancel(order) fails :not_open(_)
         }
       }
     }
@@ -292,7 +443,9 @@ test "a month with failures and withdrawals matches the model" {
     for _ in 0..rng.below(6) { steps.push(:measure(rng.below(12), rng.below(7))) }
     steps.push(:finish_day)
     drifted_bass: Quarters? = if rng.below(2) == 0 { rng.below(12) } else { none }
-    steps.push(:replace(rng.below(20), drifted_bass, rng.below(2) == 0, []))
+    steps.push(
+      :replace(rng.below(20), drifted_bass, Terms { allows_standard: rng.below(2) == 0 }, [])
+    )
     steps.push(:withdraw(rng.below(10)))
   }
 
@@ -314,9 +467,38 @@ test "a month in which old rows keep coming back matches the model" {
     for _ in 0..rng.below(4) { steps.push(:measure(rng.below(12), rng.below(7))) }
     for _ in 0..3 { steps.push(:give_again(some_repeats(edit rng))) }
     steps.push(:finish_day)
-    steps.push(:replace(rng.below(10), rng.below(12), true, some_repeats(edit rng)))
+    steps.push(
+      :replace(
+        rng.below(10),
+        rng.below(12),
+        Terms { allows_standard: true },
+        some_repeats(edit rng),
+      )
+    )
     steps.push(:withdraw(rng.below(5)))
   }
 
   compare(steps, 6, 4)
+}
+
+fn some_terms(edit rng: random.Rng) -> Terms {
+  Terms { allows_standard: rng.below(4) == 0, may_order: rng.below(4) > 0 }
+}
+
+test "a month of orders, some for pairs with no record, matches the model" {
+  var rng = random.new(each(0..30)), steps = List<Step>()
+  for _ in 0..30 {
+    failed = if rng.below(3) == 0 { some_repeats(edit rng).first() } else { none }
+    survivor = if rng.below(2) == 0 { some_repeats(edit rng).first() } else { none }
+    steps.push(:replace_unrecorded(failed, survivor, rng.below(12), some_terms(edit rng)))
+    for _ in 0..rng.below(7) { steps.push(:measure(rng.below(12), rng.below(7))) }
+    for _ in 0..2 { steps.push(:give_again(some_repeats(edit rng))) }
+    steps.push(:finish_day)
+    drifted_bass: Quarters? = if rng.below(2) == 0 { rng.below(12) } else { none }
+    steps.push(:replace(rng.below(20), drifted_bass, some_terms(edit rng), []))
+    steps.push(:cancel(rng.below(4)))
+    steps.push(:withdraw(rng.below(5)))
+  }
+
+  compare(steps, 6, each(4, 20))
 }
