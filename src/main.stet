@@ -12,8 +12,10 @@ import ./reports
 import ./shelf_file
 import ./stock {
   Days, Period, Policy, Refusal, Stock, adds_no_second_spelling, keeps_driver, keeps_pairs,
-  keeps_retired_out, retires_nothing_else, retires_what_it_drops,
+  keeps_retired_out, retires_nothing_else, retires_what_it_drops, customers_come_first, is_filled,
+  fills_each_once, reuses_no_number,
 }
+import ./workday
 
 // Matches loudspeaker drivers into stereo pairs.
 data Options {
@@ -95,6 +97,9 @@ claim before shelf_file.encode(now) {
   last shelf_file.decode returned was and every serial, driver in was.drivers {
     keeps_driver(was, now, serial)
       or (driver.place is :shelf and last Stock.withdraw(_, asked) returned _ and asked == serial)
+      or (driver.place is :unticketed(_)
+        and last Stock.cancel(_, cancelled) returned _
+        and any number, order in was.orders { number == cancelled and order.has(serial) })
   }
 }
 
@@ -107,6 +112,24 @@ claim before shelf_file.encode(now) {
     and retires_what_it_drops(was, now)
     and retires_nothing_else(was, now)
     and keeps_retired_out(was, now)
+}
+
+// A new shelf has no orders, and nor has one from an earlier release. So this always holds.
+claim before shelf_file.encode(now) {
+  last shelf_file.decode returned was
+    and if customers_come_first(was, was) { customers_come_first(was, now) }
+}
+
+claim before shelf_file.encode(now) {
+  last shelf_file.decode returned was and every number, order in was.orders {
+    now.orders.get(number) == order
+      or is_filled(was, now, number, order)
+      or (last Stock.cancel(_, cancelled) returned _ and cancelled == number)
+  }
+}
+
+claim before shelf_file.encode(now) {
+  last shelf_file.decode returned was and fills_each_once(was, now) and reuses_no_number(was, now)
 }
 
 // Only these commands may make a shelf, remove a driver, end a pair, or close an order.
@@ -156,13 +179,12 @@ fn pair(shelf: Path, file: cli.File?, options: Pair) -> Text {
       and every serial, driver in now.drivers { was.drivers.has(serial) or driver.measured == day }
   }
 
-  // Every driver in the file is saved, as it was measured, unless that measurement is retired.
+  // Every driver in the file is saved, as it was measured, unless that measurement is retired or is
+  // an open order's.
   claim before shelf_file.encode(now) {
     last read_batch returned given
       and if given is some(measured) {
-        every serial, levels in measured.curves {
-          now.drivers.get(serial)?.levels == levels or now.is_retired(serial, levels)
-        }
+        every serial, levels in measured.curves { now.accounts_for(serial, levels) }
       }
   }
 
@@ -170,10 +192,8 @@ fn pair(shelf: Path, file: cli.File?, options: Pair) -> Text {
   batch = read_batch(file)
   shelf_file.change(shelf, options.dry_run, (edit stock) => {
     stock.check_day(today)
-    new_drivers = if batch is some(measured) { stock.admit(measured, today) } else { 0 }
     earlier_tickets = stock.tickets.size
-    replacement.fill_orders(edit stock, today)
-    matching.pair_waiting(edit stock, today)
+    new_drivers = workday.run(edit stock, batch, today)
     reports.skipped(stock, batch) + reports.days_work(stock, today, new_drivers, earlier_tickets)
   })
 }
@@ -181,7 +201,13 @@ fn pair(shelf: Path, file: cli.File?, options: Pair) -> Text {
 fn replace_failed(shelf: Path, options: Replace) -> Text {
   claim if options.dry_run { io.update never called } else if succeeds { io.update returned _ }
   claim before shelf_file.encode(now) {
-    last read_serial returned named and now.tickets.last()?.replaces == named
+    last read_serial returned named
+      and last shelf_file.decode returned was
+      and if now.tickets.size > was.tickets.size {
+        now.tickets.last()?.replaces == named
+      } else {
+        options.order and any _, order in now.orders { order.failed == named }
+      }
   }
 
   today = working_day(options.date)

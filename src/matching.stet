@@ -122,6 +122,12 @@ pub fn pair_waiting(edit stock: Stock, today: Date) {
     if (old stock).is_waiting(serial) { driver.place is not :failed }
   }
 
+  // Every new pair is of two drivers from the shelf.
+  claim identical(stock.orders, old stock.orders) and stock.orders_opened == old stock.orders_opened
+  claim every at in (old stock.tickets).size..stock.tickets.size {
+    stock.tickets[at].replaces is none and stock.tickets[at].order is none
+  }
+
   // Every earlier pair stands.
   claim (old stock.tickets).is_prefix_of(stock.tickets)
   claim every serial, driver in old stock.drivers {

@@ -26,24 +26,116 @@ spec fn is_for_current_pair(order: Order, drivers: Map<Serial, Driver>) -> Bool 
     }
 }
 
+pub spec fn is_on_order(stock: Stock, serial: Serial) -> Bool {
+  any _, order in stock.orders { order.failed == serial or order.survivor == serial }
+}
+
+pub spec fn suits(order: Order, levels: Curve, tolerances: Tolerances) -> Bool {
+  tolerance = if order.grade is :premium { tolerances.premium } else { tolerances.standard }
+  agree(order.levels, levels, tolerance)
+}
+
+// No open order would be suited by a driver that's waiting, or that has just been paired with
+// another from the shelf.
+pub spec fn customers_come_first(was: Stock, now: Stock) -> Bool {
+  every _, order in now.orders {
+    every _, driver in now.drivers {
+      is_newly_paired = driver.place is :paired(number)
+        and number > was.tickets.size
+        and now.tickets[number - 1].replaces is none
+      if driver.place is :shelf or is_newly_paired {
+        not suits(order, driver.levels, now.policy.tolerances)
+      }
+    }
+  }
+}
+
+// The order is closed, and its survivor is in a new pair, by its levels and at its grade or better.
+pub spec fn is_filled(was: Stock, now: Stock, number: OrderNumber, order: Order) -> Bool {
+  not now.orders.has(number)
+    and repair_of(was, now, order.survivor) is some(written)
+    and written.order == number
+    and written.replaces == order.failed
+    and (written.grade is :premium or order.grade is :standard)
+    and now.drivers.get(order.survivor)?.levels == order.levels
+    and now.drivers.get(order.failed)?.place is some(:failed)
+}
+
+// A new ticket only fills an order that was open and no longer is, and no other fills it too.
+pub spec fn fills_each_once(was: Stock, now: Stock) -> Bool {
+  every at in was.tickets.size..now.tickets.size {
+    if now.tickets[at].order is some(number) {
+      was.orders.get(number) is some(order)
+        and not now.orders.has(number)
+        and now.drivers.get(order.survivor)?.place is some(:paired(current))
+        and current == at + 1
+    }
+  }
+}
+
+// This order has closed, and has other levels than `past`, which was its survivor's record.
+pub spec fn supersedes(was: Stock, now: Stock, number: OrderNumber, past: Measurement) -> Bool {
+  opaque
+  was.orders.get(number) is some(order)
+    and not now.orders.has(number)
+    and was.drivers.get(order.survivor) is some(driver)
+    and past == Measurement(order.survivor, driver.levels)
+    and driver.levels != order.levels
+}
+
+pub spec fn retires_only_survivors(was: Stock, now: Stock) -> Bool {
+  every past in now.retired {
+    was.retired.has(past) or any number, _ in was.orders { supersedes(was, now, number, past) }
+  }
+}
+
+// A closed order is never opened again, and no other gets its number.
+pub spec fn reuses_no_number(was: Stock, now: Stock) -> Bool {
+  now.orders_opened >= was.orders_opened
+    and every number, _ in now.orders { was.orders.has(number) or number > was.orders_opened }
+}
+
 pub fn Order.has(self, serial: Serial) -> Bool { @failed == serial or @survivor == serial }
 
 // Returns the numbers of the open orders, lowest first.
-pub fn Stock.open_orders(self) -> List<OrderNumber> { @orders.keys().sorted() }
+pub fn Stock.open_orders(self) -> List<OrderNumber> {
+  claim every number in result { @orders.has(number) }
+  claim every number, _ in @orders { result.has(number) }
+
+  @orders.keys().sorted()
+}
 
 // Whether an open order has this survivor, with these levels.
 pub fn Stock.is_ordered_for(self, serial: Serial, levels: Curve) -> Bool {
+  claim result == any _, order in @orders { order.survivor == serial and order.levels == levels }
+
   @orders.any((_, order) => order.survivor == serial and order.levels == levels)
 }
 
 // Refuses a driver that's in an open order.
 pub fn Stock.check_not_on_order(self, serial: Serial) {
+  claim fails == is_on_order(self, serial)
+
   for number, order in @orders {
     if order.has(serial) { fail Refusal.on_order(serial, number) }
   }
 }
 
 pub fn Stock.add_order(edit self, order: Order) -> OrderNumber {
+  proved require is_for_current_pair(order, @drivers) and order.levels.size == @frequencies.size
+  proved require not is_on_order(self, order.failed)
+  proved require every _, driver in @drivers {
+    if driver.place is :shelf { not suits(order, driver.levels, @policy.tolerances) }
+  }
+
+  claim keeps_rules(old self, self)
+  claim result == @orders_opened == old @orders_opened + 1 and @orders.get(result) == order
+  claim every other: OrderNumber {
+    other == result or @orders.get(other) == (old @orders).get(other)
+  }
+
+  claim identical(self, Stock { ..old self, orders: @orders, orders_opened: @orders_opened })
+
   @orders_opened += 1
   @orders[@orders_opened] = order
   @orders_opened
@@ -51,6 +143,28 @@ pub fn Stock.add_order(edit self, order: Order) -> OrderNumber {
 
 // Closes an order, by making the replacement that it asked for.
 pub fn Stock.fill(edit self, number: OrderNumber, substitute: Serial, today: Date) {
+  require @orders.has(number) and @is_waiting(substitute)
+  proved require suits(@orders[number], @drivers[substitute].levels, @policy.tolerances)
+  claim succeeds and is_filled(old self, self, number, (old @orders)[number])
+  claim every other: OrderNumber {
+    other == number or @orders.get(other) == (old @orders).get(other)
+  }
+
+  claim @orders_opened == old @orders_opened
+  claim other_pairs_stand(old self, self, (old @orders)[number].failed)
+  claim every past in @retired {
+    order = (old @orders)[number]
+    earlier = (old @drivers)[order.survivor].levels
+    (old @retired).has(past)
+      or (past == Measurement(order.survivor, earlier) and earlier != order.levels)
+  }
+
+  claim @tickets.size == old @tickets.size + 1
+    and @tickets.last() is some(written)
+    and written.second == substitute
+    and written.date == today
+    and records_replacement(old @drivers, @drivers, (old @orders)[number].failed, written)
+
   order = @orders.swap_remove(number) else panic("the caller found it open")
   @replace(order.failed, substitute, order.levels, today, number)
 }
@@ -58,6 +172,24 @@ pub fn Stock.fill(edit self, number: OrderNumber, substitute: Serial, today: Dat
 // Closes an order without filling it, and retires its measurement unless that stays on record. A
 // pair that had no record has none again.
 pub fn Stock.cancel(edit self, asked: Int) {
+  claim succeeds == (asked >= 1 and (old @orders).has(asked))
+  claim if fails { identical(self, old self) }
+  claim every other: OrderNumber {
+    @orders.get(other) == if other == asked { none } else { (old @orders).get(other) }
+  }
+
+  claim @orders_opened == old @orders_opened and @tickets == old @tickets
+  claim if succeeds {
+    order = (old @orders)[asked]
+    (@drivers.get(order.survivor)?.levels == order.levels
+        or @is_retired(order.survivor, order.levels))
+      and every serial: Serial {
+        was = (old @drivers).get(serial)
+        has_no_record = order.has(serial) and was?.place is some(:unticketed(_))
+        @drivers.get(serial) == if has_no_record { none } else { was }
+      }
+  }
+
   number = OrderNumber.of(asked) else fail Refusal.not_open(asked)
   order = @orders.swap_remove(number) else fail Refusal.not_open(asked)
   if @drivers[order.survivor].place is :unticketed(_) {

@@ -4,8 +4,10 @@ import ./curves { Curve, Grade }
 import ./matching { fits, is_no_closer }
 import ./measurements { Batch, Serial }
 import ./stock {
-  Order, OrderNumber, Refusal, Stock, Ticket, has_no_second_spelling, other_pairs_stand,
-  records_replacement,
+  Order, OrderNumber, Refusal, Stock, Ticket, customers_come_first, fills_each_once,
+  has_no_second_spelling, is_filled, is_on_order, is_unrecorded, keeps_driver, keeps_pairs,
+  keeps_rules, only_records_pair, other_pairs_stand, records_replacement, retires_only_survivors,
+  retires_what_it_drops, reuses_no_number, rules_hold_after_recording, suits, supersedes,
 }
 
 pub data Request {
@@ -74,19 +76,51 @@ spec fn levels_now(stock: Stock, request: Request, survivor: Serial) -> Curve? {
   if agrees_with_shelf(stock, batch) { batch.curves.get(survivor) } else { none }
 }
 
+// The ticket of the failed driver's pair, if that's current and on record.
+spec fn sold_as(stock: Stock, request: Request) -> Ticket? {
+  some(:paired(number)) = stock.drivers.get(request.failed)?.place else return none
+  stock.tickets[number - 1]
+}
+
+// This is none unless the request names a pair that can be repaired.
+spec fn survivor_of(stock: Stock, request: Request) -> Serial? {
+  if request.survivor is some(named) {
+    return if is_unrecorded(stock, request.failed, named) { named } else { none }
+  }
+
+  ticket = try sold_as(stock, request)
+  if is_on_order(stock, request.failed) { return none }
+  if ticket.first == request.failed { ticket.second } else { ticket.first }
+}
+
+spec fn may_be_standard(stock: Stock, request: Request) -> Bool {
+  request.allows_standard or sold_as(stock, request)?.grade == :standard
+}
+
 // Whether this waiting driver could be the survivor's new partner.
-spec fn would_do(stock: Stock, request: Request, ticket: Ticket, spare: Serial) -> Bool {
-  survivor = if ticket.first == request.failed { ticket.second } else { ticket.first }
+spec fn would_do(stock: Stock, request: Request, spare: Serial) -> Bool {
   tolerances = stock.policy.tolerances
-  may_be_standard = ticket.grade is :standard or request.allows_standard
   stock.drivers.get(spare)?.place is some(:shelf)
+    and survivor_of(stock, request) is some(survivor)
     and levels_now(stock, request, survivor) is some(levels)
     and fits(
       stock,
       spare,
       levels,
-      if may_be_standard { tolerances.standard } else { tolerances.premium },
+      if may_be_standard(stock, request) { tolerances.standard } else { tolerances.premium },
     )
+}
+
+// The request names a pair that can be repaired, and any fresh file is of use.
+spec fn is_valid(stock: Stock, request: Request) -> Bool {
+  survivor_of(stock, request) is some(survivor) and levels_now(stock, request, survivor) is not none
+}
+
+spec fn asks_for(stock: Stock, request: Request, order: Order) -> Bool {
+  order.failed == request.failed
+    and order.survivor == survivor_of(stock, request)
+    and order.levels == levels_now(stock, request, order.survivor)
+    and (order.grade is :standard) == may_be_standard(stock, request)
 }
 
 // Returns the survivor, and the grade of its pair. One with no record counts as premium.
@@ -103,6 +137,9 @@ fn broken_pair(stock: Stock, request: Request) -> (Serial, Grade) {
 
 // Checks the request, and says what its survivor needs.
 fn order_for(stock: Stock, request: Request, today: Date) -> Order {
+  claim succeeds == is_valid(stock, request)
+  claim if succeeds { asks_for(stock, request, result) and result.date == today }
+
   (survivor, sold_grade) = broken_pair(stock, request)
   levels = survivor_levels(stock, survivor, request.remeasured)
   grade: Grade = if request.allows_standard { :standard } else { sold_grade }
@@ -111,6 +148,24 @@ fn order_for(stock: Stock, request: Request, today: Date) -> Order {
 
 // A customer comes before a hoped-for pair, so this may choose a driver that's being held.
 fn choose_substitute(stock: Stock, order: Order, shelf: [Serial]) -> Serial {
+  proved require every serial, _ in stock.drivers {
+    if stock.is_waiting(serial) { shelf.has(serial) }
+  }
+
+  claim if succeeds {
+    stock.is_waiting(result) and suits(order, stock.drivers[result].levels, stock.policy.tolerances)
+  }
+
+  claim every spare, driver in stock.drivers {
+    if driver.place is :shelf {
+      if succeeds {
+        is_no_closer(stock, order.levels, spare, result)
+      } else {
+        not suits(order, driver.levels, stock.policy.tolerances)
+      }
+    }
+  }
+
   substitute = matching.closest(stock, order.levels, shelf, _ => true)
     else fail Obstacle.nothing_fits(order.survivor)
   grade = stock.policy.tolerances.grade(order.levels, stock.drivers[substitute].levels)
@@ -122,6 +177,23 @@ fn choose_substitute(stock: Stock, order: Order, shelf: [Serial]) -> Serial {
 }
 
 fn record_if_new(edit stock: Stock, request: Request, today: Date) {
+  proved require is_valid(stock, request)
+  claim if request.survivor is some(survivor) {
+    stock.drivers.get(survivor) is some(recorded)
+      and recorded.place == :unticketed(request.failed)
+      and recorded.levels == levels_now(old stock, request, survivor)
+      and stock.drivers.get(request.failed) is some(failed)
+      and failed.levels.is_empty()
+  } else {
+    identical(stock, old stock)
+  }
+
+  claim only_records_pair(old stock, stock)
+  claim every serial, driver in stock.drivers {
+    (old stock.drivers).has(serial)
+      or (not driver.is_production and (serial == request.failed or serial == request.survivor))
+  }
+
   if request.survivor is some(survivor) and request.remeasured is some(batch) {
     stock.record_pair(request.failed, survivor, batch, today)
   }
@@ -130,9 +202,10 @@ fn record_if_new(edit stock: Stock, request: Request, today: Date) {
 pub fn replace_driver(edit stock: Stock, request: Request, today: Date) {
   claim if fails { identical(stock, old stock) }
   claim stock.policy == old stock.policy
+  claim keeps_rules(old stock, stock)
   claim if succeeds {
     stock.tickets.last() is some(written)
-      and written.first == (old stock).current_ticket(request.failed).partner_of(request.failed)
+      and written.first == survivor_of(old stock, request)
       and (old stock).is_waiting(written.second)
   }
 
@@ -144,6 +217,7 @@ pub fn replace_driver(edit stock: Stock, request: Request, today: Date) {
       and stock.tickets.size == old stock.tickets.size + 1
       and stock.tickets.last() is some(written)
       and written.replaces == request.failed
+      and written.order is none
       and written.date == today
       and stock.drivers[written.first].place == :paired(stock.tickets.size)
       and stock.drivers[written.first].levels == levels_now(old stock, request, written.first)
@@ -158,10 +232,13 @@ pub fn replace_driver(edit stock: Stock, request: Request, today: Date) {
   }
 
   // A customer is never turned away while the shelf has a driver that would do.
-  claim if (old stock).current_ticket(request.failed) returns sold {
-    every spare, _ in old stock.drivers {
-      if would_do(old stock, request, sold, spare) { succeeds }
-    }
+  claim every spare, _ in old stock.drivers {
+    if would_do(old stock, request, spare) { succeeds }
+  }
+
+  // A valid request only fails for want of a close enough driver.
+  claim if is_valid(old stock, request) {
+    succeeds or fails Obstacle(:nothing_fits(_) | :only_standard(_, _))
   }
 
   // Nothing on the shelf was closer.
@@ -174,25 +251,46 @@ pub fn replace_driver(edit stock: Stock, request: Request, today: Date) {
   }
 
   // A customer who paid for premium isn't given less by accident.
-  claim if succeeds and not request.allows_standard {
-    (old stock).current_ticket(request.failed).grade is :standard
-      or stock.tickets.last()?.grade == :premium
+  claim if succeeds and not may_be_standard(old stock, request) {
+    stock.tickets.last()?.grade == :premium
   }
 
   order = order_for(stock, request, today)
   substitute = choose_substitute(stock, order, stock.waiting())
   record_if_new(edit stock, request, today)
+  spec recorded = stock
   stock.replace(order.failed, substitute, order.levels, today)
+  proof rules_hold_after_recording(old stock, recorded, stock)
 }
 
 // Returns the number of a new order, if nothing on the shelf is close enough.
 pub fn replace_or_order(edit stock: Stock, request: Request, today: Date) -> OrderNumber? {
+  claim succeeds == is_valid(old stock, request)
+  claim if fails { identical(stock, old stock) }
+  claim keeps_rules(old stock, stock)
+  claim if succeeds and result is none {
+    stock.tickets.size > old stock.tickets.size and stock.tickets.last()?.replaces == request.failed
+  }
+
+  claim if succeeds and result is some(number) {
+    stock.orders.get(number) is some(order)
+      and asks_for(old stock, request, order)
+      and order.date == today
+      and stock.tickets == old stock.tickets
+      and every serial, driver in old stock.drivers {
+        stock.drivers.get(serial) == driver and not would_do(old stock, request, serial)
+      }
+  }
+
   replace_driver(edit stock, request, today) catch Obstacle(
     :nothing_fits(_) | :only_standard(_, _)
   ) {
     order = order_for(stock, request, today)
     record_if_new(edit stock, request, today)
-    return stock.add_order(order)
+    spec recorded = stock
+    number = stock.add_order(order)
+    proof rules_hold_after_recording(old stock, recorded, stock)
+    return number
   }
 
   none
@@ -200,14 +298,86 @@ pub fn replace_or_order(edit stock: Stock, request: Request, today: Date) -> Ord
 
 // Gives each open order its turn at the shelf, lowest number first.
 pub fn fill_orders(edit stock: Stock, today: Date) {
+  claim customers_come_first(stock, stock)
+  claim every number, order in old stock.orders {
+    stock.orders.get(number) == order or is_filled(old stock, stock, number, order)
+  }
+
+  claim fills_each_once(old stock, stock) and reuses_no_number(old stock, stock)
+
+  // Nothing else changes.
+  claim stock.policy == old stock.policy and stock.frequencies == old stock.frequencies
+  claim (old stock.tickets).is_prefix_of(stock.tickets) and keeps_pairs(old stock, stock)
+  claim every at in (old stock.tickets).size..stock.tickets.size {
+    stock.tickets[at].replaces is not none and stock.tickets[at].order is not none
+  }
+
+  claim every serial, _ in old stock.drivers { keeps_driver(old stock, stock, serial) }
+  claim every serial, _ in stock.drivers { (old stock.drivers).has(serial) }
+  claim retires_what_it_drops(old stock, stock) and retires_only_survivors(old stock, stock)
+  claim every past in old stock.retired { stock.retired.has(past) }
+
   if stock.orders.is_empty() { return }
 
   shelf = stock.waiting()
-  for number in stock.open_orders() {
+  queue = stock.open_orders()
+  for at, number in queue {
+    invariant stock.policy == old stock.policy and stock.frequencies == old stock.frequencies
+    invariant (old stock.tickets).is_prefix_of(stock.tickets)
+    invariant stock.orders_opened == old stock.orders_opened
+    invariant every serial, driver in stock.drivers {
+      (old stock.drivers).has(serial)
+        and if driver.place is :shelf {
+          shelf.has(serial) and (old stock.drivers).get(serial) == driver
+        }
+    }
+
+    invariant every open, order in stock.orders {
+      (old stock.orders).get(open) == order
+        and stock.drivers.get(order.failed) == (old stock.drivers).get(order.failed)
+        and stock.drivers.get(order.survivor) == (old stock.drivers).get(order.survivor)
+    }
+
+    invariant every was_open, order in old stock.orders {
+      stock.orders.has(was_open) or is_filled(old stock, stock, was_open, order)
+    }
+
+    invariant every done in queue[..at] {
+      if stock.orders.get(done) is some(order) {
+        every _, driver in stock.drivers {
+          if driver.place is :shelf { not suits(order, driver.levels, stock.policy.tolerances) }
+        }
+      }
+    }
+
+    invariant every new in (old stock.tickets).size..stock.tickets.size {
+      stock.tickets[new].replaces is not none and stock.tickets[new].order is not none
+    }
+
+    invariant fills_each_once(old stock, stock)
+    invariant keeps_pairs(old stock, stock)
+    invariant every serial, _ in old stock.drivers { keeps_driver(old stock, stock, serial) }
+    invariant retires_what_it_drops(old stock, stock)
+    invariant retires_only_survivors(old stock, stock)
+    invariant every past in old stock.retired { stock.retired.has(past) }
+
     substitute = choose_substitute(stock, stock.orders[number], shelf) catch Obstacle(_) {
       continue
     }
 
+    spec order = stock.orders[number]
+    prove (old stock.orders).get(number) == order
+    prove (old stock.drivers).get(order.survivor) == stock.drivers[order.survivor]
+    spec before = stock
     stock.fill(number, substitute, today)
+    prove every past in before.retired {
+      every other, _ in old stock.orders {
+        if supersedes(old stock, before, other, past) { supersedes(old stock, stock, other, past) }
+      }
+    }
+
+    prove every past in stock.retired {
+      before.retired.has(past) or supersedes(old stock, stock, number, past)
+    }
   }
 }

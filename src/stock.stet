@@ -110,15 +110,21 @@ pub type Stock {
   }
   // A ticket is never changed or taken back.
   claim every method { (old @tickets).is_prefix_of(@tickets) }
-  // Only a withdrawal takes a driver off the record, and only a replacement measures one again.
-  claim every method except [withdraw, replace] { keeps_measurements(old @drivers, @drivers) }
+  // Only a withdrawal or a cancellation takes a driver off the record, and only a replacement
+  // measures one again.
+  claim every method except [withdraw, cancel, replace, fill] {
+    keeps_measurements(old @drivers, @drivers)
+  }
+  claim every method except [add_order, cancel, fill] {
+    identical(@orders, old @orders) and @orders_opened == old @orders_opened
+  }
   claim every method { retires_what_it_drops(old self, self) }
   claim every method { retires_nothing_else(old self, self) }
   claim every method { keeps_retired_out(old self, self) }
   // This is about each change, since an older shelf may have both 007 and 7.
   claim every method { adds_no_second_spelling(old @drivers, @drivers) }
-  // Nothing but a replacement touches a driver that has left the shelf. `replace` says which.
-  claim every method except [replace] {
+  // Nothing else touches a driver that has left the shelf. These three say which they do.
+  claim every method except [replace, fill, cancel] {
     every serial, driver in old @drivers {
       driver.place is :shelf or @drivers.get(serial) == driver
     }
@@ -174,31 +180,43 @@ pub spec fn keeps_measurements(was: Map<Serial, Driver>, now: Map<Serial, Driver
     now.get(serial) is some(kept)
       and kept.levels == driver.levels
       and kept.measured == driver.measured
+      and kept.is_production == driver.is_production
   }
 }
 
 // A measurement that leaves the record is retired.
 pub spec fn retires_what_it_drops(was: Stock, now: Stock) -> Bool {
   every serial, driver in was.drivers {
-    now.drivers.get(serial)?.levels == driver.levels or now.is_retired(serial, driver.levels)
+    driver.levels.is_empty()
+      or now.drivers.get(serial)?.levels == driver.levels
+      or now.is_retired(serial, driver.levels)
   }
 }
 
-// Nothing else is retired, so `pair` never skips a measurement that wasn't once on record.
+// Nothing else is retired, apart from a closed order's measurement that isn't on record.
 pub spec fn retires_nothing_else(was: Stock, now: Stock) -> Bool {
   every past in now.retired {
-    was.retired.has(past) or any serial, driver in was.drivers {
-      past == Measurement(serial, driver.levels)
-        and now.drivers.get(serial)?.levels != driver.levels
-    }
+    was.retired.has(past)
+      or (any serial, driver in was.drivers {
+        past == Measurement(serial, driver.levels)
+          and now.drivers.get(serial)?.levels != driver.levels
+      })
+      or any number, order in was.orders {
+        past == Measurement(order.survivor, order.levels)
+          and not now.orders.has(number)
+          and now.drivers.get(order.survivor)?.levels != order.levels
+      }
   }
 }
 
-// A retired measurement stays retired while the shelf keeps its frequencies, and adds no driver.
+// A retired measurement stays retired while the shelf keeps its frequencies, and adds no driver
+// to production, which is the only way onto the shelf.
 pub spec fn keeps_retired_out(was: Stock, now: Stock) -> Bool {
   (now.frequencies != was.frequencies or every past in was.retired { now.retired.has(past) })
     and every serial, driver in now.drivers {
-      was.drivers.has(serial) or not now.is_retired(serial, driver.levels)
+      was.drivers.has(serial)
+        or not driver.is_production
+        or not now.is_retired(serial, driver.levels)
     }
 }
 
@@ -218,47 +236,129 @@ pub spec fn other_pairs_stand(was: Stock, now: Stock, failed: Serial) -> Bool {
   }
 }
 
-// The same drivers are on record, with the same dates. Only the survivor may have other levels, and
-// only the failed driver and the two on the new ticket have moved.
+// The same drivers are on record, with the same dates, apart from a pair that had no record. Only
+// the survivor may have other levels, and only the failed driver and the new ticket's have moved.
 pub spec fn records_replacement(
   was: Map<Serial, Driver>,
   now: Map<Serial, Driver>,
   failed: Serial,
   written: Ticket,
 ) -> Bool {
-  now.size == was.size and every serial, driver in was {
-    now.get(serial) is some(kept)
-      and kept.measured == driver.measured
-      and (kept.levels == driver.levels or serial == written.first)
-      and (kept.place == driver.place
-        or serial == failed
-        or serial == written.first
-        or serial == written.second)
-  }
+  (every serial, driver in now {
+    was.has(serial) or (not driver.is_production and (serial == failed or serial == written.first))
+  })
+    and every serial, driver in was {
+      now.get(serial) is some(kept)
+        and kept.measured == driver.measured
+        and kept.is_production == driver.is_production
+        and (kept.levels == driver.levels or serial == written.first)
+        and (kept.place == driver.place
+          or serial == failed
+          or serial == written.first
+          or serial == written.second)
+    }
+}
+
+// The driver's current ticket, if that's a new one on which it's the survivor.
+pub spec fn repair_of(was: Stock, now: Stock, survivor: Serial) -> Ticket? {
+  some(:paired(number)) = now.drivers.get(survivor)?.place else return none
+  written = try now.tickets.get(number - 1)
+  is_repair = written.replaces is not none and written.first == survivor
+  if is_repair and number > was.tickets.size { written } else { none }
 }
 
 // No pair has ended, except by a new ticket that replaces one of its drivers.
 pub spec fn keeps_pairs(was: Stock, now: Stock) -> Bool {
   every ticket in was.tickets {
     if has_ended(ticket, now.drivers) and not has_ended(ticket, was.drivers) {
-      now.tickets.size > was.tickets.size
-        and now.tickets.last()?.replaces is some(failed)
-        and (ticket.first == failed or ticket.second == failed)
+      repair_of(was, now, ticket.first)?.replaces == ticket.second
+        or repair_of(was, now, ticket.second)?.replaces == ticket.first
     }
   }
 }
 
 // The driver is on record as it was measured, though a new ticket's survivor may have fresh levels.
 pub spec fn keeps_driver(was: Stock, now: Stock, serial: Serial) -> Bool {
-  is_survivor = now.tickets.size > was.tickets.size
-    and now.tickets.last() is some(written)
-    and written.replaces is not none
-    and written.first == serial
   was.drivers.get(serial) is some(driver)
     and now.drivers.get(serial) is some(kept)
     and kept.measured == driver.measured
-    and (kept.levels == driver.levels or is_survivor)
+    and kept.is_production == driver.is_production
+    and (kept.levels == driver.levels or repair_of(was, now, serial) is not none)
 }
+
+// The measurement is on record, is retired, or is an open order's.
+pub spec fn Stock.accounts_for(self, serial: Serial, levels: Curve) -> Bool {
+  @drivers.get(serial)?.levels == levels
+    or @is_retired(serial, levels)
+    or @is_ordered_for(serial, levels)
+}
+
+// What the rules in main.stet ask of a command that neither withdraws nor cancels.
+pub spec fn keeps_rules(was: Stock, now: Stock) -> Bool {
+  opaque
+  now.policy == was.policy
+    and (was.drivers.is_empty() or now.frequencies == was.frequencies)
+    and was.tickets.is_prefix_of(now.tickets)
+    and keeps_pairs(was, now)
+    and (every serial, _ in was.drivers { keeps_driver(was, now, serial) })
+    and adds_no_second_spelling(was.drivers, now.drivers)
+    and retires_what_it_drops(was, now)
+    and retires_nothing_else(was, now)
+    and keeps_retired_out(was, now)
+    and (not customers_come_first(was, was) or customers_come_first(was, now))
+    and fills_each_once(was, now)
+    and reuses_no_number(was, now)
+    and every number, order in was.orders {
+      now.orders.get(number) == order or is_filled(was, now, number, order)
+    }
+}
+
+// Nothing has changed, except that drivers which aren't production may have come on record.
+pub spec fn only_records_pair(was: Stock, now: Stock) -> Bool {
+  now.policy == was.policy
+    and identical(now.tickets, was.tickets)
+    and identical(now.orders, was.orders)
+    and now.orders_opened == was.orders_opened
+    and (if now.frequencies == was.frequencies {
+      identical(now.retired, was.retired)
+    } else {
+      was.drivers.is_empty() and now.retired.is_empty()
+    })
+    and adds_no_second_spelling(was.drivers, now.drivers)
+    and (every serial, driver in was.drivers { now.drivers.get(serial) == driver })
+    and every serial, driver in now.drivers { was.drivers.has(serial) or not driver.is_production }
+}
+
+// Recording a pair first breaks no rule, if what follows keeps its levels and adds nobody else.
+pub proof fn rules_hold_after_recording(was: Stock, recorded: Stock, now: Stock) {
+  require only_records_pair(was, recorded) and keeps_rules(recorded, now)
+  require now.frequencies == recorded.frequencies
+  require every serial, _ in now.drivers { recorded.drivers.has(serial) }
+  require every serial, driver in recorded.drivers {
+    was.drivers.has(serial) or now.drivers.get(serial)?.levels == driver.levels
+  }
+
+  claim keeps_rules(was, now)
+
+  prove keeps_pairs(was, now)
+  prove every serial, _ in was.drivers { keeps_driver(was, now, serial) }
+  prove adds_no_second_spelling(was.drivers, now.drivers)
+  prove retires_what_it_drops(was, now)
+  prove retires_nothing_else(was, now)
+  prove keeps_retired_out(was, now)
+  prove if customers_come_first(was, was) { customers_come_first(recorded, recorded) }
+  prove if customers_come_first(recorded, now) { customers_come_first(was, now) }
+  prove fills_each_once(was, now)
+}
+
+// Neither serial is on record, and they aren't the same, whatever leading zeros they have.
+pub spec fn is_unrecorded(stock: Stock, failed: Serial, survivor: Serial) -> Bool {
+  not may_be_one_driver(failed, survivor) and every known, _ in stock.drivers {
+    not may_be_one_driver(failed, known) and not may_be_one_driver(survivor, known)
+  }
+}
+
+spec fn may_be_one_driver(a: Serial, b: Serial) -> Bool { a == b or differ_only_in_zeros(a, b) }
 
 // No new serial differs only in leading zeros from one that's on record or in the batch.
 pub spec fn has_no_second_spelling(stock: Stock, batch: Batch) -> Bool {
@@ -275,7 +375,9 @@ spec fn accepts(stock: Stock, batch: Batch) -> Bool {
     and (stock.drivers.is_empty() or batch.frequencies == stock.frequencies)
     and every serial, levels in batch.curves {
       if stock.drivers.get(serial) is some(known) {
-        known.levels == levels or stock.is_retired(serial, levels)
+        known.levels == levels
+          or stock.is_retired(serial, levels)
+          or stock.is_ordered_for(serial, levels)
       }
     }
 }
@@ -316,7 +418,7 @@ pub proof fn no_driver_is_in_two_pairs(stock: Stock, serial: Serial) {
   }
 }
 
-fn Measurement.new(serial: Serial, levels: Curve) -> Measurement {
+pub fn Measurement.new(serial: Serial, levels: Curve) -> Measurement {
   Measurement { serial: without_leading_zeros(serial), levels }
 }
 
@@ -375,6 +477,14 @@ pub fn Stock.current_ticket(self, serial: Serial) -> Ticket {
 
 // Returns the other driver in this one's current pair.
 pub fn Stock.partner_of(self, serial: Serial) -> Serial {
+  claim succeeds == (@drivers.get(serial)?.place is some(:paired(_) | :unticketed(_)))
+  claim if succeeds {
+    result != serial and @drivers.get(result) is some(partner) and match @drivers[serial].place {
+      :unticketed(named) => named == result and partner.place == :unticketed(serial)
+      else => partner.place == @drivers[serial].place
+    }
+  }
+
   if @drivers.get(serial)?.place is some(:unticketed(partner)) { return partner }
   @current_ticket(serial).partner_of(serial)
 }
@@ -437,9 +547,7 @@ pub fn Stock.admit(edit self, batch: Batch, today: Date) -> Int {
   claim if fails { identical(self, old self) }
   claim every serial, driver in old @drivers { @drivers.get(serial) == driver }
   claim if succeeds {
-    every serial, levels in batch.curves {
-      @drivers.get(serial)?.levels == levels or @is_retired(serial, levels)
-    }
+    every serial, levels in batch.curves { @accounts_for(serial, levels) }
   }
 
   // A new driver comes from the batch, and its wait starts today.
@@ -452,7 +560,7 @@ pub fn Stock.admit(edit self, batch: Batch, today: Date) -> Int {
   // Levels are only ever compared at the same frequency.
   claim if succeeds { @frequencies == batch.frequencies }
   claim if @frequencies == old @frequencies {
-    @retired == old @retired
+    identical(@retired, old @retired)
   } else {
     @retired.is_empty()
   }
@@ -480,6 +588,7 @@ pub fn Stock.admit(edit self, batch: Batch, today: Date) -> Int {
   for serial, levels in batch.curves {
     invariant every given, curve in batch.curves {
       @is_retired(given, curve)
+        or @is_ordered_for(given, curve)
         or if @drivers.get(given) is some(driver) {
           driver.levels == curve
         } else {
@@ -497,6 +606,9 @@ pub fn Stock.admit(edit self, batch: Batch, today: Date) -> Int {
 
 // Refuses two serials that can't be a pair with no record, whatever leading zeros they have.
 pub fn Stock.check_unrecorded(self, failed: Serial, survivor: Serial) {
+  claim succeeds == is_unrecorded(self, failed, survivor)
+
+  proof measurements.only_zeros_are_ignored()
   numbers = [without_leading_zeros(failed), without_leading_zeros(survivor)]
   known = @drivers.keys().filter(serial => numbers.has(without_leading_zeros(serial)))
   for serial in known { @check_not_on_order(serial) }
@@ -508,6 +620,8 @@ pub fn Stock.check_unrecorded(self, failed: Serial, survivor: Serial) {
 // survivor, and sets the frequencies of a shelf with no drivers.
 pub fn Stock.record_pair(edit self, failed: Serial, survivor: Serial, batch: Batch, today: Date) {
   require @drivers.is_empty() or batch.frequencies == @frequencies
+  proved require is_unrecorded(self, failed, survivor) and batch.curves.has(survivor)
+  claim only_records_pair(old self, self)
 
   if batch.frequencies != @frequencies { @retired.clear() }
   @frequencies = batch.frequencies
@@ -550,6 +664,8 @@ pub fn Stock.pair(edit self, first: Serial, second: Serial, today: Date) {
     and written.has(first)
     and written.has(second)
     and written.date == today
+    and written.replaces is none
+    and written.order is none
     and not has_ended(written, @drivers)
   claim @tickets.size == old @tickets.size + 1
   claim every other: Serial {
@@ -575,7 +691,8 @@ pub fn Stock.replace(
 ) {
   require @is_waiting(substitute)
   proved require agree(levels, @drivers[substitute].levels, @policy.tolerances.standard)
-  claim succeeds == ((old @drivers).get(failed)?.place is some(:paired(_)))
+  proved require not is_on_order(self, failed)
+  claim succeeds == ((old @drivers).get(failed)?.place is some(:paired(_) | :unticketed(_)))
   claim if fails { identical(self, old self) }
   claim if succeeds {
     @drivers[failed].place is :failed
@@ -584,20 +701,32 @@ pub fn Stock.replace(
   }
 
   claim other_pairs_stand(old self, self, failed)
+  claim if order is none { keeps_rules(old self, self) }
 
   // It writes one ticket, and changes just these things about three drivers.
   claim if succeeds {
     @tickets.size == old @tickets.size + 1
       and @tickets.last() is some(written)
-      and written.first == (old self).current_ticket(failed).partner_of(failed)
+      and written.first == (old self).partner_of(failed)
       and written.second == substitute
       and written.replaces == failed
+      and written.order == order
       and written.date == today
       and @drivers[written.first].levels == levels
+      and (written.grade is :premium)
+        == agree(levels, @drivers[substitute].levels, @policy.tolerances.premium)
       and records_replacement(old @drivers, @drivers, failed, written)
   }
 
   survivor = @partner_of(failed)
+
+  // No other current pair has any of the three drivers.
+  prove every ticket in @tickets {
+    has_ended(ticket, @drivers)
+      or ticket.has(failed)
+      or not (ticket.has(survivor) or ticket.has(substitute))
+  }
+
   grade = @policy.tolerances.grade(levels, @drivers[substitute].levels)
     else panic("the caller has compared them")
   @tickets.push(Ticket {

@@ -1,0 +1,71 @@
+// What `pair` does to the stock.
+import time { Date }
+import ./matching
+import ./measurements { Batch }
+import ./replacement
+import ./stock { Measurement, Stock, customers_come_first, keeps_rules }
+
+// Admits any batch, serves the open orders, and then pairs the shelf. Returns how many drivers are
+// new.
+pub fn run(edit stock: Stock, batch: Batch?, today: Date) -> Int {
+  claim if succeeds {
+    keeps_rules(old stock, stock) and customers_come_first(old stock, stock)
+  }
+
+  claim if succeeds { matching.overdue_have_no_partner(stock, today) }
+  claim if succeeds {
+    every serial, driver in stock.drivers {
+      (old stock.drivers).has(serial) or driver.measured == today
+    }
+  }
+
+  claim if succeeds and batch is some(measured) {
+    every serial, levels in measured.curves { stock.accounts_for(serial, levels) }
+  }
+
+  // It only ends a pair to fill an order.
+  claim every at in (old stock.tickets).size..stock.tickets.size {
+    stock.tickets[at].replaces is none or stock.tickets[at].order is not none
+  }
+
+  new_drivers = if batch is some(measured) { stock.admit(measured, today) } else { 0 }
+  spec admitted = stock
+  replacement.fill_orders(edit stock, today)
+  spec served = stock
+  prove every past in served.retired {
+    admitted.retired.has(past) or any serial, driver in old stock.drivers {
+      past == Measurement(serial, driver.levels)
+        and served.drivers.get(serial)?.levels != driver.levels
+    }
+  }
+
+  // A new driver's serial is no spelling of a survivor's, so its measurement wasn't just retired.
+  prove every serial, _ in admitted.drivers {
+    (old stock.drivers).has(serial) or every other, _ in old stock.drivers {
+      measurements.without_leading_zeros(serial) != measurements.without_leading_zeros(other)
+    }
+  } by {
+    measurements.only_zeros_are_ignored()
+  }
+
+  prove every serial, driver in served.drivers {
+    (old stock.drivers).has(serial) or admitted.drivers.get(serial)?.levels == driver.levels
+  }
+
+  prove every serial, driver in served.drivers {
+    (old stock.drivers).has(serial) or not served.is_retired(serial, driver.levels)
+  }
+
+  prove if batch is some(measured) {
+    every serial, levels in measured.curves { served.accounts_for(serial, levels) }
+  }
+
+  matching.pair_waiting(edit stock, today)
+  prove every serial, driver in stock.drivers {
+    served.drivers.get(serial) is some(earlier)
+      and earlier.levels == driver.levels
+      and (earlier.place is :shelf or earlier == driver)
+  }
+
+  new_drivers
+}
