@@ -368,6 +368,11 @@ pub fn fill_orders(edit stock: Stock, today: Date) {
     spec order = stock.orders[number]
     prove (old stock.orders).get(number) == order
     prove (old stock.drivers).get(order.survivor) == stock.drivers[order.survivor]
+    prove every open, other in stock.orders {
+      open == number
+        or not (other.has(order.failed) or other.has(order.survivor) or other.has(substitute))
+    }
+
     spec before = stock
     stock.fill(number, substitute, today)
     prove every past in before.retired {
