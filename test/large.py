@@ -89,3 +89,24 @@ write_measurements(large.curves)
 report = run("pair", "day.csv", "--shelf", "large.json")
 assert report.startswith(f"Skipped as withdrawn: {others[0]}\n\n")
 assert ": 0 new drivers, " in report
+
+# Forty customers order a partner that's unlike any on the shelf, half of them with no record.
+needs, spares = [], {}
+for at, (survivor, failed) in enumerate(large.premium_pairs[1:41]):
+    names = ["--failed", failed]
+    if at % 2:
+        survivor, failed = f"OLD{at}", f"GONE{at}"
+        names = ["--failed", failed, "--survivor", survivor]
+    spares[f"S{at}"] = [1000 + 150 * at] * FREQUENCIES
+    write_measurements({survivor: spares[f"S{at}"]})
+    line = run("replace", "--shelf", "large.json", *names, "--remeasured", "day.csv", "--order")
+    assert line.startswith(f"Order {at + 1}  ")
+    needs.append(f"  {survivor} + S{at}  (S{at} replaces {failed}, order {at + 1})")
+
+assert run("orders", "--shelf", "large.json").endswith("\n40 open orders\n")
+assert run("orders", "--shelf", "large.json", "--cancel", "40") == "Order 40 was cancelled\n"
+del spares["S0"]
+write_measurements(spares)
+report = run("pair", "day.csv", "--shelf", "large.json")
+assert [line for line in report.splitlines() if " replaces " in line] == needs[1:39]
+assert report.endswith("; orders: 38 filled, 1 open\n")
