@@ -41,10 +41,7 @@ There are none.
 - A ticket can't be cancelled, and a pair can't be ended when both of its drivers fail.
 - A survivor's fresh measurement takes the place of its old one once it has a new partner. Only then is the old one retired, and only if its levels were different.
 - `replace` refuses a fresh file that gives a waiting driver other levels than are on record. That holds for a retired row too. Apart from the check of leading zeros, it ignores new drivers in that file, and those in other pairs.
-- An order's number is never reused, and its levels and grade can't be changed. To change them, cancel it and order again, at the back of the queue.
-- A `replace` that names either driver of an open order is refused.
-- `pair` fills orders before all other matching, lowest number first. Each takes the driver that `replace` would, even if that was the only one to suit a later order.
-- Cancelling an order retires its measurement, unless that stays on record.
-- A pair with no record counts as premium. It's refused if either serial is on record or they're the same, whatever leading zeros an all-digit serial has. But the file has to spell the survivor as `--survivor` does.
-- Both serials of such a pair are on record once it has a ticket or an order, and can't be withdrawn. Cancelling the order takes them off again. Neither ever counts in recent production, or in its number of days.
-- The failed driver of such a pair has no levels, so `pair` refuses any row for it that isn't retired.
+- An order's levels and grade can't be changed. To change them, cancel it and order again, at the back of the queue.
+- An order takes its closest driver even if that was the only one to suit a later order.
+- For a pair with no record, the file has to spell the survivor as `--survivor` does, leading zeros included.
+- Neither driver of such a pair can be withdrawn while it's on record.

@@ -1,6 +1,6 @@
 # Speakers Waiting for Partners
 
-`partners` matches newly measured loudspeaker drivers into stereo pairs, with each other and with those left on the shelf from earlier days. It prints a ticket for each pair, holds a driver back when a better partner is likely, and finds a replacement when one driver of an old pair fails.
+`partners` matches newly measured loudspeaker drivers into stereo pairs, with each other and with those left on the shelf from earlier days. It prints a ticket for each pair, holds a driver back when a better partner is likely, and finds a replacement when one driver of an old pair fails, at once or by an order.
 
 ## Running it
 
@@ -27,6 +27,7 @@ And later:
     ./partners waiting                  # list the shelf
     ./partners pair --dry-run           # see what would be paired today, with no new drivers
     ./partners replace --failed W-02    # find a new partner for W-02's survivor
+    ./partners orders                   # list the replacements that are on order
     ./partners tickets W-02             # print tickets again: all, a driver's, or with --date a day's
     ./partners withdraw W-12            # remove a waiting driver that's damaged or badly measured
 
@@ -36,9 +37,29 @@ Everything is kept in shelf.json, so back that up. Give each model of driver its
 
 The exit code is 1 if the request was refused, 2 for a wrong option or trouble with a file, and 3 if the report couldn't be printed. If a run is cut off, it's safe to run it again, and `tickets --date` prints what it had saved.
 
+## Orders
+
+With `--order`, a `replace` that finds nothing close enough opens an order:
+
+    Order 1  2026-03-04  A needs a premium partner  (B failed)
+
+It says "standard" if the pair is standard, or with `--allow-standard`. The order keeps the survivor's levels, fresh if you gave them. Until it's filled the old pair stays current, with its records unchanged, and a `replace` that names either driver is refused.
+
+`pair` fills orders after reading its file and before any other matching, lowest number first. Each takes the driver that `replace` would, and one that nothing suits delays no other. The ticket says `(C replaces B, order 1)`. The report's last line doesn't count it as a pair, and ends as in `; orders: 1 filled, 0 open` if any was filled or is still open.
+
+`./partners orders --cancel 1` closes an order without filling it.
+
+## Pairs with no record
+
+    ./partners replace --failed X --survivor Y --remeasured y.csv --order
+
+This serves a pair that was sold before the shelf was kept, with or without `--order`, and counts it as premium. It's refused if X or Y is on record, or if they're the same, whatever leading zeros an all-digit serial has.
+
+Once there's a ticket or an order, both are on record, and cancelling the order takes them off again. Neither ever counts in recent production, or in its number of days. X has no levels, so `pair` refuses a row for it that isn't retired. Y's new pair can be repaired like any other.
+
 ## Giving a file again
 
-A measurement, meaning a serial with its levels, is retired when its driver is withdrawn, or when a survivor's fresh one takes its place. The shelf remembers every one, until it has no drivers and takes other frequencies. `pair` skips such a row, whatever leading zeros an all-digit serial has. If the serial isn't on record, the report begins with a line such as `Skipped as withdrawn: A, C`. A retired measurement isn't recent production, and `replace` takes no notice of it.
+A measurement, meaning a serial with its levels, is retired when its driver is withdrawn, when a survivor's fresh one takes its place, or when its order is cancelled and it doesn't stay on record. The shelf remembers every one, until it has no drivers and takes other frequencies. `pair` skips such a row, whatever leading zeros an all-digit serial has. If the serial isn't on record, the report begins with a line such as `Skipped as withdrawn: A, C`. A retired measurement isn't recent production, and `replace` takes no notice of it. `pair` also skips, without a word, a row that has an open order's survivor with that order's levels.
 
 A withdrawn serial with other levels has been measured again, and joins the shelf. That's also how to undo a mistaken withdrawal.
 
@@ -47,6 +68,8 @@ A spreadsheet may save 007 as 7. So `pair` and `replace` refuse a file with a se
 A row whose levels were rounded, or whose serial was changed in any other way, isn't recognised. So it can bring back a withdrawn driver, or put one driver on record twice. Nor does a shelf know what was withdrawn or measured again under a release that didn't retire measurements.
 
 ## How it chooses
+
+Once the orders have been served:
 
 1. Each waiting driver gets a turn, the most unusual first. That's the one that could pair with the fewest drivers of the last `--recent` days, paired or not.
 2. It looks for its closest partner, which is the one whose largest difference at any frequency is smallest. If that makes a premium pair, it takes it.
@@ -59,30 +82,35 @@ After `--wait` days a driver is overdue. It's never held, and it alone may take 
 
 Proved, of the records that any command saves:
 
-- Every current pair is within its grade's tolerance at every measured frequency.
+- Every current ticketed pair is within its grade's tolerance at every measured frequency.
 - No driver is in two current pairs, or both in a pair and on the shelf.
-- A ticket is never changed or removed. Only `replace` ends a pair, and only the pair of the driver that failed.
-- A driver stays on record, with the date and the levels that it was measured with. The two exceptions are that `withdraw` removes a waiting driver, and that `replace` may give its survivor fresh levels.
-- The measurement that either of those takes off the record is retired, and no other is. While the shelf keeps its frequencies it stays retired, and no driver is added by it. So a withdrawn driver never returns by a measurement that it was withdrawn with.
+- A ticket is never changed or removed. A pair only ends by a new ticket that replaces its failed driver, which `replace` writes, or `pair` to fill an order.
+- A driver stays on record, with the date and the levels that it was measured with. The exceptions are that `withdraw` removes a waiting driver, that cancelling an order removes its pair if that had no record, and that a replacement may give its survivor fresh levels.
+- A measurement that one of those takes off the record is retired, and so is a cancelled order's that isn't on record. No other is. While the shelf keeps its frequencies it stays retired, and puts no driver on the shelf. So a withdrawn driver never returns to the shelf by a measurement that it was withdrawn with.
 - No serial is added that's all digits and differs only in leading zeros from another on record.
 - A shelf's tolerances and days never change, and nor do its frequencies while it has drivers.
+- Customers come first: no driver that's waiting, or that the command paired with another from the shelf, would suit an order that's still open. `pair` always leaves that true, and every other command keeps it true.
+- An order stays open and unchanged until it's cancelled, or filled by exactly one ticket, by its levels and at its grade or better. Its number is never reused.
+- Neither driver of an open order is on the shelf, or in another open order.
 
-The first two are also checked whenever the shelf's file is read, so a file that was edited to break them is refused. Other edits to the file aren't noticed. In all of these a driver is a serial on one shelf, so nothing notices one that's on two shelves, or is entered under two serials that differ in more than leading zeros.
+The first two and the last are also checked whenever the shelf's file is read, so a file that was edited to break them is refused. Other edits to the file aren't noticed. In all of these a driver is a serial on one shelf, so nothing notices one that's on two shelves, or is entered under two serials that differ in more than leading zeros.
 
 Proved, of `pair` and `replace`:
 
-- What `pair` saves has every driver that was read from its file, with those levels, apart from retired measurements. A new driver's wait starts on that day.
+- What `pair` saves has every driver that was read from its file, with those levels, apart from retired measurements and open orders'. A new driver's wait starts on that day.
 - It leaves no overdue driver waiting beside any driver that it could be paired with.
 - A replacement joins the survivor to the closest driver on the shelf, going by the survivor's fresh levels if they're given. If the fresh file has the new partner too, the pair is within tolerance by those levels. A premium pair's grade isn't lowered unless that's allowed.
-- The search always finds a driver if one on the shelf would do, unless the fresh file is refused: for leading zeros, for other frequencies, for lacking the survivor, or for contradicting a waiting driver's record.
+- The search always finds a driver if one on the shelf would do, unless the pair or the fresh file is refused. A pair is refused if it isn't current or has an open order, or with `--survivor`, if a serial is on record or both are the same. A file is refused for leading zeros, for other frequencies, for lacking the survivor, or for contradicting a waiting driver's record.
+- With `--order`, every request that isn't refused for one of those, or for its date, gets a ticket, or an order if nothing on the shelf would do. The order has the survivor's freshest levels and the grade that's needed, and changes no driver's record.
 - A dry run saves nothing. Otherwise the report isn't printed until the save has returned.
 
 The proofs start from the options, the measurements and the shelf as they were read, and stop at the records that are handed over to be saved. They don't rule out a panic. These are only tested:
 
 - Reading the CSV, working out today's date, and passing each option on to the code that uses it.
-- That the saved file holds those records and reads back the same, as does one from the first release.
+- That the saved file holds those records and reads back the same, as do those from earlier releases.
 - That a save is whole, through crashes, power cuts and simultaneous runs.
 - The text of tickets, lists and refusals, with the count of new drivers and the names of those skipped.
-- The order of turns, which partner a driver takes, that its ticket has the best grade that it meets, ties, when to hold, and the reasons for waiting. They're compared with a plain model, through months with replacements, withdrawals and rows that are given again.
+- That orders are filled lowest number first, each with its closest driver, and that a pair with no record is left out of recent production.
+- The order of turns, which partner a driver takes, that its ticket has the best grade that it meets, ties, when to hold, and the reasons for waiting. These, and the line above, are compared with a plain model, through months with replacements, orders, withdrawals and rows that are given again.
 
-A day of 100 drivers takes about 0.1 s, and reading and saving a history of 50,000 adds about 0.4 s. The time grows with waiting drivers times recent ones, so 20,000 in one batch take about a minute.
+A day of 100 drivers takes about 0.1 s, and reading and saving a history of 50,000 adds about 0.4 s. The time grows with waiting drivers times recent ones, so 20,000 in one batch take about a minute. It also grows with the square of the open orders, and filling 10,000 takes about 1.5 s.
