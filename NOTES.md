@@ -2,14 +2,14 @@
 
 ## Open questions
 
-There are none.
+- Should `pair --premium-only` leave two overdue drivers waiting if they fit each other as standard? Its ticket says that a driver that would have taken a standard partner stays on the shelf, and doesn't mention overdue ones. SPEC.md says that two overdue drivers that could be paired are never both left waiting (rule 4). That rule is kept, so they get a standard ticket even on a premium day. To leave them on the shelf, SPEC.md's rule needs an exception.
 
 ## Rules that must always hold
 
 1. The two drivers of a pair are within their grade's tolerance at every measured frequency.
 2. No driver is in two current pairs.
 3. A ticketed pair is never broken up for a better match. It only ends when one of its drivers fails and is replaced.
-4. A day's matching never leaves two overdue drivers waiting that could be paired.
+4. A day's matching never leaves two overdue drivers waiting that could be paired, at either grade, even with `--premium-only`.
 5. No driver or ticket is lost: a command is saved whole or not at all, and a ticket is saved before it's printed.
 6. A driver keeps the date and the levels that it was measured with, unless it's withdrawn, is measured again as a survivor, or was on record only for an order that's cancelled.
 7. No file adds a serial that's all digits and differs only in leading zeros from another on record.
@@ -17,11 +17,14 @@ There are none.
 9. A withdrawn driver never returns to the shelf by a measurement that it was withdrawn with, while the shelf keeps its frequencies.
 10. Customers come first: after any command, no driver that's waiting, or that it paired with another from the shelf, would suit an order that's still open.
 11. An order stays open until it's cancelled, or filled exactly once, at its grade or better. Meanwhile neither of its drivers joins the shelf or another order.
+12. After `pair --premium-only`, no two drivers that would make a premium pair are both left waiting.
+13. `pair --premium-only` only writes a standard ticket to fill an order, or to keep rule 4.
 
 ## Other rules
 
 - A shelf's tolerances and days can't be changed after `init`. The defaults are 0.5 dB for premium, 1 dB for standard, 14 days of waiting and 28 of recent production. A tolerance is the same at every frequency, and days are calendar days.
 - Being overdue doesn't move a driver up the queue. So new drivers may take all of its partners first, however long it has waited, and the report then says that it has none.
+- With `--premium-only`, overdue drivers are only paired as standard once every premium pair has been made. They take turns in the same order, and each takes the closest that's overdue too, even if a newer driver is closer.
 - The first file sets a shelf's frequencies, even one that comes with an order for a pair with no record. Later files need the same ones in the same order, until the shelf has no drivers on record. Then any other header, even one with no rows below it or with the same columns in another order, makes it forget what it had retired.
 - Levels are from -1000 to 1000 dB, with at most 6 decimals. They're never rounded, and a difference of exactly the tolerance meets it.
 - A serial is printable ASCII with no spaces. Case is ignored, and it's printed in capitals.
