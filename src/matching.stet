@@ -107,10 +107,25 @@ pub spec fn overdue_have_no_partner(stock: Stock, today: Date) -> Bool {
   }
 }
 
+// Gives each overdue driver that's still waiting another turn, in which it takes the closest one
+// that's overdue too.
+fn pair_overdue(edit stock: Stock, shelf: [Serial], queue: [Turn], today: Date) {
+  for turn in queue {
+    serial = turn.serial
+    if not stock.is_waiting(serial) or not stock.is_overdue(serial, today) { continue }
+
+    levels = stock.drivers[serial].levels
+    offer =
+      closest(stock, levels, shelf, other => other != serial and stock.is_overdue(other, today))
+    if offer is some(partner) { stock.pair(serial, partner, today) }
+  }
+}
+
 // Gives each waiting driver a turn, in which it takes its closest partner or is held for a better
-// one. Only an overdue driver may take one that's held.
-pub fn pair_waiting(edit stock: Stock, today: Date) {
-  claim overdue_have_no_partner(stock, today)
+// one. Only an overdue driver may take one that's held. On a premium-only day, a driver with no
+// premium partner passes its turn.
+pub fn pair_waiting(edit stock: Stock, today: Date, is_premium_only: Bool = false) {
+  claim is_premium_only or overdue_have_no_partner(stock, today)
 
   // The rules can't be met by dropping a driver, inventing one, or changing what was measured.
   claim stock.policy == old stock.policy and stock.frequencies == old stock.frequencies
@@ -160,12 +175,17 @@ pub fn pair_waiting(edit stock: Stock, today: Date) {
     is_premium = offer is some(other)
       and stock.policy.tolerances.grade(levels, stock.drivers[other].levels) == :premium
 
+    if is_premium_only and not is_premium { continue }
     if not is_premium and is_worth_holding(stock, turn, today) {
       held.add(serial)
     } else if offer is some(partner) {
       stock.pair(serial, partner, today)
     }
   }
+
+  // Two overdue drivers that could be paired are never both left waiting, even on such a day. This
+  // comes last, so that it costs no premium pair.
+  if is_premium_only { pair_overdue(edit stock, shelf, queue, today) }
 }
 
 // Says why each driver is still on the shelf, after that day's `pair_waiting`.
