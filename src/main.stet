@@ -40,8 +40,9 @@ data Init {
 } where premium <= standard, "--premium is above --standard"
 
 data Pair {
-  date: Date?,    // the day of this work (default: today)
-  dry_run: Bool,  // show the result, and save nothing
+  date: Date?,         // the day of this work (default: today)
+  premium_only: Bool,  // make no standard pair, except for an order or of two overdue drivers
+  dry_run: Bool,       // show the result, and save nothing
 }
 
 data Replace {
@@ -169,7 +170,8 @@ fn init(shelf: Path, options: Init) -> Text {
 fn pair(shelf: Path, file: cli.File?, options: Pair) -> Text {
   claim if options.dry_run { io.update never called } else if succeeds { io.update returned _ }
   claim before shelf_file.encode(now) {
-    last working_day returned day and matching.overdue_have_no_partner(now, day)
+    last working_day returned day
+      and (options.premium_only or matching.overdue_have_no_partner(now, day))
   }
 
   // A new driver's wait starts on the day of this work.
@@ -193,8 +195,9 @@ fn pair(shelf: Path, file: cli.File?, options: Pair) -> Text {
   shelf_file.change(shelf, options.dry_run, (edit stock) => {
     stock.check_day(today)
     earlier_tickets = stock.tickets.size
-    new_drivers = workday.run(edit stock, batch, today)
-    reports.skipped(stock, batch) + reports.days_work(stock, today, new_drivers, earlier_tickets)
+    new_drivers = workday.run(edit stock, batch, today, options.premium_only)
+    reports.skipped(stock, batch)
+      + reports.days_work(stock, today, new_drivers, earlier_tickets, options.premium_only)
   })
 }
 

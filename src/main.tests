@@ -703,12 +703,179 @@ test "of two orders, one is filled, and one is cancelled and met as standard" wi
   })
 }
 
+// A and B are a standard pair, and A has order 1.
+const with_standard_order = concat([
+  `{"policy":{"tolerances":{"premium":0.500000,"standard":1.000000},"wait_days":14,`,
+  `"recent_days":28},"frequencies":[100.000000,1000.000000],"drivers":{`,
+  `"A":{"measured":"2026-04-01","levels":[80.000000,80.000000],"place":{"paired":1},`,
+  `"is_production":true},`,
+  `"B":{"measured":"2026-04-01","levels":[80.800000,80.200000],"place":{"paired":1},`,
+  `"is_production":true}},`,
+  `"tickets":[{"date":"2026-04-01","grade":"standard","first":"A","second":"B"}],"retired":[],`,
+  `"orders":[[1,{"date":"2026-04-02","failed":"B","survivor":"A",`,
+  `"levels":[80.000000,80.000000],"grade":"standard"}]],"orders_opened":1}`,
+])
+
+test "premium-only days fill orders, and leave standard pairs for the next usual run"
+    with scenarios {
+  scenarios.run(main, autostart: false, () => {
+    write_file("shelf.json", with_standard_order)
+    write_file(
+      "mon.csv",
+      "serial,100,1000\nC,90,90\nD,90.8,90.1\nE,91.2,90.2\nF,85,85\nG,85.7,85.1\n",
+    )
+    write_file(
+      "tue.csv",
+      "serial,100,1000\nH,86.2,85.2\nJ,80.7,80.1\nL,91.3,90.2\nM,92.1,90.2\nN,84.2,85\nP,85,84.2\n",
+    )
+    expect printed("pair mon.csv --premium-only --dry-run --date 2026-04-06") == """
+      DRY RUN: nothing below was saved.
+
+      Ticket 2  PREMIUM  2026-04-06
+        E + D
+        largest difference 0.4 dB at 100 Hz (limit 0.5 dB)
+
+      Waiting
+        C  0 days  no partner within tolerance
+        F  0 days  fits G as standard, but today is premium only
+        G  0 days  fits F as standard, but today is premium only
+
+      2026-04-06: 5 new drivers, 1 premium and 0 standard pairs, 3 waiting; orders: 0 filled, 1 open
+
+      """
+
+    expect printed("pair mon.csv --dry-run --date 2026-04-06") == """
+      DRY RUN: nothing below was saved.
+
+      Ticket 2  STANDARD  2026-04-06
+        C + D
+        largest difference 0.8 dB at 100 Hz (limit 1 dB)
+
+      Ticket 3  STANDARD  2026-04-06
+        F + G
+        largest difference 0.7 dB at 100 Hz (limit 1 dB)
+
+      Waiting
+        E  0 days  no partner within tolerance
+
+      2026-04-06: 5 new drivers, 0 premium and 2 standard pairs, 1 waiting; orders: 0 filled, 1 open
+
+      """
+
+    expect printed("pair mon.csv --premium-only --date 2026-04-06") == """
+      Ticket 2  PREMIUM  2026-04-06
+        E + D
+        largest difference 0.4 dB at 100 Hz (limit 0.5 dB)
+
+      Waiting
+        C  0 days  no partner within tolerance
+        F  0 days  fits G as standard, but today is premium only
+        G  0 days  fits F as standard, but today is premium only
+
+      2026-04-06: 5 new drivers, 1 premium and 0 standard pairs, 3 waiting; orders: 0 filled, 1 open
+
+      """
+
+    expect printed("pair tue.csv --premium-only --date 2026-04-07") == """
+      Ticket 3  STANDARD  2026-04-07
+        A + J  (J replaces B, order 1)
+        largest difference 0.7 dB at 100 Hz (limit 1 dB)
+
+      Ticket 4  PREMIUM  2026-04-07
+        H + G
+        largest difference 0.5 dB at 100 Hz (limit 0.5 dB)
+
+      Waiting
+        C  1 day   no partner within tolerance
+        F  1 day   fits N as standard, but today is premium only
+        L  0 days  fits M as standard, but today is premium only
+        M  0 days  fits L as standard, but today is premium only
+        N  0 days  fits F as standard, but today is premium only
+        P  0 days  fits F as standard, but today is premium only
+
+      2026-04-07: 6 new drivers, 1 premium and 0 standard pairs, 6 waiting; orders: 1 filled, 0 open
+
+      """
+
+    expect printed("pair --premium-only --date 2026-04-09") == """
+      Waiting
+        C  3 days  no partner within tolerance
+        F  3 days  fits N as standard, but today is premium only
+        L  2 days  fits M as standard, but today is premium only
+        M  2 days  fits L as standard, but today is premium only
+        N  2 days  fits F as standard, but today is premium only
+        P  2 days  fits F as standard, but today is premium only
+
+      2026-04-09: 0 new drivers, 0 premium and 0 standard pairs, 6 waiting
+
+      """
+
+    expect printed("pair --date 2026-04-09") == """
+      Ticket 5  STANDARD  2026-04-09
+        M + L
+        largest difference 0.8 dB at 100 Hz (limit 1 dB)
+
+      Ticket 6  STANDARD  2026-04-09
+        N + F
+        largest difference 0.8 dB at 100 Hz (limit 1 dB)
+
+      Waiting
+        C  3 days  no partner within tolerance
+        P  2 days  no partner within tolerance
+
+      2026-04-09: 0 new drivers, 0 premium and 2 standard pairs, 2 waiting
+
+      """
+  })
+}
+
+test "only pair takes --premium-only" with scenarios {
+  with_shelf(() => {
+    expect printed("pair --help").contains("--premium-only")
+
+    before = read_file("shelf.json")
+    command = each("replace --failed B", "init", "orders", "withdraw C", "waiting", "tickets")
+    ended = run_command("{command} --premium-only")
+    expect ended.exit_code == 2 and ended.stdout == "" and ended.stderr.contains("premium-only")
+    expect read_file("shelf.json") == before
+  })
+}
+
+test "days of waiting count on premium-only days, until two overdue drivers are paired"
+    with scenarios {
+  with_shelf(() => {
+    _ = printed("pair second.csv --premium-only --date 2020-01-02")
+    expect printed("pair --premium-only --date 2020-01-15") == """
+      Waiting
+        C  14 days, overdue  fits D as standard, but today is premium only
+        D  13 days           fits C as standard, but today is premium only
+        E  13 days           no partner within tolerance
+
+      2020-01-15: 0 new drivers, 0 premium and 0 standard pairs, 3 waiting
+
+      """
+
+    expect printed("pair --premium-only --date 2020-01-16") == """
+      Ticket 2  STANDARD  2020-01-16
+        C + D
+        largest difference 0.8 dB at 1000 Hz (limit 1 dB)
+
+      Waiting
+        E  14 days, overdue  no partner within tolerance
+
+      2020-01-16: 0 new drivers, 0 premium and 1 standard pairs, 1 waiting
+
+      """
+  })
+}
+
 // Each of these wants C.
-table Work    | arguments: Str {
-  pair_second | "pair second.csv --date 2020-01-02"
-  pair_rival  | "pair rival.csv --date 2020-01-02"
-  replace_b   | "replace --failed B --remeasured drifted.csv --allow-standard --date 2020-01-02"
-  withdraw_c  | "withdraw C"
+table Work     | arguments: Str {
+  pair_second  | "pair second.csv --date 2020-01-02"
+  pair_rival   | "pair rival.csv --date 2020-01-02"
+  pair_premium | "pair rival.csv --premium-only --date 2020-01-02"
+  replace_b    | "replace --failed B --remeasured drifted.csv --allow-standard --date 2020-01-02"
+  withdraw_c   | "withdraw C"
 }
 
 test "two commands at once act as if one ran after the other" with scenarios {

@@ -5,7 +5,11 @@ import ./measurements { Serial }
 import ./production { Outlook, Recent }
 import ./stock { Stock, keeps_measurements }
 
-pub type WaitReason = no_partner | held(offer: Serial, Outlook) | partner_held(Serial)
+pub type WaitReason =
+  | no_partner
+  | held(offer: Serial, Outlook)
+  | partner_held(Serial)
+  | premium_only(offer: Serial)
 
 data Turn { serial: Serial, outlook: Outlook }
 
@@ -189,13 +193,18 @@ pub fn pair_waiting(edit stock: Stock, today: Date, is_premium_only: Bool = fals
 }
 
 // Says why each driver is still on the shelf, after that day's `pair_waiting`.
-pub fn wait_reasons(stock: Stock, today: Date) -> List<(Serial, WaitReason)> {
+pub fn wait_reasons(
+  stock: Stock,
+  today: Date,
+  is_premium_only: Bool,
+) -> List<(Serial, WaitReason)> {
   shelf = stock.waiting()
   recent = Recent(stock, today)
   shelf.map(serial => {
     levels = stock.drivers[serial].levels
     offer =
       closest(stock, levels, shelf, other => other != serial) else return (serial, :no_partner)
+    if is_premium_only { return (serial, :premium_only(offer)) }
     outlook = recent.outlook(serial, levels)
     is_held = is_worth_holding(stock, Turn { serial, outlook }, today)
     (serial, if is_held { :held(offer, outlook) } else { :partner_held(offer) })

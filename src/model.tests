@@ -314,11 +314,13 @@ fn ask(edit stock: Stock, request: Request, may_order: Bool, today: Int) -> Answ
 }
 
 fn wait_reasons(stock: Stock, today: Int) -> List<Text> {
-  matching.wait_reasons(stock, day(today)).map(((serial, reason)) => match reason {
-    :no_partner => "{serial} has no partner"
-    :held(offer, _) => "{serial} is held from {offer}"
-    :partner_held(offer) => "{serial} waits for {offer}"
-  })
+  matching.wait_reasons(stock, day(today), is_premium_only: false)
+    .map(((serial, reason)) => match reason {
+      :no_partner => "{serial} has no partner"
+      :held(offer, _) => "{serial} is held from {offer}"
+      :partner_held(offer) => "{serial} waits for {offer}"
+      :premium_only(offer) => "{serial} is kept from {offer}"
+    })
 }
 
 fn expect_same(stock: Stock, model: Model) {

@@ -74,6 +74,7 @@ fn reason_text(reason: WaitReason) -> Text {
   match reason {
     :no_partner => "no partner within tolerance"
     :partner_held(partner) => "fits {partner}, which is held"
+    :premium_only(offer) => "fits {offer} as standard, but today is premium only"
     :held(offer, outlook) => {
       made = outlook.premium_lookalikes.with_noun("premium match", "premium matches")
       "held: fits {offer} as standard, but {made} in the last {days(outlook.days)}"
@@ -94,11 +95,17 @@ pub fn skipped(stock: Stock, admitted: Batch?) -> Text {
 }
 
 // Reports on a day's matching, which wrote all but the first `earlier_tickets` of the tickets.
-pub fn days_work(stock: Stock, today: Date, new_drivers: Int, earlier_tickets: Size) -> Text {
+pub fn days_work(
+  stock: Stock,
+  today: Date,
+  new_drivers: Int,
+  earlier_tickets: Size,
+  is_premium_only: Bool = false,
+) -> Text {
   written = stock.tickets[earlier_tickets..]
   var report = tickets(stock, List.filled_by(written.size, at => earlier_tickets + at + 1))
 
-  reasons = matching.wait_reasons(stock, today)
+  reasons = matching.wait_reasons(stock, today, is_premium_only)
   if not reasons.is_empty() {
     rows: List<List<Text>> = reasons.map(((serial, reason)) => [
       "  {serial}",

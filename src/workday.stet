@@ -7,12 +7,12 @@ import ./stock { Measurement, Stock, customers_come_first, keeps_rules }
 
 // Admits any batch, serves the open orders, and then pairs the shelf. Returns how many drivers are
 // new.
-pub fn run(edit stock: Stock, batch: Batch?, today: Date) -> Int {
+pub fn run(edit stock: Stock, batch: Batch?, today: Date, is_premium_only: Bool) -> Int {
   claim if succeeds {
     keeps_rules(old stock, stock) and customers_come_first(old stock, stock)
   }
 
-  claim if succeeds { matching.overdue_have_no_partner(stock, today) }
+  claim if succeeds and not is_premium_only { matching.overdue_have_no_partner(stock, today) }
   claim if succeeds {
     every serial, driver in stock.drivers {
       (old stock.drivers).has(serial) or driver.measured == today
@@ -60,7 +60,7 @@ pub fn run(edit stock: Stock, batch: Batch?, today: Date) -> Int {
     every serial, levels in measured.curves { served.accounts_for(serial, levels) }
   }
 
-  matching.pair_waiting(edit stock, today)
+  matching.pair_waiting(edit stock, today, is_premium_only)
   prove every serial, driver in stock.drivers {
     served.drivers.get(serial) is some(earlier)
       and earlier.levels == driver.levels
