@@ -21,6 +21,7 @@ type Step =
   | measure(Quarters, Small)
   | give_again(List<Repeat>)
   | finish_day
+  | run_premium_only  // The day goes on, so a usual run may follow it.
   | take_days_off(Small)
   | withdraw(which: Size)
   | replace(which: Size, drifted_bass: Quarters?, Terms, others: List<Repeat>)
@@ -162,7 +163,19 @@ fn Model.sell(edit self, first: Int, second: Int, order: Int = 0) {
   @units[second].state = :sold(@units[first].serial, is_premium)
 }
 
-fn Model.match_day(edit self, today: Int) {
+// Returns a waiting driver's distance from each other overdue one that it fits, with its position.
+fn Model.overdue_offers(self, at: Int, today: Int) -> List<(Int, Int)> {
+  overdue = List.filled_by(@units.size, other => other).filter(other => {
+    @units[other].state is :waiting and @units[other].day + @wait_days <= today
+  })
+
+  if not overdue.has(at) { return [] }
+  overdue
+    .map(other => (distance(@units[at], @units[other]), other))
+    .filter(((gap, other)) => other != at and gap <= 4)
+}
+
+fn Model.match_day(edit self, today: Int, is_premium_only: Bool) {
   for at in 0..@orders.size {
     if @orders[at] is some(need) and @suits(need) {
       @repair(need, at + 1)
@@ -188,15 +201,21 @@ fn Model.match_day(edit self, today: Int) {
     is_premium = offers.any(other => distance(unit, @units[other]) <= 2)
     if not is_premium and @expects_premium(unit, today) {
       held.push(at)
-    } else if best is some(other) {
+    } else if best is some(other) and (is_premium or not is_premium_only) {
       @sell(at, other)
     }
   }
+
+  // Whatever the day, two overdue drivers that could be paired are never both left waiting.
+  for at in order {
+    if @overdue_offers(at, today).min() is some((_, other)) { @sell(at, other) }
+  }
 }
 
-fn Model.wait_reasons(self, today: Int) -> List<Text> {
+fn Model.wait_reasons(self, today: Int, is_premium_only: Bool) -> List<Text> {
   @units.filter(unit => unit.state is :waiting).map(unit => {
     offer = @closest(unit) else return "{unit.serial} has no partner"
+    if is_premium_only { return "{unit.serial} is kept from {@units[offer].serial}" }
     verb = if @expects_premium(unit, today) { "is held from" } else { "waits for" }
     "{unit.serial} {verb} {@units[offer].serial}"
   })
@@ -313,14 +332,13 @@ fn ask(edit stock: Stock, request: Request, may_order: Bool, today: Int) -> Answ
   if opened is some(number) { :order(number) } else { :ticket }
 }
 
-fn wait_reasons(stock: Stock, today: Int) -> List<Text> {
-  matching.wait_reasons(stock, day(today), is_premium_only: false)
-    .map(((serial, reason)) => match reason {
-      :no_partner => "{serial} has no partner"
-      :held(offer, _) => "{serial} is held from {offer}"
-      :partner_held(offer) => "{serial} waits for {offer}"
-      :premium_only(offer) => "{serial} is kept from {offer}"
-    })
+fn wait_reasons(stock: Stock, today: Int, is_premium_only: Bool) -> List<Text> {
+  matching.wait_reasons(stock, day(today), is_premium_only).map(((serial, reason)) => match reason {
+    :no_partner => "{serial} has no partner"
+    :held(offer, _) => "{serial} is held from {offer}"
+    :partner_held(offer) => "{serial} waits for {offer}"
+    :premium_only(offer) => "{serial} is kept from {offer}"
+  })
 }
 
 fn expect_same(stock: Stock, model: Model) {
@@ -346,18 +364,20 @@ fn compare(steps: [Step], wait_days: Small, recent_days: Int) {
       :give_again(_) if model.log.is_empty() => {}
       :give_again(repeats) => give(edit stock, edit model, model.file([], repeats, today), today)
       :take_days_off(days) => today += days
-      :finish_day => {
-        model.match_day(today)
+      :finish_day | :run_premium_only => {
+        is_premium_only = step is :run_premium_only
+        model.match_day(today, is_premium_only)
 
         // A second run on the same day has nothing left to do.
         for _ in 0..2 {
           replacement.fill_orders(edit stock, day(today))
-          matching.pair_waiting(edit stock, day(today))
+          matching.pair_waiting(edit stock, day(today), is_premium_only)
           expect_same(stock, model)
         }
 
-        expect wait_reasons(stock, today) == model.wait_reasons(today)
-        today += 1
+        expect wait_reasons(stock, today, is_premium_only)
+          == model.wait_reasons(today, is_premium_only)
+        if not is_premium_only { today += 1 }
       }
       :withdraw(_) | :replace(_, _, _, _) if model.units.is_empty() => {}
       :withdraw(which) => {
@@ -503,4 +523,18 @@ test "a month of orders, some for pairs with no record, matches the model" {
   }
 
   compare(steps, 6, each(4, 20))
+}
+
+test "a month of mostly premium-only days, with orders, matches the model" {
+  var rng = random.new(each(0..20)), steps = List<Step>()
+  for _ in 0..30 {
+    for _ in 0..rng.below(6) { steps.push(:measure(rng.below(12), rng.below(7))) }
+    steps.push(:run_premium_only)
+    steps.push(if rng.below(5) == 0 { :finish_day } else { :take_days_off(rng.below(4)) })
+    if rng.below(3) == 0 {
+      steps.push(:replace(rng.below(20), rng.below(12), some_terms(edit rng), []))
+    }
+  }
+
+  compare(steps, each(0, 2, 6), each(4, 20))
 }
