@@ -40,16 +40,18 @@ class Workshop:
     def gap(self, first, second):
         return max(abs(a - b) for a, b in zip(self.curves[first], self.curves[second]))
 
-    def work(self, day, driver_count):
+    def work(self, day, driver_count, *options):
         batch = {f"W{len(self.curves) + at}": make_curve() for at in range(driver_count)}
         self.curves.update(batch)
         self.waiting.update(dict.fromkeys(batch, day))
         write_measurements(batch)
 
         date = datetime.date(2015, 1, 1) + datetime.timedelta(day)
-        report = run("pair", "day.csv", "--shelf", self.shelf, "--date", str(date))
+        report = run("pair", "day.csv", "--shelf", self.shelf, "--date", str(date), *options)
         for grade, first, second in re.findall(r"Ticket \d+  (\w+) .*\n  (\S+) \+ (\S+)", report):
             assert self.gap(first, second) <= LIMITS[grade], (first, second)
+            if grade == "STANDARD" and "--premium-only" in options:
+                assert day - max(self.waiting[first], self.waiting[second]) >= self.wait_days
             del self.waiting[first], self.waiting[second]  # This fails for one that's used twice.
             if grade == "PREMIUM":
                 self.premium_pairs.append((first, second))
@@ -58,6 +60,9 @@ class Workshop:
         overdue = [serial for serial, since in self.waiting.items() if day - since >= self.wait_days]
         for first, second in itertools.combinations(overdue, 2):
             assert self.gap(first, second) > LIMITS["STANDARD"], (first, second)
+        if "--premium-only" in options:
+            for first, second in itertools.combinations(self.waiting, 2):
+                assert self.gap(first, second) > LIMITS["PREMIUM"], (first, second)
 
 
 # Waiting has to be worth it: the same drivers make at least twice as many premium pairs.
@@ -75,6 +80,10 @@ for half_year in range(20):
 
 assert run("waiting", "--shelf", "large.json").endswith(f"\n{len(large.waiting)} waiting\n")
 assert run("tickets", "--shelf", "large.json").count("Ticket") * 2 == 50_000 - len(large.waiting)
+
+# One more batch is paired for premium only, as it comes and again once it's overdue.
+large.work(3640, 2500, "--premium-only")
+large.work(3654, 0, "--premium-only")
 
 # A driver from the first year fails, and its partner has drifted to match one on the shelf.
 survivor, failed = large.premium_pairs[0]
