@@ -171,7 +171,16 @@ fn pair(shelf: Path, file: cli.File?, options: Pair) -> Text {
   claim if options.dry_run { io.update never called } else if succeeds { io.update returned _ }
   claim before shelf_file.encode(now) {
     last working_day returned day
+      and matching.no_overdue_pair_waits(now, day)
       and (options.premium_only or matching.overdue_have_no_partner(now, day))
+  }
+
+  claim before shelf_file.encode(now) {
+    last working_day returned day
+      and last shelf_file.decode returned was
+      and if options.premium_only {
+        matching.no_premium_pair_waits(now) and matching.is_premium_day(now, was.tickets.size, day)
+      }
   }
 
   // A new driver's wait starts on the day of this work.

@@ -90,16 +90,19 @@ fn is_worth_holding(stock: Stock, turn: Turn, today: Date) -> Bool {
   stock.days_waited(turn.serial, today) + days_to_partner <= stock.policy.wait_days
 }
 
-spec fn has_waited_out(stock: Stock, serial: Serial, today: Date) -> Bool {
+spec fn is_past_wait(stock: Stock, serial: Serial, today: Date) -> Bool {
   stock.drivers.get(serial) is some(driver)
-    and driver.place is :shelf
     and today.day_number() - driver.measured.day_number() >= stock.policy.wait_days
 }
 
-spec fn has_no_partner(stock: Stock, serial: Serial) -> Bool {
+spec fn has_waited_out(stock: Stock, serial: Serial, today: Date) -> Bool {
+  stock.drivers.get(serial)?.place is some(:shelf) and is_past_wait(stock, serial, today)
+}
+
+spec fn has_no_partner(stock: Stock, serial: Serial, tolerance: Tolerance) -> Bool {
   stock.drivers.get(serial) is some(driver) and every other, candidate in stock.drivers {
     if other != serial and candidate.place is :shelf {
-      not agree(driver.levels, candidate.levels, stock.policy.tolerances.standard)
+      not agree(driver.levels, candidate.levels, tolerance)
     }
   }
 }
@@ -107,20 +110,110 @@ spec fn has_no_partner(stock: Stock, serial: Serial) -> Bool {
 // An overdue driver is only left waiting if nothing else on the shelf fits it.
 pub spec fn overdue_have_no_partner(stock: Stock, today: Date) -> Bool {
   every serial, _ in stock.drivers {
-    if has_waited_out(stock, serial, today) { has_no_partner(stock, serial) }
+    if has_waited_out(stock, serial, today) {
+      has_no_partner(stock, serial, stock.policy.tolerances.standard)
+    }
   }
+}
+
+spec fn has_no_overdue_partner(stock: Stock, serial: Serial, today: Date) -> Bool {
+  stock.drivers.get(serial) is some(driver) and every other, candidate in stock.drivers {
+    if other != serial and has_waited_out(stock, other, today) {
+      not agree(driver.levels, candidate.levels, stock.policy.tolerances.standard)
+    }
+  }
+}
+
+// Two overdue drivers that could be paired aren't both waiting.
+pub spec fn no_overdue_pair_waits(stock: Stock, today: Date) -> Bool {
+  every serial, _ in stock.drivers {
+    if has_waited_out(stock, serial, today) { has_no_overdue_partner(stock, serial, today) }
+  }
+}
+
+// Two drivers that would make a premium pair aren't both waiting.
+pub spec fn no_premium_pair_waits(stock: Stock) -> Bool {
+  every serial, driver in stock.drivers {
+    if driver.place is :shelf {
+      has_no_partner(stock, serial, stock.policy.tolerances.premium)
+    }
+  }
+}
+
+// After the first `earlier_tickets`, a standard ticket fills an order or is for two overdue
+// drivers.
+pub spec fn is_premium_day(stock: Stock, earlier_tickets: Size, today: Date) -> Bool {
+  every at in earlier_tickets..stock.tickets.size {
+    ticket = stock.tickets[at]
+    ticket.grade is :premium
+      or ticket.order is not none
+      or (is_past_wait(stock, ticket.first, today) and is_past_wait(stock, ticket.second, today))
+  }
+}
+
+// The rules above can't be met by dropping a driver, inventing one, or changing what was measured.
+spec fn only_makes_pairs(was: Stock, now: Stock) -> Bool {
+  now.policy == was.policy
+    and now.frequencies == was.frequencies
+    and keeps_measurements(was.drivers, now.drivers)
+    and (every serial, _ in now.drivers { was.drivers.has(serial) })
+    // A driver only leaves the shelf for a pair.
+    and (every serial, driver in now.drivers {
+      if was.is_waiting(serial) { driver.place is not :failed }
+    })
+    // Every new pair is of two drivers from the shelf.
+    and identical(now.orders, was.orders)
+    and now.orders_opened == was.orders_opened
+    and (every at in was.tickets.size..now.tickets.size {
+      now.tickets[at].replaces is none and now.tickets[at].order is none
+    })
+    // Every earlier pair stands.
+    and was.tickets.is_prefix_of(now.tickets)
+    and every serial, driver in was.drivers {
+      driver.place is :shelf or now.drivers.get(serial) == driver
+    }
 }
 
 // Gives each overdue driver that's still waiting another turn, in which it takes the closest one
 // that's overdue too.
 fn pair_overdue(edit stock: Stock, shelf: [Serial], queue: [Turn], today: Date) {
-  for turn in queue {
+  proved require every serial, _ in stock.drivers {
+    if stock.is_waiting(serial) {
+      shelf.has(serial) and any turn in queue { turn.serial == serial }
+    }
+  }
+
+  claim no_overdue_pair_waits(stock, today)
+  claim is_premium_day(stock, (old stock.tickets).size, today)
+  claim only_makes_pairs(old stock, stock)
+
+  for at, turn in queue {
+    invariant only_makes_pairs(old stock, stock)
+    invariant is_premium_day(stock, (old stock.tickets).size, today)
+    invariant every serial, _ in stock.drivers {
+      if stock.is_waiting(serial) { shelf.has(serial) }
+    }
+
+    invariant every done in queue[..at] {
+      if has_waited_out(stock, done.serial, today) {
+        has_no_overdue_partner(stock, done.serial, today)
+      }
+    }
+
     serial = turn.serial
     if not stock.is_waiting(serial) or not stock.is_overdue(serial, today) { continue }
 
     levels = stock.drivers[serial].levels
     offer =
       closest(stock, levels, shelf, other => other != serial and stock.is_overdue(other, today))
+    prove every other, _ in stock.drivers {
+      if other != serial and has_waited_out(stock, other, today) {
+        shelf.has(other)
+          and stock.is_overdue(other, today)
+          and is_no_closer(stock, levels, other, offer)
+      }
+    }
+
     if offer is some(partner) { stock.pair(serial, partner, today) }
   }
 }
@@ -129,29 +222,11 @@ fn pair_overdue(edit stock: Stock, shelf: [Serial], queue: [Turn], today: Date) 
 // one. Only an overdue driver may take one that's held. On a premium-only day, a driver with no
 // premium partner passes its turn.
 pub fn pair_waiting(edit stock: Stock, today: Date, is_premium_only: Bool = false) {
+  claim no_overdue_pair_waits(stock, today)
   claim is_premium_only or overdue_have_no_partner(stock, today)
-
-  // The rules can't be met by dropping a driver, inventing one, or changing what was measured.
-  claim stock.policy == old stock.policy and stock.frequencies == old stock.frequencies
-  claim keeps_measurements(old stock.drivers, stock.drivers)
-  claim every serial, _ in stock.drivers { (old stock.drivers).has(serial) }
-
-  // A driver only leaves the shelf for a pair.
-  claim every serial, driver in stock.drivers {
-    if (old stock).is_waiting(serial) { driver.place is not :failed }
-  }
-
-  // Every new pair is of two drivers from the shelf.
-  claim identical(stock.orders, old stock.orders) and stock.orders_opened == old stock.orders_opened
-  claim every at in (old stock.tickets).size..stock.tickets.size {
-    stock.tickets[at].replaces is none and stock.tickets[at].order is none
-  }
-
-  // Every earlier pair stands.
-  claim (old stock.tickets).is_prefix_of(stock.tickets)
-  claim every serial, driver in old stock.drivers {
-    driver.place is :shelf or stock.drivers.get(serial) == driver
-  }
+  claim if is_premium_only { no_premium_pair_waits(stock) }
+  claim if is_premium_only { is_premium_day(stock, (old stock.tickets).size, today) }
+  claim only_makes_pairs(old stock, stock)
 
   shelf = stock.waiting()
   queue = turns(stock, shelf, today)
@@ -162,7 +237,23 @@ pub fn pair_waiting(edit stock: Stock, today: Date, is_premium_only: Bool = fals
     }
 
     invariant every done in queue[..at] {
-      if has_waited_out(stock, done.serial, today) { has_no_partner(stock, done.serial) }
+      if not is_premium_only and has_waited_out(stock, done.serial, today) {
+        has_no_partner(stock, done.serial, stock.policy.tolerances.standard)
+      }
+    }
+
+    invariant every number in (old stock.tickets).size..stock.tickets.size {
+      if is_premium_only { stock.tickets[number].grade is :premium }
+    }
+
+    invariant if is_premium_only {
+      every serial in shelf { not held.has(serial) }
+    }
+
+    invariant every done in queue[..at] {
+      if is_premium_only and stock.is_waiting(done.serial) {
+        has_no_partner(stock, done.serial, stock.policy.tolerances.premium)
+      }
     }
 
     serial = turn.serial

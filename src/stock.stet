@@ -666,6 +666,8 @@ pub fn Stock.pair(edit self, first: Serial, second: Serial, today: Date) {
     and written.date == today
     and written.replaces is none
     and written.order is none
+    and (written.grade is :premium)
+      == agree(@drivers[first].levels, @drivers[second].levels, @policy.tolerances.premium)
     and not has_ended(written, @drivers)
   claim @tickets.size == old @tickets.size + 1
   claim every other: Serial {

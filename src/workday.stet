@@ -12,7 +12,13 @@ pub fn run(edit stock: Stock, batch: Batch?, today: Date, is_premium_only: Bool)
     keeps_rules(old stock, stock) and customers_come_first(old stock, stock)
   }
 
+  claim if succeeds { matching.no_overdue_pair_waits(stock, today) }
   claim if succeeds and not is_premium_only { matching.overdue_have_no_partner(stock, today) }
+  claim if succeeds and is_premium_only {
+    matching.no_premium_pair_waits(stock)
+      and matching.is_premium_day(stock, (old stock.tickets).size, today)
+  }
+
   claim if succeeds {
     every serial, driver in stock.drivers {
       (old stock.drivers).has(serial) or driver.measured == today
