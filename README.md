@@ -26,6 +26,7 @@ And later:
 
     ./partners waiting                  # list the shelf
     ./partners pair --dry-run           # see what would be paired today, with no new drivers
+    ./partners pair --premium-only      # leave standard pairs on the shelf for another day
     ./partners replace --failed W-02    # find a new partner for W-02's survivor
     ./partners orders                   # list the replacements that are on order
     ./partners tickets W-02             # print tickets again: all, a driver's, or with --date a day's
@@ -36,6 +37,19 @@ And later:
 Everything is kept in shelf.json, so back that up. Give each model of driver its own file with `--shelf FILE`. `--date` defaults to today.
 
 The exit code is 1 if the request was refused, 2 for a wrong option or trouble with a file, and 3 if the report couldn't be printed. If a run is cut off, it's safe to run it again, and `tickets --date` prints what it had saved.
+
+## Premium-only days
+
+`pair --premium-only`, with or without a file, is for a day when no standard cabinets are built. Drivers take their turns as usual, and one whose closest partner makes a premium pair takes it. Any other stays on the shelf, and so does its standard partner, which may still make a premium pair later in the run. A waiting driver that fits another is listed with the closest:
+
+    F  0 days  fits G as standard, but today is premium only
+
+It still writes a standard ticket in two cases:
+
+- Orders are filled first, as on any day, since a repair needs no new cabinet.
+- Two overdue drivers that could be paired are never both left waiting. So once the premium pairs have been made, each overdue driver that's left takes the closest overdue one within the standard tolerance. `--dry-run` shows whether that would happen.
+
+The option lasts for one run, and no other command takes it. Days of waiting go on counting, and the next `pair` without it matches the shelf as usual, even on the same day.
 
 ## Orders
 
@@ -69,7 +83,7 @@ A row whose levels were rounded, or whose serial was changed in any other way, i
 
 ## How it chooses
 
-Once the orders have been served:
+Without `--premium-only`, once the orders have been served:
 
 1. Each waiting driver gets a turn, the most unusual first. That's the one that could pair with the fewest drivers of the last `--recent` days, paired or not.
 2. It looks for its closest partner, which is the one whose largest difference at any frequency is smallest. If that makes a premium pair, it takes it.
@@ -98,7 +112,8 @@ The first two and the last are also checked whenever the shelf's file is read, s
 Proved, of `pair` and `replace`:
 
 - What `pair` saves has every driver that was read from its file, with those levels, apart from retired measurements and open orders'. A new driver's wait starts on that day.
-- It leaves no overdue driver waiting beside any driver that it could be paired with.
+- It never leaves two overdue drivers waiting that could be paired. Without `--premium-only`, it leaves no overdue driver waiting beside any driver that it could be paired with.
+- With `--premium-only`, it leaves no two drivers waiting that would make a premium pair, and a standard ticket either fills an order or is for two overdue drivers.
 - A replacement joins the survivor to the closest driver on the shelf, going by the survivor's fresh levels if they're given. If the fresh file has the new partner too, the pair is within tolerance by those levels. A premium pair's grade isn't lowered unless that's allowed.
 - The search always finds a driver if one on the shelf would do, unless the pair or the fresh file is refused. A pair is refused if it isn't current or has an open order, or with `--survivor`, if a serial is on record or both are the same. A file is refused for leading zeros, for other frequencies, for lacking the survivor, or for contradicting a waiting driver's record.
 - With `--order`, every request that isn't refused for one of those, or for its date, gets a ticket, or an order if nothing on the shelf would do. The order has the survivor's freshest levels and the grade that's needed, and changes no driver's record.
@@ -111,6 +126,6 @@ The proofs start from the options, the measurements and the shelf as they were r
 - That a save is whole, through crashes, power cuts and simultaneous runs.
 - The text of tickets, lists and refusals, with the count of new drivers and the names of those skipped.
 - That orders are filled lowest number first, each with its closest driver, and that a pair with no record is left out of recent production.
-- The order of turns, which partner a driver takes, that its ticket has the best grade that it meets, ties, when to hold, and the reasons for waiting. These, and the line above, are compared with a plain model, through months with replacements, orders, withdrawals and rows that are given again.
+- The order of turns, that a premium-only day makes its premium pairs before it pairs overdue drivers as standard, which partner a driver takes, that its ticket has the best grade that it meets, ties, when to hold, and the reasons for waiting. These, and the line above, are compared with a plain model, through months with premium-only days, replacements, orders, withdrawals and rows that are given again.
 
 A day of 100 drivers takes about 0.1 s, and reading and saving a history of 50,000 adds about 0.4 s. The time grows with waiting drivers times recent ones, so 20,000 in one batch take about a minute. It also grows with the square of the open orders, and filling 10,000 takes about 1.5 s.
