@@ -32,7 +32,7 @@ And later:
     ./partners tickets W-02             # print tickets again: all, a driver's, or with --date a day's
     ./partners withdraw W-12            # remove a waiting driver that's damaged or badly measured
 
-`replace` matches the survivor by its last measurement, or by a fresh one if you give `--remeasured FILE`. A premium pair stays premium unless you add `--allow-standard`.
+`replace` matches the survivor by its levels on record, or by a fresh one if you give `--remeasured FILE`. A premium pair stays premium unless you add `--allow-standard`.
 
 Everything is kept in shelf.json, so back that up. Give each model of driver its own file with `--shelf FILE`. `--date` defaults to today.
 
@@ -73,7 +73,7 @@ Once there's a ticket or an order, both are on record, and cancelling the order 
 
 ## Giving a file again
 
-A measurement, meaning a serial with its levels, is retired when its driver is withdrawn, when a survivor's fresh one takes its place, or when its order is cancelled and it doesn't stay on record. The shelf remembers every one, until it has no drivers and takes other frequencies. `pair` skips such a row, whatever leading zeros an all-digit serial has. If the serial isn't on record, the report begins with a line such as `Skipped as withdrawn: A, C`. A retired measurement isn't recent production, and `replace` takes no notice of it. `pair` also skips, without a word, a row that has an open order's survivor with that order's levels.
+A measurement, meaning a serial with its levels, is retired when its driver is withdrawn, when a survivor's fresh one takes its place, or when its order is cancelled and it doesn't stay on record. The shelf remembers every one, until it has no drivers and takes other frequencies. `pair` skips such a row, whatever leading zeros an all-digit serial has. If the serial isn't on record, the report begins with a line such as `Skipped as withdrawn: A, C`. A retired measurement isn't recent production. `replace` doesn't check for one, so it takes a survivor's retired row as fresh. `pair` also skips, without a word, a row that has an open order's survivor with that order's levels.
 
 A withdrawn serial with other levels has been measured again, and joins the shelf. That's also how to undo a mistaken withdrawal.
 
@@ -98,26 +98,38 @@ Proved, of the records that any command saves:
 
 - Every current ticketed pair is within its grade's tolerance at every measured frequency.
 - No driver is in two current pairs, or both in a pair and on the shelf.
-- A ticket is never changed or removed. A pair only ends by a new ticket that replaces its failed driver, which `replace` writes, or `pair` to fill an order.
-- A driver stays on record, with the date and the levels that it was measured with. The exceptions are that `withdraw` removes a waiting driver, that cancelling an order removes its pair if that had no record, and that a replacement may give its survivor fresh levels.
-- A measurement that one of those takes off the record is retired, and so is a cancelled order's that isn't on record. No other is. While the shelf keeps its frequencies it stays retired, and puts no driver on the shelf. So a withdrawn driver never returns to the shelf by a measurement that it was withdrawn with.
+- A ticket is never changed or removed. A pair only ends when `replace` or an order gives it a new ticket that replaces its failed driver.
+- A driver stays on record, with its date and its levels. There are three exceptions: `withdraw` removes a waiting driver, cancelling an order removes a pair that had no record, and a replacement may give its survivor fresh levels.
+- A measurement is retired when it leaves the record, or when its order is cancelled and it isn't on record. No other is retired.
+- While the shelf keeps its frequencies, a retired measurement never puts a driver on the shelf. So a withdrawn driver can't come back by the same row.
 - No serial is added that's all digits and differs only in leading zeros from another on record.
 - A shelf's tolerances and days never change, and nor do its frequencies while it has drivers.
-- Customers come first: no driver that's waiting, or that the command paired with another from the shelf, would suit an order that's still open. `pair` always leaves that true, and every other command keeps it true.
-- An order stays open and unchanged until it's cancelled, or filled by exactly one ticket, by its levels and at its grade or better. Its number is never reused.
+- Customers come first: no waiting driver would suit an order that's still open. Nor would any driver that the command has just paired with another from the shelf.
+- An order stays open and unchanged until it's cancelled, or filled by exactly one ticket. That ticket goes by the order's levels, and has its grade or better. An order's number is never reused.
 - Neither driver of an open order is on the shelf, or in another open order.
 
-The first two and the last are also checked whenever the shelf's file is read, so a file that was edited to break them is refused. Other edits to the file aren't noticed. In all of these a driver is a serial on one shelf, so nothing notices one that's on two shelves, or is entered under two serials that differ in more than leading zeros.
+Proved, of `pair`:
 
-Proved, of `pair` and `replace`:
+- It saves every driver that was read from its file, with those levels, unless the row is retired or is an open order's. A new driver's wait starts on that day.
+- It never leaves two overdue drivers waiting that could be paired.
+- Without `--premium-only`, it leaves no overdue driver waiting beside any driver that it could be paired with.
+- With `--premium-only`, it leaves no two drivers waiting that would make a premium pair. It only writes a standard ticket to fill an order, or for two overdue drivers.
 
-- What `pair` saves has every driver that was read from its file, with those levels, apart from retired measurements and open orders'. A new driver's wait starts on that day.
-- It never leaves two overdue drivers waiting that could be paired. Without `--premium-only`, it leaves no overdue driver waiting beside any driver that it could be paired with.
-- With `--premium-only`, it leaves no two drivers waiting that would make a premium pair, and a standard ticket either fills an order or is for two overdue drivers.
-- A replacement joins the survivor to the closest driver on the shelf, going by the survivor's fresh levels if they're given. If the fresh file has the new partner too, the pair is within tolerance by those levels. A premium pair's grade isn't lowered unless that's allowed.
-- The search always finds a driver if one on the shelf would do, unless the pair or the fresh file is refused. A pair is refused if it isn't current or has an open order, or with `--survivor`, if a serial is on record or both are the same. A file is refused for leading zeros, for other frequencies, for lacking the survivor, or for contradicting a waiting driver's record.
-- With `--order`, every request that isn't refused for one of those, or for its date, gets a ticket, or an order if nothing on the shelf would do. The order has the survivor's freshest levels and the grade that's needed, and changes no driver's record.
-- A dry run saves nothing. Otherwise the report isn't printed until the save has returned.
+Proved, of `replace`:
+
+- It finds a replacement whenever a waiting driver would do, unless it refuses the date, the pair or the fresh file.
+  - A pair is refused if it isn't current, or has an open order. With `--survivor`, it's refused if either serial is on record, or both are the same.
+  - A file is refused for leading zeros, for other frequencies, for lacking the survivor, or for contradicting a waiting driver's record.
+- Without `--order`, the survivor gets the closest waiting driver, and a premium pair stays premium unless you add `--allow-standard`. Any levels that the fresh file gives for those two drivers are the ones that count. With `--order`, all of this is only tested.
+- With `--order`, every request that isn't refused for one of those reasons gets a ticket, or an order if no waiting driver would do. The order has the grade that's needed and the survivor's levels, fresh if you gave them. It changes no driver's record.
+
+Proved, of both: a dry run saves nothing, and any other run saves before it prints its report.
+
+All of these rules go by the shelf's records, which can differ from the drivers themselves:
+
+- A survivor's fresh levels only go on record with its new ticket. If `replace` finds nothing and opens no order, or the order is cancelled, give `--remeasured` again next time. Otherwise it's matched by its old levels, and the real pair may be out of tolerance.
+- A driver is a serial on one shelf. Nothing notices one that's on two shelves, or is entered under two serials that differ in more than leading zeros.
+- Few edits to the shelf's file are noticed. It's refused if a pair is out of tolerance, or if a driver is in two current pairs, in two open orders, or in either and on the shelf too.
 
 The proofs start from the options, the measurements and the shelf as they were read, and stop at the records that are handed over to be saved. They don't rule out a panic. These are only tested:
 
@@ -126,6 +138,9 @@ The proofs start from the options, the measurements and the shelf as they were r
 - That a save is whole, through crashes, power cuts and simultaneous runs.
 - The text of tickets, lists and refusals, with the count of new drivers and the names of those skipped.
 - That orders are filled lowest number first, each with its closest driver, and that a pair with no record is left out of recent production.
-- The order of turns, that a premium-only day makes its premium pairs before it pairs overdue drivers as standard, which partner a driver takes, that its ticket has the best grade that it meets, ties, when to hold, and the reasons for waiting. These, and the line above, are compared with a plain model, through months with premium-only days, replacements, orders, withdrawals and rows that are given again.
+- The order of turns, which partner a driver takes, ties, when to hold, and the reasons for waiting.
+- That a ticket has the best grade that it meets, and that a premium-only day makes its premium pairs before it pairs overdue drivers as standard.
+
+The tests compare the choice of pairs with a plain model, through months with premium-only days, replacements, orders, withdrawals and rows that are given again.
 
 A day of 100 drivers takes about 0.1 s, and reading and saving a history of 50,000 adds about 0.4 s. The time grows with waiting drivers times recent ones, so 20,000 in one batch take about a minute. It also grows with the square of the open orders, and filling 10,000 takes about 1.5 s.
