@@ -869,6 +869,33 @@ test "days of waiting count on premium-only days, until two overdue drivers are 
   })
 }
 
+// A and B were a pair, and C is waiting. B's replacement was ordered with a fresh measurement of A,
+// which is 1.2 dB from C, and then cancelled.
+fn with_cancelled_order(scene: fn()) {
+  files: List<(Str, [u8])> = [
+    ("first.csv", "serial,100,1000\nA,90,90\nB,90,90\nC,89.8,90\n"),
+    ("fresh.csv", "serial,100,1000\nA,91,90\n"),
+  ]
+
+  scenarios.run(main, autostart: false, files: files, () => {
+    _ = printed("init")
+    _ = printed("pair first.csv")
+    _ = printed("replace --failed B --remeasured fresh.csv --order")
+    _ = printed("orders --cancel 1")
+    scene()
+  })
+}
+
+test "a survivor's drift isn't forgotten when its order is cancelled" with scenarios {
+  with_cancelled_order(() => {
+    expect_refused(
+      "replace --failed B {each("--allow-standard", "--order", "--dry-run")}",
+      1,
+      "A had other levels in an order that was cancelled, so it needs --remeasured",
+    )
+  })
+}
+
 // Each of these wants C.
 table Work     | arguments: Str {
   pair_second  | "pair second.csv --date 2020-01-02"
