@@ -13,12 +13,13 @@
 5. No driver or ticket is lost: a command is saved whole or not at all, and a ticket is saved before it's printed.
 6. A driver keeps the date and the levels that it was measured with, unless it's withdrawn, is measured again as a survivor, or was on record only for an order that's cancelled.
 7. No file adds a serial that's all digits and differs only in leading zeros from another on record.
-8. Every shelf that an earlier release wrote still opens, with the same drivers and tickets. It answers as before until `--order` or `--survivor` is used.
+8. Every shelf that an earlier release wrote still opens, with the same drivers, tickets and orders.
 9. A withdrawn driver never returns to the shelf by a measurement that it was withdrawn with, while the shelf keeps its frequencies.
 10. Customers come first: after any command, no driver that's waiting, or that it paired with another from the shelf, would suit an order that's still open.
 11. An order stays open until it's cancelled, or filled exactly once, at its grade or better. Meanwhile neither of its drivers joins the shelf or another order.
 12. After `pair --premium-only`, no two drivers that would make a premium pair are both left waiting.
 13. `pair --premium-only` only writes a standard ticket to fill an order, or to keep rule 4.
+14. No replacement goes by levels that a cancelled order put in doubt, unless a fresh file gives them.
 
 ## Other rules
 

@@ -61,7 +61,7 @@ It says "standard" if the pair is standard, or with `--allow-standard`. The orde
 
 `pair` fills orders after reading its file and before any other matching, lowest number first. Each takes the driver that `replace` would, and one that nothing suits delays no other. The ticket says `(C replaces B, order 1)`. The report's last line doesn't count it as a pair, and ends as in `; orders: 1 filled, 0 open` if any was filled or is still open.
 
-`./partners orders --cancel 1` closes an order without filling it.
+`./partners orders --cancel 1` closes an order without filling it. If the order had other levels than its survivor's record, `replace` for that survivor is then refused without `--remeasured`, until it has a new ticket.
 
 ## Pairs with no record
 
@@ -127,7 +127,7 @@ Proved, of both: a dry run saves nothing, and any other run saves before it prin
 
 All of these rules go by the shelf's records, which can differ from the drivers themselves:
 
-- A survivor's fresh levels only go on record with its new ticket. If `replace` finds nothing and opens no order, or the order is cancelled, give `--remeasured` again next time. Otherwise it's matched by its old levels, and the real pair may be out of tolerance.
+- A survivor's fresh levels only go on record with its new ticket. If `replace` finds nothing and opens no order, give `--remeasured` again next time. Otherwise it's matched by its old levels, and the real pair may be out of tolerance.
 - A driver is a serial on one shelf. Nothing notices one that's on two shelves, or is entered under two serials that differ in more than leading zeros.
 - Few edits to the shelf's file are noticed. It's refused if a pair is out of tolerance, or if a driver is in two current pairs, in two open orders, or in either and on the shelf too.
 

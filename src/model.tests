@@ -38,6 +38,7 @@ data Unit {
   treble: Int,
   state: State = :waiting,
   is_production: Bool = true,
+  needs_fresh_file: Bool = false,
 }
 
 // No row has this level, so it stands for a driver that has none.
@@ -161,6 +162,7 @@ fn Model.sell(edit self, first: Int, second: Int, order: Int = 0) {
   @tickets.push("{@units[first].serial}+{@units[second].serial} {grade} {order}")
   @units[first].state = :sold(@units[second].serial, is_premium)
   @units[second].state = :sold(@units[first].serial, is_premium)
+  @units[first].needs_fresh_file = false
 }
 
 // Returns a waiting driver's distance from each other overdue one that it fits, with its position.
@@ -294,6 +296,9 @@ fn Model.cancel(edit self, number: Int) -> Bool {
     unit => unit.serial == need.survivor.serial and distance(unit, need.survivor) == 0
   ) {
     @retired.push(need.survivor)
+    if need.has_record {
+      @units[@position(need.survivor.serial)].needs_fresh_file = true
+    }
   }
 
   @orders[number - 1] = none
@@ -398,13 +403,13 @@ fn compare(steps: [Step], wait_days: Small, recent_days: Int) {
         survivor = Unit { ..partner, bass: drifted_bass else partner.bass }
         rows = model.file([survivor], others, today)
         remeasured = drifted_bass.map(_ => measured(rows))
-        is_file_refused = remeasured is not none and model.refuses_fresh_file(rows)
-        answer: Answer = if is_file_refused {
-          :refused
+        is_refused = if remeasured is none {
+          partner.needs_fresh_file
         } else {
-          model.replace(failed, survivor, terms)
+          model.refuses_fresh_file(rows)
         }
 
+        answer: Answer = if is_refused { :refused } else { model.replace(failed, survivor, terms) }
         request = Request {
           failed: failed.serial,
           remeasured,

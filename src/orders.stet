@@ -13,6 +13,9 @@ pub data Order {
   grade: Grade,   // The lowest that will do.
 }
 
+// A cancelled order for a ticketed pair. It counts for as long as that ticket is current.
+pub data Cancellation { ticket: TicketNumber, order: Order }
+
 // A pair that had no record has just what its order says, so cancelling that loses nothing else.
 spec fn is_for_current_pair(order: Order, drivers: Map<Serial, Driver>) -> Bool {
   order.failed != order.survivor
@@ -112,6 +115,12 @@ pub fn Stock.is_ordered_for(self, serial: Serial, levels: Curve) -> Bool {
   @orders.any((_, order) => order.survivor == serial and order.levels == levels)
 }
 
+// Returns the orders for this driver's pair that were cancelled since its last ticket.
+pub fn Stock.cancelled_orders(self, serial: Serial) -> List<Order> {
+  some(:paired(number)) = @drivers.get(serial)?.place else return []
+  @cancelled.filter(past => past.ticket == number).map(past => past.order)
+}
+
 // Refuses a driver that's in an open order.
 pub fn Stock.check_not_on_order(self, serial: Serial) {
   claim fails == is_on_order(self, serial)
@@ -170,7 +179,7 @@ pub fn Stock.fill(edit self, number: OrderNumber, substitute: Serial, today: Dat
 }
 
 // Closes an order without filling it, and retires its measurement unless that stays on record. A
-// pair that had no record has none again.
+// ticketed pair's order is remembered, and a pair that had no record has none again.
 pub fn Stock.cancel(edit self, asked: Int) {
   claim succeeds == (asked >= 1 and (old @orders).has(asked))
   claim if fails { identical(self, old self) }
@@ -192,7 +201,9 @@ pub fn Stock.cancel(edit self, asked: Int) {
 
   number = OrderNumber.of(asked) else fail Refusal.not_open(asked)
   order = @orders.swap_remove(number) else fail Refusal.not_open(asked)
-  if @drivers[order.survivor].place is :unticketed(_) {
+  if @drivers[order.survivor].place is :paired(ticket) {
+    @cancelled.push(Cancellation { ticket, order })
+  } else {
     _ = @drivers.swap_remove(order.failed)
     _ = @drivers.swap_remove(order.survivor)
   }

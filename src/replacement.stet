@@ -19,6 +19,7 @@ pub data Request {
 
 pub type Obstacle =
   | survivor_not_measured(Serial)
+  | drifted(survivor: Serial)
   | nothing_fits(survivor: Serial)
   | only_standard(survivor: Serial, substitute: Serial)
 
@@ -26,6 +27,8 @@ Obstacle is Shown {
   fn text(self) -> Text {
     match self {
       :survivor_not_measured(survivor) => "the new measurements don't have the survivor, {survivor}"
+      :drifted(survivor) =>
+        "{survivor} had other levels in an order that was cancelled, so it needs --remeasured"
       :nothing_fits(survivor) => "no driver on the shelf is within tolerance of {survivor}"
       :only_standard(survivor, substitute) =>
         "{survivor} has no premium match: --allow-standard would pair it with {substitute}"
@@ -63,16 +66,38 @@ fn check_against_shelf(stock: Stock, batch: Batch) {
   }
 }
 
+// Refuses a survivor whose record a cancelled order has put in doubt.
+fn levels_on_record(stock: Stock, survivor: Serial) -> Curve {
+  levels = stock.drivers[survivor].levels
+  for order in stock.cancelled_orders(survivor) {
+    if order.survivor == survivor and order.levels != levels { fail Obstacle.drifted(survivor) }
+  }
+
+  levels
+}
+
 fn survivor_levels(stock: Stock, survivor: Serial, remeasured: Batch?) -> Curve {
-  batch = remeasured else return stock.drivers[survivor].levels
+  batch = remeasured else return levels_on_record(stock, survivor)
   check_against_shelf(stock, batch)
   batch.curves.get(survivor) else fail Obstacle.survivor_not_measured(survivor)
 }
 
+// Since the driver's last ticket, an order was cancelled that had other levels for it.
+spec fn is_in_doubt(stock: Stock, serial: Serial) -> Bool {
+  stock.drivers.get(serial) is some(driver) and any past in stock.cancelled {
+    driver.place == :paired(past.ticket)
+      and past.order.survivor == serial
+      and past.order.levels != driver.levels
+  }
+}
+
 // How the survivor measures: by the fresh file if there's one, and otherwise as on record. It's
-// none if the file is of no use.
+// none if that file or record is of no use.
 spec fn levels_now(stock: Stock, request: Request, survivor: Serial) -> Curve? {
-  batch = request.remeasured else return stock.drivers.get(survivor)?.levels
+  batch = request.remeasured else {
+    return if is_in_doubt(stock, survivor) { none } else { stock.drivers.get(survivor)?.levels }
+  }
+
   if agrees_with_shelf(stock, batch) { batch.curves.get(survivor) } else { none }
 }
 
@@ -111,7 +136,7 @@ spec fn would_do(stock: Stock, request: Request, spare: Serial) -> Bool {
     )
 }
 
-// The request names a pair that can be repaired, and any fresh file is of use.
+// The request names a pair that can be repaired, and there are levels to match its survivor by.
 spec fn is_valid(stock: Stock, request: Request) -> Bool {
   survivor_of(stock, request) is some(survivor) and levels_now(stock, request, survivor) is not none
 }

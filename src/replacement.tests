@@ -168,6 +168,37 @@ test "cancelling an order retires its measurement, unless that's on record" {
   expect stock.admit(batch("C,80"), years_later) == 0 and stock.drivers == sold
 }
 
+// Orders a replacement that nothing suits, and cancels it.
+fn order_and_cancel(edit stock: Stock, failed: Serial, rows: Str) {
+  request = Request { failed, remeasured: batch(rows) }
+  stock.cancel(replace_or_order(edit stock, request, years_later) else panic("a spare suits it"))
+}
+
+test "a survivor that drifted in a cancelled order needs a fresh file until its next ticket" {
+  var stock = with_spares("")
+  order_and_cancel(edit stock, "B", "A,80")
+
+  // An order that has the levels on record settles nothing.
+  order_and_cancel(edit stock, "B", "A,90")
+  expect replaced(edit stock, Request { failed: "B" }) fails :drifted("A")
+
+  // Its new ticket comes at once, or by an order.
+  level = each(80, 90, 85)
+  _ = stock.admit(batch(each("", "E,{level}")), years_later)
+  request = Request { failed: "B", remeasured: batch("A,{level}") }
+  _ = replace_or_order(edit stock, request, years_later)
+  _ = filled_by(edit stock, "E,{level} F,{level}")
+  expect replaced(edit stock, Request { failed: "E" }) == "A+F premium"
+}
+
+test "a cancelled order casts no doubt on the levels that it had, or on another pair" {
+  var stock = with_spares("")
+  order_and_cancel(edit stock, "B", "A,90")
+  order_and_cancel(edit stock, "D", "C,80")
+  _ = stock.admit(batch("E,90"), years_later)
+  expect replaced(edit stock, Request { failed: "B" }) == "A+E premium"
+}
+
 test "orders keep their turns when an earlier one is cancelled" {
   var stock = stock_of("A,90 B,90 C,90 D,90 E,90 F,90")
   matching.pair_waiting(edit stock, day(1))

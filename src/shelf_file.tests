@@ -82,6 +82,32 @@ test "a shelf from before orders has none, and all of its drivers are production
   expect decode(encode(stock)) == stock
 }
 
+// A shelf as the last release that forgot cancelled orders saved it. This must never be edited.
+// Order 1 was for A at 80, and order 2 is open.
+const before_cancellations = concat([
+  `{"policy":{"tolerances":{"premium":0.500000,"standard":1.000000},"wait_days":14,"recent_days":28},`,
+  `"frequencies":[100.000000],"drivers":{`,
+  `"A":{"measured":"2020-01-01","levels":[90.000000],"place":{"paired":1},"is_production":true},`,
+  `"B":{"measured":"2020-01-01","levels":[90.000000],"place":{"paired":1},"is_production":true},`,
+  `"C":{"measured":"2020-01-01","levels":[89.800000],"place":"shelf","is_production":true},`,
+  `"X":{"measured":"2020-01-02","levels":[],"place":{"unticketed":"Y"},"is_production":false},`,
+  `"Y":{"measured":"2020-01-02","levels":[60.000000],"place":{"unticketed":"X"},`,
+  `"is_production":false}},`,
+  `"tickets":[{"date":"2020-01-01","grade":"premium","first":"A","second":"B"}],`,
+  `"retired":[{"serial":"A","levels":[80.000000]}],`,
+  `"orders":[[2,{"date":"2020-01-02","failed":"X","survivor":"Y","levels":[60.000000],`,
+  `"grade":"premium"}]],"orders_opened":2}`,
+])
+
+test "a shelf from before cancelled orders were kept has the same drivers, tickets and orders" {
+  var stock = decode(before_cancellations)
+  expect encode(stock).starts_with(before_cancellations[..before_cancellations.size - 1])
+  expect stock.cancelled.is_empty()
+
+  replacement.replace_driver(edit stock, Request { failed: "B" }, day(3))
+  expect stock.tickets.last()?.second == "C"
+}
+
 test "a shelf with an order that breaks a rule is refused, with that rule" {
   var stock = decode(before_orders)
   remeasured = measurements.parse("serial,100\nY,60")

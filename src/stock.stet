@@ -1,5 +1,5 @@
-// Every driver that has been measured, every ticket, every open order and every retired
-// measurement. Only this module can change them, so the rules about pairs are stated here.
+// Every driver that has been measured, every ticket, every open or cancelled order and every
+// retired measurement. Only this module can change them, so the rules about pairs are stated here.
 part orders
 
 import json { Json }
@@ -50,6 +50,7 @@ pub type Stock {
   pub readonly retired: Set<Measurement> = Set(),  // Withdrawn, superseded or cancelled.
   pub readonly orders: Map<OrderNumber, Order> = Map(),  // Only the open ones.
   pub readonly orders_opened: Size = 0,  // Counts closed ones too, so that no number is reused.
+  pub readonly cancelled: List<Cancellation> = [],
 }
   claim every _, driver in @drivers {
     @frequencies.size > 0
