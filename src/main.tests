@@ -896,6 +896,34 @@ test "a survivor's drift isn't forgotten when its order is cancelled" with scena
   })
 }
 
+test "a driver that failed isn't a survivor once its order is cancelled" with scenarios {
+  with_cancelled_order(() => {
+    expect_refused(
+      "replace --failed A {each("", "--order", "--dry-run")}",
+      1,
+      "B was the failed driver in an order that was cancelled, so it needs --remeasured",
+    )
+  })
+}
+
+test "a failed driver with no record isn't paired once its order is cancelled" with scenarios {
+  scenarios.run(main, autostart: false, () => {
+    _ = printed("init")
+    write_file("log.csv", "serial,100,1000\nY,90,90\nX,90,88\nN,90,88.1\n")
+    _ = printed("replace --failed X --survivor Y --order --remeasured log.csv")
+    _ = printed("orders --cancel 1")
+    expect printed("pair log.csv") == """
+      Skipped as withdrawn: Y, X
+
+      Waiting
+        N  0 days  no partner within tolerance
+
+      2027-03-01: 1 new driver, 0 premium and 0 standard pairs, 1 waiting
+
+      """
+  })
+}
+
 // Each of these wants C.
 table Work     | arguments: Str {
   pair_second  | "pair second.csv --date 2020-01-02"
