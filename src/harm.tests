@@ -4,7 +4,7 @@
 import random
 import ./measurements { Batch, Serial }
 import ./replacement { Request }
-import ./samples { day }
+import ./samples { batch, day }
 import ./stock { Stock, Ticket }
 import ./workday
 
@@ -15,33 +15,37 @@ data Terms { allows_standard: Bool, may_order: Bool }
 type Step =
   | make(Quarters)
   | repair(which: Size, fresh: Quarters?, Terms)  // `which` counts back from the newest ticket.
+  | repair_unrecorded(failed: Quarters, survivor: Quarters, is_padded: Bool, Terms)
   | cancel(which: Size)
+  | give_again(which: Size)  // `pair` gets a file that `replace` has had.
 
 data Workshop {
   stock: Stock = Stock.new(samples.usual),
   newest: Map<Serial, Quarters> = Map(),  // Each driver's last measurement that was accepted.
+  dead: Set<Serial> = Set(),              // Reported as failed, and not measured since.
+  files: List<Batch> = [],                // Those that `replace` has accepted.
 }
 
-fn file_of(serial: Serial, level: Quarters) -> Batch {
-  samples.batch("{serial},{F64(level) / 4.0}")
-}
+fn row(serial: Serial, level: Quarters) -> Text { "{serial},{F64(level) / 4.0}" }
 
 fn Workshop.make(edit self, serial: Serial, level: Quarters) {
   @newest[serial] = level
 
   // A premium-only day leaves spares that would do as standard.
-  _ = workday.run(edit @stock, file_of(serial, level), day(1), is_premium_only: true)
+  _ = workday.run(edit @stock, batch(row(serial, level)), day(1), is_premium_only: true)
 }
 
 // Returns whether the request got a ticket or an order.
-fn Workshop.ask(edit self, failed: Serial, remeasured: Batch?, terms: Terms) -> Bool {
-  request = Request { failed, remeasured, allows_standard: terms.allows_standard }
+fn Workshop.ask(edit self, asked: Request, terms: Terms) -> Bool {
+  request = Request { ..asked, allows_standard: terms.allows_standard }
   if terms.may_order {
     _ = replacement.replace_or_order(edit @stock, request, day(1)) catch _ { return false }
   } else {
     replacement.replace_driver(edit @stock, request, day(1)) catch _ { return false }
   }
 
+  @dead.add(request.failed)
+  if request.remeasured is some(file) { @files.push(file) }
   true
 }
 
@@ -50,9 +54,34 @@ fn Workshop.repair(edit self, which: Size, fresh: Quarters?, terms: Terms) {
   sold = copy @stock.tickets[@stock.tickets.size - 1 - which / 2 % @stock.tickets.size]
   failed = if which % 2 == 0 { sold.second } else { sold.first }
   survivor = @stock.partner_of(failed) catch _ { return }
-  if not @ask(failed, fresh.map(level => file_of(survivor, level)), terms) { return }
+  remeasured = fresh.map(level => batch(row(survivor, level)))
+  if @ask(Request { failed, remeasured }, terms) and fresh is some(level) {
+    @newest[survivor] = level
+    _ = @dead.swap_remove(survivor)
+  }
+}
 
-  if fresh is some(level) { @newest[survivor] = level }
+// The bench's log has both drivers, and may give the failed one's serial a leading zero.
+fn Workshop.repair_unrecorded(
+  edit self,
+  number: Size,
+  levels: (Quarters, Quarters),
+  is_padded: Bool,
+  terms: Terms,
+) {
+  (failed, survivor) = (Serial("{number}"), Serial("Y{number}"))
+  logged = if is_padded { Serial("0{failed}") } else { failed }
+  remeasured = batch("{row(logged, levels.0)} {row(survivor, levels.1)}")
+  if @ask(Request { failed, survivor, remeasured }, terms) {
+    @newest[survivor] = levels.1
+    @dead.add(logged)
+  }
+}
+
+fn Workshop.give_again(edit self, which: Size) {
+  if @files.is_empty() { return }
+  file = @files[@files.size - 1 - which % @files.size]
+  _ = workday.run(edit @stock, file, day(1), is_premium_only: true) catch _ { return }
 }
 
 fn Workshop.cancel(edit self, which: Size) {
@@ -61,6 +90,7 @@ fn Workshop.cancel(edit self, which: Size) {
 }
 
 fn Workshop.expect_buildable(self, ticket: Ticket) {
+  expect not @dead.has(ticket.first) and not @dead.has(ticket.second)
   gap = (@newest[ticket.first] - @newest[ticket.second]).abs()
   expect gap <= if ticket.grade is :premium { 2 } else { 4 }
 }
@@ -73,7 +103,10 @@ fn work_through(steps: [Step]) -> Int {
     match step {
       :make(level) => workshop.make(Serial("W{number}"), level)
       :repair(which, fresh, terms) => workshop.repair(which, fresh, terms)
+      :repair_unrecorded(failed, survivor, is_padded, terms) =>
+        workshop.repair_unrecorded(number, (failed, survivor), is_padded, terms)
       :cancel(which) => workshop.cancel(which)
+      :give_again(which) => workshop.give_again(which)
     }
 
     for ticket in workshop.stock.tickets[earlier_tickets..] { workshop.expect_buildable(ticket) }
@@ -84,6 +117,10 @@ fn work_through(steps: [Step]) -> Int {
 
 test "every ticket can be built" (steps: List<Step>) { _ = work_through(steps) }
 
+fn some_terms(edit rng: random.Rng) -> Terms {
+  Terms { allows_standard: rng.below(3) == 0, may_order: rng.below(3) > 0 }
+}
+
 // Generated runs seldom come back to the same pair.
 test "every ticket can be built, though orders keep being cancelled" {
   var rng = random.new(each(0..40)), steps = List<Step>()
@@ -91,10 +128,22 @@ test "every ticket can be built, though orders keep being cancelled" {
     steps.push(:make(rng.below(12)))
     for _ in 0..3 {
       fresh: Quarters? = if rng.below(2) == 0 { rng.below(12) } else { none }
-      terms = Terms { allows_standard: rng.below(3) == 0, may_order: rng.below(3) > 0 }
-      steps.push(:repair(rng.below(6), fresh, terms))
+      steps.push(:repair(rng.below(6), fresh, some_terms(edit rng)))
       if rng.below(2) == 0 { steps.push(:cancel(rng.below(3))) }
     }
+  }
+
+  expect work_through(steps) >= 10
+}
+
+test "every ticket can be built, though the logs of pairs with no record keep coming back" {
+  var rng = random.new(each(0..40)), steps = List<Step>()
+  for _ in 0..60 {
+    steps.push(:make(rng.below(12)))
+    terms = some_terms(edit rng)
+    steps.push(:repair_unrecorded(rng.below(12), rng.below(12), rng.below(2) == 0, terms))
+    if rng.below(2) == 0 { steps.push(:cancel(rng.below(3))) }
+    steps.push(:give_again(rng.below(4)))
   }
 
   expect work_through(steps) >= 10
