@@ -61,7 +61,7 @@ It says "standard" if the pair is standard, or with `--allow-standard`. The orde
 
 `pair` fills orders after reading its file and before any other matching, lowest number first. Each takes the driver that `replace` would, and one that nothing suits delays no other. The ticket says `(C replaces B, order 1)`. The report's last line doesn't count it as a pair, and ends as in `; orders: 1 filled, 0 open` if any was filled or is still open.
 
-`./partners orders --cancel 1` closes an order without filling it. If the order had other levels than its survivor's record, `replace` for that survivor is then refused without `--remeasured`, until it has a new ticket.
+`./partners orders --cancel 1` closes an order without filling it. If the order had other levels than its survivor's record, `replace` for that survivor is then refused without `--remeasured`, until it has a new ticket. Whatever its levels were, the order's failed driver likewise needs `--remeasured` to be a survivor.
 
 ## Pairs with no record
 
@@ -69,11 +69,11 @@ It says "standard" if the pair is standard, or with `--allow-standard`. The orde
 
 This serves a pair that was sold before the shelf was kept, with or without `--order`, and counts it as premium. It's refused if X or Y is on record, or if they're the same, whatever leading zeros an all-digit serial has.
 
-Once there's a ticket or an order, both are on record, and cancelling the order takes them off again. Neither ever counts in recent production, or in its number of days. X has no levels, so `pair` refuses a row for it that isn't retired. Y's new pair can be repaired like any other.
+Once there's a ticket or an order, both are on record, and cancelling the order takes them off again. Neither ever counts in recent production, or in its number of days. Any row that the file has for X is retired, whatever its leading zeros. X has no levels, so `pair` refuses a row for it that isn't retired. Y's new pair can be repaired like any other.
 
 ## Giving a file again
 
-A measurement, meaning a serial with its levels, is retired when its driver is withdrawn, when a survivor's fresh one takes its place, or when its order is cancelled and it doesn't stay on record. The shelf remembers every one, until it has no drivers and takes other frequencies. `pair` skips such a row, whatever leading zeros an all-digit serial has. If the serial isn't on record, the report begins with a line such as `Skipped as withdrawn: A, C`. A retired measurement isn't recent production. `replace` doesn't check for one, so it takes a survivor's retired row as fresh. `pair` also skips, without a word, a row that has an open order's survivor with that order's levels.
+A measurement, meaning a serial with its levels, is retired when its driver is withdrawn, when a survivor's fresh one takes its place, when its order is cancelled and it doesn't stay on record, or when it's the failed driver's in the file for a pair with no record. The shelf remembers every one, until it has no drivers and takes other frequencies. `pair` skips such a row, whatever leading zeros an all-digit serial has. If the serial isn't on record, the report begins with a line such as `Skipped as withdrawn: A, C`. A retired measurement isn't recent production. `replace` doesn't check for one, so it takes a survivor's retired row as fresh. `pair` also skips, without a word, a row that has an open order's survivor with that order's levels.
 
 A withdrawn serial with other levels has been measured again, and joins the shelf. That's also how to undo a mistaken withdrawal.
 

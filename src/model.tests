@@ -25,8 +25,8 @@ type Step =
   | take_days_off(Small)
   | withdraw(which: Size)
   | replace(which: Size, drifted_bass: Quarters?, Terms, others: List<Repeat>)
-  // none is a new serial.
-  | replace_unrecorded(failed: Repeat?, survivor: Repeat?, Quarters, Terms)
+  // none is a new serial. With a `width`, the file has the failed driver too, padded to that.
+  | replace_unrecorded(failed: Repeat?, survivor: Repeat?, Quarters, Terms, width: Small?)
   | cancel(which: Small)
 
 type State = waiting | sold(partner: Text, is_premium: Bool) | broken
@@ -276,7 +276,8 @@ fn Model.replace(edit self, failed: Unit, survivor: Unit, terms: Terms) -> Answe
   @serve(Need { failed: failed.serial, survivor, is_premium, has_record: true }, terms.may_order)
 }
 
-fn Model.replace_unrecorded(edit self, failed: Unit, row: Unit, terms: Terms) -> Answer {
+fn Model.replace_unrecorded(edit self, failed: Unit, rows: [Unit], terms: Terms) -> Answer {
+  row = rows[0]
   if failed.number() == row.number()
       or @units.any(unit => unit.number() == failed.number() or unit.number() == row.number()) {
     return :refused
@@ -284,13 +285,25 @@ fn Model.replace_unrecorded(edit self, failed: Unit, row: Unit, terms: Terms) ->
 
   survivor = Unit { ..row, state: :sold(failed.serial, true), is_production: false }
   is_premium = not terms.allows_standard
-  @serve(Need { failed: failed.serial, survivor, is_premium, has_record: false }, terms.may_order)
+  need = Need { failed: failed.serial, survivor, is_premium, has_record: false }
+  answer = @serve(need, terms.may_order)
+  if answer is not :refused {
+    failed_rows = rows.filter(other => other.number() == failed.number())
+    @retired += failed_rows
+    @log += failed_rows
+  }
+
+  answer
 }
 
 // Returns false if that order isn't open.
 fn Model.cancel(edit self, number: Int) -> Bool {
   some(some(need)) = @orders.get(number - 1) else return false
-  if not need.has_record { @units.retain(unit => not need.has(unit)) }
+  if need.has_record {
+    @units[@position(need.failed)].needs_fresh_file = true
+  } else {
+    @units.retain(unit => not need.has(unit))
+  }
 
   if not @units.any(
     unit => unit.serial == need.survivor.serial and distance(unit, need.survivor) == 0
@@ -418,18 +431,23 @@ fn compare(steps: [Step], wait_days: Small, recent_days: Int) {
 
         expect ask(edit stock, request, terms.may_order, today) == answer
       }
-      :replace_unrecorded(known_failed, known_survivor, bass, terms) => {
+      :replace_unrecorded(known_failed, known_survivor, bass, terms, width) => {
         fresh = Unit { serial: number.zero_pad(6), day: today, bass, treble: 3 }
         failed = model.row(known_failed, Unit { ..fresh, serial: "9{fresh.serial}" })
         survivor = model.row(known_survivor, fresh)
+        var rows: List<Unit> = [survivor]
+        if width is some(digits) and failed.number() != survivor.number() {
+          rows.push(Unit { ..failed, serial: failed.number().zero_pad(digits), treble: 4 })
+        }
+
         request = Request {
           failed: failed.serial,
           survivor: Serial(survivor.serial),
-          remeasured: measured([survivor]),
+          remeasured: measured(rows),
           allows_standard: terms.allows_standard,
         }
 
-        answer = model.replace_unrecorded(failed, survivor, terms)
+        answer = model.replace_unrecorded(failed, rows, terms)
         expect ask(edit stock, request, terms.may_order, today) == answer
       }
       :cancel(which) => {
@@ -517,7 +535,8 @@ test "a month of orders, some for pairs with no record, matches the model" {
   for _ in 0..30 {
     failed = if rng.below(3) == 0 { some_repeats(edit rng).first() } else { none }
     survivor = if rng.below(2) == 0 { some_repeats(edit rng).first() } else { none }
-    steps.push(:replace_unrecorded(failed, survivor, rng.below(12), some_terms(edit rng)))
+    width: Small? = if rng.below(2) == 0 { rng.below(7) } else { none }
+    steps.push(:replace_unrecorded(failed, survivor, rng.below(12), some_terms(edit rng), width))
     for _ in 0..rng.below(7) { steps.push(:measure(rng.below(12), rng.below(7))) }
     for _ in 0..2 { steps.push(:give_again(some_repeats(edit rng))) }
     steps.push(:finish_day)

@@ -20,6 +20,7 @@ pub data Request {
 pub type Obstacle =
   | survivor_not_measured(Serial)
   | drifted(survivor: Serial)
+  | reported_failed(survivor: Serial)
   | nothing_fits(survivor: Serial)
   | only_standard(survivor: Serial, substitute: Serial)
 
@@ -29,6 +30,8 @@ Obstacle is Shown {
       :survivor_not_measured(survivor) => "the new measurements don't have the survivor, {survivor}"
       :drifted(survivor) =>
         "{survivor} had other levels in an order that was cancelled, so it needs --remeasured"
+      :reported_failed(survivor) =>
+        "{survivor} was the failed driver in an order that was cancelled, so it needs --remeasured"
       :nothing_fits(survivor) => "no driver on the shelf is within tolerance of {survivor}"
       :only_standard(survivor, substitute) =>
         "{survivor} has no premium match: --allow-standard would pair it with {substitute}"
@@ -70,6 +73,7 @@ fn check_against_shelf(stock: Stock, batch: Batch) {
 fn levels_on_record(stock: Stock, survivor: Serial) -> Curve {
   levels = stock.drivers[survivor].levels
   for order in stock.cancelled_orders(survivor) {
+    if order.failed == survivor { fail Obstacle.reported_failed(survivor) }
     if order.survivor == survivor and order.levels != levels { fail Obstacle.drifted(survivor) }
   }
 
@@ -82,12 +86,12 @@ fn survivor_levels(stock: Stock, survivor: Serial, remeasured: Batch?) -> Curve 
   batch.curves.get(survivor) else fail Obstacle.survivor_not_measured(survivor)
 }
 
-// Since the driver's last ticket, an order was cancelled that had other levels for it.
+// Since the driver's last ticket, an order was cancelled that had it as failed, or at other levels.
 spec fn is_in_doubt(stock: Stock, serial: Serial) -> Bool {
   stock.drivers.get(serial) is some(driver) and any past in stock.cancelled {
     driver.place == :paired(past.ticket)
-      and past.order.survivor == serial
-      and past.order.levels != driver.levels
+      and (past.order.failed == serial
+        or (past.order.survivor == serial and past.order.levels != driver.levels))
   }
 }
 

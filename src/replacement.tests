@@ -191,6 +191,17 @@ test "a survivor that drifted in a cancelled order needs a fresh file until its 
   expect replaced(edit stock, Request { failed: "E" }) == "A+F premium"
 }
 
+test "a cancelled order's failed driver needs a fresh file to survive, until its next ticket" {
+  var stock = with_spares("")
+  order_and_cancel(edit stock, "B", "A,90")
+  _ = stock.admit(batch("E,90.4 F,90.4"), years_later)
+  expect replaced(edit stock, Request { failed: "A" }) fails :reported_failed("B")
+
+  remeasured = batch(each("B,90.4", "B,90.5"))
+  expect replaced(edit stock, Request { failed: "A", remeasured }) == "B+E premium"
+  expect replaced(edit stock, Request { failed: "E" }) == "B+F premium"
+}
+
 test "a cancelled order casts no doubt on the levels that it had, or on another pair" {
   var stock = with_spares("")
   order_and_cancel(edit stock, "B", "A,90")
@@ -247,6 +258,26 @@ test "a pair with no record may have serials whose measurements are retired" {
   expect replaced(edit stock, unrecorded("X", "Y", "Y,80")) == "Y+E premium"
   expect stock.admit(batch("X,70 Y,80"), years_later) == 0
   expect stock.admit(batch("X,71"), years_later) fails :never_measured("X")
+}
+
+test "the row of a failed driver with no record is retired by a ticket or an order" {
+  var stock = with_spares(each("", "E,80"))
+  (typed, logged) = each(("X", "X"), ("007", "7"), ("7", "007"))
+  rows = "{logged},70 Y,80 Z,60"
+  expect replaced(edit stock, unrecorded(Serial(typed), "Z", rows)) fails :nothing_fits("Z")
+  expect stock.retired.is_empty()
+
+  _ = replace_or_order(edit stock, unrecorded(Serial(typed), "Y", rows), years_later)
+  expect stock.retired.size == 1 and stock.admit(batch("{typed},70"), years_later) == 0
+}
+
+test "a failed driver's row is retired even as its file changes the shelf's frequencies" {
+  var stock = stock_of("A,90")
+  stock.withdraw("A")
+  remeasured = measurements.parse("serial,999\nX,70\nY,80")
+  _ = replace_or_order(edit stock, Request { failed: "X", survivor: "Y", remeasured }, years_later)
+  stock.cancel(1)
+  expect stock.admit(remeasured, years_later) == 0
 }
 
 test "an order sets the frequencies of a shelf with no drivers, for as long as it has any" {

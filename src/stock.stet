@@ -47,7 +47,7 @@ pub type Stock {
   pub readonly frequencies: List<Hertz>,
   pub readonly drivers: Map<Serial, Driver>,
   pub readonly tickets: List<Ticket>,
-  pub readonly retired: Set<Measurement> = Set(),  // Withdrawn, superseded or cancelled.
+  pub readonly retired: Set<Measurement> = Set(),  // Withdrawn, superseded, cancelled or failed.
   pub readonly orders: Map<OrderNumber, Order> = Map(),  // Only the open ones.
   pub readonly orders_opened: Size = 0,  // Counts closed ones too, so that no number is reused.
   pub readonly cancelled: List<Cancellation> = [],
@@ -194,10 +194,12 @@ pub spec fn retires_what_it_drops(was: Stock, now: Stock) -> Bool {
   }
 }
 
-// Nothing else is retired, apart from a closed order's measurement that isn't on record.
+// Nothing else is retired, apart from a closed order's measurement that isn't on record, and the
+// row of a failed driver that has just come on record.
 pub spec fn retires_nothing_else(was: Stock, now: Stock) -> Bool {
   every past in now.retired {
     was.retired.has(past)
+      or is_for_new_failure(was, now, past)
       or (any serial, driver in was.drivers {
         past == Measurement(serial, driver.levels)
           and now.drivers.get(serial)?.levels != driver.levels
@@ -207,6 +209,15 @@ pub spec fn retires_nothing_else(was: Stock, now: Stock) -> Bool {
           and not now.orders.has(number)
           and now.drivers.get(order.survivor)?.levels != order.levels
       }
+  }
+}
+
+// The measurement's driver has come on record with no levels, as the failed one of a pair.
+spec fn is_for_new_failure(was: Stock, now: Stock, past: Measurement) -> Bool {
+  any serial, driver in now.drivers {
+    not was.drivers.has(serial)
+      and driver.levels.is_empty()
+      and past.serial == without_leading_zeros(serial)
   }
 }
 
@@ -314,16 +325,21 @@ pub spec fn keeps_rules(was: Stock, now: Stock) -> Bool {
     }
 }
 
-// Nothing has changed, except that drivers which aren't production may have come on record.
+// Nothing has changed, except that drivers which aren't production may have come on record, and
+// a failed one's row may have been retired.
 pub spec fn only_records_pair(was: Stock, now: Stock) -> Bool {
   now.policy == was.policy
     and identical(now.tickets, was.tickets)
     and identical(now.orders, was.orders)
     and now.orders_opened == was.orders_opened
     and (if now.frequencies == was.frequencies {
-      identical(now.retired, was.retired)
+      every past in was.retired { now.retired.has(past) }
     } else {
-      was.drivers.is_empty() and now.retired.is_empty()
+      was.drivers.is_empty()
+    })
+    and (every past in now.retired {
+      (now.frequencies == was.frequencies and was.retired.has(past))
+        or is_for_new_failure(was, now, past)
     })
     and adds_no_second_spelling(was.drivers, now.drivers)
     and (every serial, driver in was.drivers { now.drivers.get(serial) == driver })
@@ -618,7 +634,8 @@ pub fn Stock.check_unrecorded(self, failed: Serial, survivor: Serial) {
 }
 
 // Puts a pair on record so that it can be repaired, at once or by an order. The batch has its
-// survivor, and sets the frequencies of a shelf with no drivers.
+// survivor, and sets the frequencies of a shelf with no drivers. Any row that it has for the failed
+// driver is retired, so that it can't join the shelf if the order is cancelled.
 pub fn Stock.record_pair(edit self, failed: Serial, survivor: Serial, batch: Batch, today: Date) {
   require @drivers.is_empty() or batch.frequencies == @frequencies
   proved require is_unrecorded(self, failed, survivor) and batch.curves.has(survivor)
@@ -626,6 +643,11 @@ pub fn Stock.record_pair(edit self, failed: Serial, survivor: Serial, batch: Bat
 
   if batch.frequencies != @frequencies { @retired.clear() }
   @frequencies = batch.frequencies
+  number = without_leading_zeros(failed)
+  for serial, levels in batch.curves {
+    if without_leading_zeros(serial) == number { @retired.add(Measurement(serial, levels)) }
+  }
+
   @drivers[failed] = Driver {
     measured: today,
     levels: [],
