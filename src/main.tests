@@ -19,6 +19,8 @@ fn expect_refused(arguments: Str, exit_code: Int, message: Str) {
   expect read_file("shelf.json") == before
 }
 
+const not_recorded = "Nothing was recorded: add --order to have `pair` find one later"
+
 // Starts with a shelf on which A and B have ticket 1, and C is waiting.
 fn with_shelf(scene: fn()) {
   files: List<(Str, [u8])> = [
@@ -67,7 +69,7 @@ test "a dry run is refused when the real one would be" with scenarios {
     expect_refused(
       "replace --failed B --remeasured drifted.csv --dry-run",
       1,
-      "A has no premium match: --allow-standard would pair it with C",
+      "A has no premium match: --allow-standard would pair it with C. {not_recorded}",
     )
     expect_refused(
       "{each("pair --dry-run", "waiting", "tickets")} --shelf typo.json",
@@ -226,7 +228,11 @@ test "a ticket that wasn't printed is still on record" with scenarios {
 
 test "a failed driver is replaced years later, once" with scenarios {
   with_shelf(() => {
-    expect_refused("replace --failed B", 1, "no driver on the shelf is within tolerance of A")
+    expect_refused(
+      "replace --failed B",
+      1,
+      "no driver on the shelf is within tolerance of A. {not_recorded}",
+    )
     _ = printed("pair second.csv --date 2026-01-01")
     expect_refused(
       "replace --failed B --date 2025-12-31",
@@ -263,7 +269,11 @@ test "an option that's given twice is refused, so that neither value is lost" wi
 test "a drifted survivor can settle for a standard partner" with scenarios {
   with_shelf(() => {
     command = "replace --failed B --remeasured drifted.csv"
-    expect_refused(command, 1, "A has no premium match: --allow-standard would pair it with C")
+    expect_refused(
+      command,
+      1,
+      "A has no premium match: --allow-standard would pair it with C. {not_recorded}",
+    )
     expect printed("{command} --allow-standard").contains("0.7 dB at 100 Hz (limit 1 dB)")
   })
 }
@@ -583,7 +593,11 @@ test "a pair with no record is repaired as a premium one, and then has a record"
       "--survivor needs --remeasured (see --help)",
     )
     write_file("old.csv", "serial,100,1000\nY,87.6,90\n")
-    expect_refused(unrecorded, 1, "Y has no premium match: --allow-standard would pair it with C")
+    expect_refused(
+      unrecorded,
+      1,
+      "Y has no premium match: --allow-standard would pair it with C. {not_recorded}",
+    )
     ticket = printed("{unrecorded} --allow-standard --date 2020-01-02")
     expect ticket == """
       Ticket 2  STANDARD  2020-01-02

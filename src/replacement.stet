@@ -24,6 +24,8 @@ pub type Obstacle =
   | nothing_fits(survivor: Serial)
   | only_standard(survivor: Serial, substitute: Serial)
 
+const suggest_order = "Nothing was recorded: add --order to have `pair` find one later"
+
 Obstacle is Shown {
   fn text(self) -> Text {
     match self {
@@ -32,9 +34,11 @@ Obstacle is Shown {
         "{survivor} had other levels in an order that was cancelled, so it needs --remeasured"
       :reported_failed(survivor) =>
         "{survivor} was the failed driver in an order that was cancelled, so it needs --remeasured"
-      :nothing_fits(survivor) => "no driver on the shelf is within tolerance of {survivor}"
+      :nothing_fits(survivor) =>
+        "no driver on the shelf is within tolerance of {survivor}. {suggest_order}"
       :only_standard(survivor, substitute) =>
-        "{survivor} has no premium match: --allow-standard would pair it with {substitute}"
+        "{survivor} has no premium match: --allow-standard would pair it with {substitute}. "
+          + suggest_order
     }
   }
 }
