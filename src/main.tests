@@ -938,6 +938,24 @@ test "a failed driver with no record isn't paired once its order is cancelled" w
   })
 }
 
+// A measures 91 now, which is 1.2 dB from D.
+test "a survivor's old file doesn't pass as a fresh one" with scenarios {
+  scenarios.run(main, autostart: false, () => {
+    _ = printed("init")
+    write_file("first.csv", "serial,100,1000\nA,90,90\nB,90,90\nC,91,90\n")
+    _ = printed("pair first.csv")
+    write_file("fresh.csv", "serial,100,1000\nA,91,90\n")
+    _ = printed("replace --failed B --remeasured fresh.csv")
+    write_file("spare.csv", "serial,100,1000\nD,89.8,90\n")
+    _ = printed("pair spare.csv")
+    expect_refused(
+      "replace --failed C --remeasured first.csv {each("", "--order", "--dry-run")}",
+      1,
+      "the file's row for A is a retired measurement, so it isn't a fresh one",
+    )
+  })
+}
+
 // Each of these wants C.
 table Work     | arguments: Str {
   pair_second  | "pair second.csv --date 2020-01-02"
