@@ -21,15 +21,25 @@ type Step =
 
 data Workshop {
   stock: Stock = Stock.new(samples.usual),
-  newest: Map<Serial, Quarters> = Map(),  // Each driver's last measurement that was accepted.
-  dead: Set<Serial> = Set(),              // Reported as failed, and not measured since.
-  files: List<Batch> = [],                // Those that `replace` has accepted.
+  history: Map<Serial, List<Quarters>> = Map(),  // The measurements that were accepted, in order.
+  outdated: Set<(Serial, Quarters)> = Set(),     // A ticket has gone by a later one.
+  dead: Set<Serial> = Set(),                     // Reported as failed, and not measured since.
+  files: List<Batch> = [],                       // Those that `replace` has accepted.
 }
 
 fn row(serial: Serial, level: Quarters) -> Text { "{serial},{F64(level) / 4.0}" }
 
+// A row that's outdated comes from an old file, so it says nothing of the driver today.
+fn Workshop.note(edit self, serial: Serial, level: Quarters) {
+  if not @outdated.has((serial, level)) { @history.get_or_insert(serial, []).push(level) }
+}
+
+fn Workshop.newest(self, serial: Serial) -> Quarters {
+  @history[serial].last() else panic("it has been measured")
+}
+
 fn Workshop.make(edit self, serial: Serial, level: Quarters) {
-  @newest[serial] = level
+  @note(serial, level)
 
   // A premium-only day leaves spares that would do as standard.
   _ = workday.run(edit @stock, batch(row(serial, level)), day(1), is_premium_only: true)
@@ -56,7 +66,7 @@ fn Workshop.repair(edit self, which: Size, fresh: Quarters?, terms: Terms) {
   survivor = @stock.partner_of(failed) catch _ { return }
   remeasured = fresh.map(level => batch(row(survivor, level)))
   if @ask(Request { failed, remeasured }, terms) and fresh is some(level) {
-    @newest[survivor] = level
+    @note(survivor, level)
     _ = @dead.swap_remove(survivor)
   }
 }
@@ -73,7 +83,7 @@ fn Workshop.repair_unrecorded(
   logged = if is_padded { Serial("0{failed}") } else { failed }
   remeasured = batch("{row(logged, levels.0)} {row(survivor, levels.1)}")
   if @ask(Request { failed, survivor, remeasured }, terms) {
-    @newest[survivor] = levels.1
+    @note(survivor, levels.1)
     @dead.add(logged)
   }
 }
@@ -89,10 +99,14 @@ fn Workshop.cancel(edit self, which: Size) {
   if not open.is_empty() { @stock.cancel(open[which % open.size]) }
 }
 
-fn Workshop.expect_buildable(self, ticket: Ticket) {
+fn Workshop.build(edit self, ticket: Ticket) {
   expect not @dead.has(ticket.first) and not @dead.has(ticket.second)
-  gap = (@newest[ticket.first] - @newest[ticket.second]).abs()
+  gap = (@newest(ticket.first) - @newest(ticket.second)).abs()
   expect gap <= if ticket.grade is :premium { 2 } else { 4 }
+
+  for level in @history[ticket.first] {
+    if level != @newest(ticket.first) { @outdated.add((ticket.first, level)) }
+  }
 }
 
 // Returns how many of the tickets were replacements.
@@ -109,7 +123,7 @@ fn work_through(steps: [Step]) -> Int {
       :give_again(which) => workshop.give_again(which)
     }
 
-    for ticket in workshop.stock.tickets[earlier_tickets..] { workshop.expect_buildable(ticket) }
+    for ticket in copy workshop.stock.tickets[earlier_tickets..] { workshop.build(ticket) }
   }
 
   workshop.stock.tickets.count(ticket => ticket.replaces is not none)
