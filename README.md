@@ -73,7 +73,9 @@ Once there's a ticket or an order, both are on record, and cancelling the order 
 
 ## Giving a file again
 
-A measurement, meaning a serial with its levels, is retired when its driver is withdrawn, when a survivor's fresh one takes its place, when its order is cancelled and it doesn't stay on record, or when it's the failed driver's in the file for a pair with no record. The shelf remembers every one, until it has no drivers and takes other frequencies. `pair` skips such a row, whatever leading zeros an all-digit serial has. If the serial isn't on record, the report begins with a line such as `Skipped as withdrawn: A, C`. A retired measurement isn't recent production. `replace` doesn't check for one, so it takes a survivor's retired row as fresh. `pair` also skips, without a word, a row that has an open order's survivor with that order's levels.
+A measurement, meaning a serial with its levels, is retired when its driver is withdrawn, when a survivor's fresh one takes its place, when its order is cancelled and it doesn't stay on record, or when it's the failed driver's in the file for a pair with no record. The shelf remembers every one, until it has no drivers and takes other frequencies. `pair` skips such a row, whatever leading zeros an all-digit serial has. If the serial isn't on record, the report begins with a line such as `Skipped as withdrawn: A, C`. A retired measurement isn't recent production. `pair` also skips, without a word, a row that has an open order's survivor with that order's levels.
+
+`replace` refuses a file whose row for the survivor is retired, unless it's as on record, or is from an order that was cancelled since the survivor's last ticket. With `--survivor` it takes any row.
 
 A withdrawn serial with other levels has been measured again, and joins the shelf. That's also how to undo a mistaken withdrawal.
 

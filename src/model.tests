@@ -53,8 +53,9 @@ data Model {
   units: List<Unit> = [],
   tickets: List<Text> = [],
   retired: List<Unit> = [],
+  cancelled: List<Unit> = [],  // The rows of orders that were cancelled since their last ticket.
   orders: List<Need?> = [],  // A closed order leaves a gap.
-  log: List<Unit> = [],      // Every row that has been accepted, which is what `Repeat` picks from.
+  log: List<Unit> = [],  // Every row that has been accepted, which is what `Repeat` picks from.
 }
 
 // The model's serials are all digits.
@@ -104,13 +105,17 @@ fn Model.has_second_spelling(self, rows: [Unit]) -> Bool {
   })
 }
 
+fn Model.is_retired(self, row: Unit) -> Bool {
+  @retired.any(past => past.number() == row.number() and distance(past, row) == 0)
+}
+
 // Returns how many drivers are new, or none if the file is refused.
 fn Model.admit(edit self, rows: [Unit]) -> Int? {
   if @has_second_spelling(rows) { return none }
 
   var joining = List<Unit>()
   for row in rows {
-    if @retired.any(past => past.number() == row.number() and distance(past, row) == 0) { continue }
+    if @is_retired(row) { continue }
     if @needs()
         .any(need => need.survivor.serial == row.serial and distance(need.survivor, row) == 0) {
       continue
@@ -163,6 +168,8 @@ fn Model.sell(edit self, first: Int, second: Int, order: Int = 0) {
   @units[first].state = :sold(@units[second].serial, is_premium)
   @units[second].state = :sold(@units[first].serial, is_premium)
   @units[first].needs_fresh_file = false
+  sold = [@units[first].serial, @units[second].serial]
+  @cancelled.retain(row => not sold.has(row.serial))
 }
 
 // Returns a waiting driver's distance from each other overdue one that it fits, with its position.
@@ -233,6 +240,13 @@ fn Model.refuses_fresh_file(self, rows: [Unit]) -> Bool {
   @has_second_spelling(rows) or rows.any(row => {
     @on_record(row.serial) is some(known) and known.state is :waiting and distance(known, row) > 0
   })
+}
+
+fn Model.refuses_survivor(self, row: Unit) -> Bool {
+  @is_retired(row)
+    and not (@units + @cancelled).any(
+      known => known.serial == row.serial and distance(known, row) == 0
+    )
 }
 
 fn Model.suits(self, need: Need) -> Bool {
@@ -314,6 +328,7 @@ fn Model.cancel(edit self, number: Int) -> Bool {
     }
   }
 
+  @cancelled.push(need.survivor)
   @orders[number - 1] = none
   true
 }
@@ -419,7 +434,7 @@ fn compare(steps: [Step], wait_days: Small, recent_days: Int) {
         is_refused = if remeasured is none {
           partner.needs_fresh_file
         } else {
-          model.refuses_fresh_file(rows)
+          model.refuses_fresh_file(rows) or model.refuses_survivor(survivor)
         }
 
         answer: Answer = if is_refused { :refused } else { model.replace(failed, survivor, terms) }
@@ -547,6 +562,21 @@ test "a month of orders, some for pairs with no record, matches the model" {
   }
 
   compare(steps, 6, each(4, 20))
+}
+
+// With few pairs and few levels, a survivor's earlier rows keep coming back.
+test "repeated orders and cancellations for the same pairs match the model" {
+  var rng = random.new(each(0..30)), steps = List<Step>()
+  for _ in 0..30 {
+    steps += [:measure(rng.below(12), 3), :run_premium_only]
+    for _ in 0..4 {
+      drifted_bass: Quarters? = if rng.below(3) > 0 { rng.below(4) * 3 } else { none }
+      steps.push(:replace(rng.below(6), drifted_bass, some_terms(edit rng), []))
+      steps.push(:cancel(rng.below(2)))
+    }
+  }
+
+  compare(steps, 6, 4)
 }
 
 test "a month of mostly premium-only days, with orders, matches the model" {

@@ -19,6 +19,7 @@ pub data Request {
 
 pub type Obstacle =
   | survivor_not_measured(Serial)
+  | retired_row(survivor: Serial)
   | drifted(survivor: Serial)
   | reported_failed(survivor: Serial)
   | nothing_fits(survivor: Serial)
@@ -30,6 +31,8 @@ Obstacle is Shown {
   fn text(self) -> Text {
     match self {
       :survivor_not_measured(survivor) => "the new measurements don't have the survivor, {survivor}"
+      :retired_row(survivor) =>
+        "the file's row for {survivor} is a retired measurement, so it isn't a fresh one"
       :drifted(survivor) =>
         "{survivor} had other levels in an order that was cancelled, so it needs --remeasured"
       :reported_failed(survivor) =>
@@ -84,10 +87,23 @@ fn levels_on_record(stock: Stock, survivor: Serial) -> Curve {
   levels
 }
 
-fn survivor_levels(stock: Stock, survivor: Serial, remeasured: Batch?) -> Curve {
-  batch = remeasured else return levels_on_record(stock, survivor)
+// Refuses a row from an old file. Cancelling an order retires its row too, but that one is newer
+// than the survivor's record.
+fn check_fresh(stock: Stock, survivor: Serial, levels: Curve) {
+  if stock.is_retired(survivor, levels)
+      and stock.drivers[survivor].levels != levels
+      and not stock.cancelled_orders(survivor)
+        .any(order => order.survivor == survivor and order.levels == levels) {
+    fail Obstacle.retired_row(survivor)
+  }
+}
+
+fn survivor_levels(stock: Stock, survivor: Serial, request: Request) -> Curve {
+  batch = request.remeasured else return levels_on_record(stock, survivor)
   check_against_shelf(stock, batch)
-  batch.curves.get(survivor) else fail Obstacle.survivor_not_measured(survivor)
+  levels = batch.curves.get(survivor) else fail Obstacle.survivor_not_measured(survivor)
+  if request.survivor is none { check_fresh(stock, survivor, levels) }
+  levels
 }
 
 // Since the driver's last ticket, an order was cancelled that had it as failed, or at other levels.
@@ -99,6 +115,19 @@ spec fn is_in_doubt(stock: Stock, serial: Serial) -> Bool {
   }
 }
 
+// The row is retired, and is neither the driver's record nor from an order that was cancelled since
+// its last ticket. A driver that isn't on record has no such row.
+spec fn is_outdated(stock: Stock, serial: Serial, levels: Curve) -> Bool {
+  stock.drivers.get(serial) is some(driver)
+    and stock.is_retired(serial, levels)
+    and driver.levels != levels
+    and not any past in stock.cancelled {
+      driver.place == :paired(past.ticket)
+        and past.order.survivor == serial
+        and past.order.levels == levels
+    }
+}
+
 // How the survivor measures: by the fresh file if there's one, and otherwise as on record. It's
 // none if that file or record is of no use.
 spec fn levels_now(stock: Stock, request: Request, survivor: Serial) -> Curve? {
@@ -106,7 +135,12 @@ spec fn levels_now(stock: Stock, request: Request, survivor: Serial) -> Curve? {
     return if is_in_doubt(stock, survivor) { none } else { stock.drivers.get(survivor)?.levels }
   }
 
-  if agrees_with_shelf(stock, batch) { batch.curves.get(survivor) } else { none }
+  levels = try batch.curves.get(survivor)
+  if agrees_with_shelf(stock, batch) and not is_outdated(stock, survivor, levels) {
+    levels
+  } else {
+    none
+  }
 }
 
 // The ticket of the failed driver's pair, if that's current and on record.
@@ -174,7 +208,7 @@ fn order_for(stock: Stock, request: Request, today: Date) -> Order {
   claim if succeeds { asks_for(stock, request, result) and result.date == today }
 
   (survivor, sold_grade) = broken_pair(stock, request)
-  levels = survivor_levels(stock, survivor, request.remeasured)
+  levels = survivor_levels(stock, survivor, request)
   grade: Grade = if request.allows_standard { :standard } else { sold_grade }
   Order { date: today, failed: request.failed, survivor, levels, grade }
 }

@@ -92,7 +92,7 @@ test "a survivor's measurement is retired each time that another takes its place
   expect stock.drivers["A"].levels == [86]
 }
 
-test "a replacement takes no notice of what's retired" {
+test "a retired row in a fresh file is no use for a spare, or for the survivor" {
   var stock = with_spares("E,70 F,88")
   stock.withdraw("E")
   _ = stock.admit(batch("E,90"), years_later)
@@ -101,10 +101,16 @@ test "a replacement takes no notice of what's retired" {
     remeasured: batch("A,88 E,70"),
   }) fails :measured_differently("E", _)
 
-  // A drifts, and then measures as it first did.
+  // A drifts, and then its first row is given.
   expect replaced(edit stock, Request { failed: "B", remeasured: batch("A,88") }) == "A+F premium"
-  expect replaced(edit stock, Request { failed: "F", remeasured: batch("A,90") }) == "A+E premium"
-  expect stock.drivers["A"].levels == [90]
+  expect replaced(edit stock, Request {
+    failed: "F",
+    remeasured: batch("A,90"),
+  }) fails :retired_row("A")
+
+  expect replaced(edit stock, Request { failed: "F", remeasured: batch("A,90.000001") })
+    == "A+E premium"
+  expect stock.drivers["A"].levels == [90.000001]
 }
 
 test "only a driver in a current pair can be replaced" {
@@ -200,6 +206,35 @@ test "a cancelled order's failed driver needs a fresh file to survive, until its
   remeasured = batch(each("B,90.4", "B,90.5"))
   expect replaced(edit stock, Request { failed: "A", remeasured }) == "B+E premium"
   expect replaced(edit stock, Request { failed: "E" }) == "B+F premium"
+}
+
+test "a cancelled order's row passes as fresh until the survivor's next ticket" {
+  var stock = with_spares("")
+  for level in [80, 70, 80] { order_and_cancel(edit stock, "B", "A,{level}") }
+  _ = stock.admit(batch("E,80 F,70 G,80 H,70 J,90"), years_later)
+  (taken, other) = each((80, 70), (70, 80))
+  replace_driver(edit stock, Request { failed: "B", remeasured: batch("A,{taken}") }, years_later)
+
+  failed = stock.partner_of("A")
+  for level in [other, 90] {
+    request = Request { failed, remeasured: batch("A,{level}") }
+    expect replace_or_order(edit stock, request, years_later) fails :retired_row("A")
+  }
+
+  // This one is still retired, but it's as on record.
+  replace_driver(edit stock, Request { failed, remeasured: batch("A,{taken}") }, years_later)
+}
+
+test "a cancelled order's row doesn't excuse the same levels for its failed driver" {
+  var stock = stock_of("B,80")
+  stock.withdraw("B")
+  _ = stock.admit(batch("A,90 B,90"), day(1))
+  stock.pair("A", "B", day(1))
+  order_and_cancel(edit stock, "B", "A,80")
+  expect replaced(edit stock, Request {
+    failed: "A",
+    remeasured: batch("B,80"),
+  }) fails :retired_row("B")
 }
 
 test "a cancelled order casts no doubt on the levels that it had, or on another pair" {

@@ -104,6 +104,9 @@ test "a shelf from before cancelled orders were kept has the same drivers, ticke
   expect encode(stock).starts_with(before_cancellations[..before_cancellations.size - 1])
   expect stock.cancelled.is_empty()
 
+  // Order 1 only left a retired row.
+  ordered = Request { failed: "B", remeasured: measurements.parse("serial,100\nA,80") }
+  expect replacement.replace_driver(edit stock, ordered, day(3)) fails :retired_row("A")
   replacement.replace_driver(edit stock, Request { failed: "B" }, day(3))
   expect stock.tickets.last()?.second == "C"
 }
