@@ -956,6 +956,17 @@ test "a survivor's old file doesn't pass as a fresh one" with scenarios {
   })
 }
 
+test "a spreadsheet's summary row doesn't become a driver" with scenarios {
+  with_shelf(() => {
+    write_file("day.csv", "serial,100,1000\nG,90,90\nH,90.8,90\nAverage,90.4,90\n")
+    expect_refused(
+      "pair day.csv {each("", "--dry-run", "--premium-only")}",
+      1,
+      "AVERAGE looks like a spreadsheet's summary or error, and not a driver's serial",
+    )
+  })
+}
+
 // Each of these wants C.
 table Work     | arguments: Str {
   pair_second  | "pair second.csv --date 2020-01-02"
