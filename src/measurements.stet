@@ -51,6 +51,17 @@ fn is_serial(text: Str) -> Bool {
 
 pub fn read_serial(text: Str) -> Serial? { Serial.of(text.trim().upper_ascii()) }
 
+const summary_labels: List<Text> = [
+  "AVERAGE", "AVG", "MEAN", "MEDIAN", "MIN", "MAX", "STDEV", "SUM", "TOTAL",
+]
+
+// Whether a spreadsheet is likely to have written this, and not the bench.
+pub fn is_invented(serial: Serial) -> Bool {
+  is_error = serial == "#N/A"
+    or (serial.starts_with("#") and (serial.ends_with("!") or serial.ends_with("?")))
+  is_error or summary_labels.has(serial)
+}
+
 // `long` is all digits, and is `short` with zeros in front.
 spec fn is_padded(long: [u8], short: [u8]) -> Bool {
   zeros = long.size - short.size

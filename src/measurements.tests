@@ -42,6 +42,22 @@ test "a row with a blank cell is refused, and isn't skipped as an empty one" {
   }
 }
 
+fn looks_invented(cell: Str) -> Bool { is_invented(read_serial(cell) else panic("it's a serial")) }
+
+test "a spreadsheet's summaries and errors are recognised, whatever their case" {
+  for cell in "Average avg Mean MEDIAN min Max StDev sum Total".words() {
+    expect looks_invented(cell)
+  }
+
+  for cell in "#n/a #DIV/0! #Name? #REF! #! #?".words() { expect looks_invented(cell) }
+}
+
+test "a serial that only resembles a summary or an error is a serial" {
+  for cell in "MAX1 AMIN AVERAGES STDEVP TOTAL: N/A # #7 #N/A1 #!7 REF! 7? A#7!".words() {
+    expect not looks_invented(cell)
+  }
+}
+
 type Millionths = Int where -1_000_000_000 <= it <= 1_000_000_000
 type Row = driver([Millionths; 5]) | empty | only_commas
 

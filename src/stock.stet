@@ -5,7 +5,9 @@ part orders
 import json { Json }
 import time { Date }
 import ./curves { Curve, Grade, Tolerances, agree }
-import ./measurements { Batch, Hertz, Serial, differ_only_in_zeros, without_leading_zeros }
+import ./measurements {
+  Batch, Hertz, Serial, differ_only_in_zeros, is_invented, without_leading_zeros,
+}
 
 pub type Days = Int where it >= 0
 pub type Period = Int where it >= 1
@@ -124,6 +126,8 @@ pub type Stock {
   claim every method { keeps_retired_out(old self, self) }
   // This is about each change, since an older shelf may have both 007 and 7.
   claim every method { adds_no_second_spelling(old @drivers, @drivers) }
+  // So is this, since an older shelf may have a driver called AVERAGE.
+  claim every method { invents_no_driver(old @drivers, @drivers) }
   // Nothing else touches a driver that has left the shelf. These three say which they do.
   claim every method except [replace, fill, cancel] {
     every serial, driver in old @drivers {
@@ -236,6 +240,13 @@ pub spec fn keeps_retired_out(was: Stock, now: Stock) -> Bool {
 pub spec fn adds_no_second_spelling(was: Map<Serial, Driver>, now: Map<Serial, Driver>) -> Bool {
   every serial, _ in now {
     was.has(serial) or every other, _ in now { not differ_only_in_zeros(serial, other) }
+  }
+}
+
+// No serial that a spreadsheet invented joins production, which is the only way onto the shelf.
+pub spec fn invents_no_driver(was: Map<Serial, Driver>, now: Map<Serial, Driver>) -> Bool {
+  every serial, driver in now {
+    was.has(serial) or not driver.is_production or not is_invented(serial)
   }
 }
 
