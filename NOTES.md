@@ -20,6 +20,7 @@
 12. After `pair --premium-only`, no two drivers that would make a premium pair are both left waiting.
 13. `pair --premium-only` only writes a standard ticket to fill an order, or to keep rule 4.
 14. No replacement goes by levels that a cancelled order put in doubt, unless a fresh file gives them.
+15. `pair` never adds a serial that README.md lists as a spreadsheet's invention.
 
 ## Other rules
 
@@ -32,7 +33,7 @@
 - One bad row refuses the whole file. So does a second header, as in two files that were joined, which means that no driver can be called SERIAL.
 - A file with one serial twice is refused, even if one of the rows is retired.
 - A known serial is skipped if its levels are the same as on record, are retired, or are those of an open order that it's the survivor in. Otherwise it refuses the file. To measure a waiting driver again, withdraw it first, which restarts its wait.
-- A file is refused for leading zeros before it's refused for its frequencies or levels.
+- A file is refused for an invented serial before it's refused for leading zeros, and for those before its frequencies or levels.
 - On an older shelf that has both 007 and 7, a withdrawn one is no longer on record. So a file that has it is refused while the other is on record, even with new levels.
 - `Skipped as withdrawn` spells each serial as the file does, in capitals.
 - Ties, for a turn or a partner, go to the driver that was measured on the earlier day, and then to the lower serial.
@@ -44,7 +45,7 @@
 - If no replacement is found, the pair stays current, and nothing is recorded without `--order`.
 - A ticket can't be cancelled, and a pair can't be ended when both of its drivers fail.
 - A survivor's fresh measurement takes the place of its old one once it has a new partner. Only then is the old one retired, and only if its levels were different.
-- `replace` refuses a fresh file that gives a waiting driver other levels than are on record. That holds for a retired row too. Apart from the check of leading zeros, it ignores new drivers in that file, and those in other pairs.
+- `replace` refuses a fresh file that gives a waiting driver other levels than are on record. That holds for a retired row too. Apart from the check of leading zeros, it ignores new drivers in that file, even a spreadsheet's inventions, and those in other pairs.
 - An order's levels and grade can't be changed. To change them, cancel it and order again, at the back of the queue.
 - An order takes its closest driver even if that was the only one to suit a later order.
 - For a pair with no record, the file has to spell the survivor as `--survivor` does, leading zeros included.

@@ -83,6 +83,15 @@ A spreadsheet may save 007 as 7. So `pair` and `replace` refuse a file with a se
 
 A row whose levels were rounded, or whose serial was changed in any other way, isn't recognised. So it can bring back a withdrawn driver, or put one driver on record twice. Nor does a shelf know what was withdrawn or measured again under a release that didn't retire measurements.
 
+## Rows that a spreadsheet invents
+
+`pair` refuses a file with one of these serials, in any case, unless it's on record. It does so even if the row is retired.
+
+- AVERAGE, AVG, MEAN, MEDIAN, MIN, MAX, STDEV, SUM or TOTAL.
+- #N/A, or one that begins with `#` and ends with `!` or `?`.
+
+No other invented row is recognised, so one called `Overall` becomes a driver.
+
 ## How it chooses
 
 Without `--premium-only`, once the orders have been served:

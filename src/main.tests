@@ -956,14 +956,30 @@ test "a survivor's old file doesn't pass as a fresh one" with scenarios {
   })
 }
 
+const looks_invented = "looks like a spreadsheet's summary or error, and not a driver's serial"
+
 test "a spreadsheet's summary row doesn't become a driver" with scenarios {
   with_shelf(() => {
     write_file("day.csv", "serial,100,1000\nG,90,90\nH,90.8,90\nAverage,90.4,90\n")
     expect_refused(
       "pair day.csv {each("", "--dry-run", "--premium-only")}",
       1,
-      "AVERAGE looks like a spreadsheet's summary or error, and not a driver's serial",
+      "AVERAGE {looks_invented}",
     )
+  })
+}
+
+test "an invented serial that's on record is a driver, until it's withdrawn" with scenarios {
+  scenarios.run(main, autostart: false, () => {
+    serial = "AVERAGE"
+    write_file("shelf.json", before_orders.replace(`"F"`, "\"{serial}\""))
+    write_file("day.csv", "serial,100,1000\n{serial},91.2,91.2\n")
+    expect printed("pair day.csv")
+      .ends_with("0 new drivers, 0 premium and 0 standard pairs, 1 waiting\n")
+
+    // Its row is now retired, but is refused before it could be skipped.
+    _ = printed("withdraw {serial}")
+    expect_refused("pair day.csv", 1, "{serial} {looks_invented}")
   })
 }
 

@@ -69,8 +69,8 @@ test "the fresh file may have other drivers, unless it contradicts a waiting one
     remeasured: batch(each("A,88 F,88.000001", "E,91 A,88")),
   }) fails :measured_differently(_, _)
 
-  // E and F are as on record, C is in another pair, and Z is new.
-  remeasured = batch("E,90 F,88 A,88.2 C,70 Z,88.2")
+  // E and F are as on record, C is in another pair, Z is new, and the last row isn't a driver.
+  remeasured = batch("E,90 F,88 A,88.2 C,70 Z,88.2 Average,84.88")
   expect replaced(edit stock, Request { failed: "B", remeasured }) == "A+F premium"
   expect stock.drivers["C"].levels == [90] and not stock.drivers.has("Z")
 }

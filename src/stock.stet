@@ -143,6 +143,7 @@ pub type Refusal =
   | measured_differently(Serial, Date)
   | never_measured(Serial)
   | second_spelling(given: Serial, other: Serial)
+  | invented(Serial)
   | earlier_day(asked: Date, latest: Date)
   | unknown_driver(Serial)
   | not_paired(Serial)
@@ -165,6 +166,8 @@ Refusal is Shown {
       :never_measured(serial) => "{serial} is on record as a driver that failed"
       :second_spelling(given, other) =>
         "{given} and {other} differ only in leading zeros, so they may be one driver"
+      :invented(serial) =>
+        "{serial} looks like a spreadsheet's summary or error, and not a driver's serial"
       :earlier_day(asked, latest) => "{asked} is before {latest}, which the shelf has work from"
       :unknown_driver(serial) => "there's no record of {serial}"
       :not_paired(serial) => "{serial} is on the shelf, and not in a pair"
@@ -397,9 +400,10 @@ pub spec fn has_no_second_spelling(stock: Stock, batch: Batch) -> Bool {
   }
 }
 
-// The batch has the shelf's frequencies, and contradicts nothing that's on record.
+// The batch has the shelf's frequencies, invents no driver, and contradicts nothing on record.
 spec fn accepts(stock: Stock, batch: Batch) -> Bool {
-  has_no_second_spelling(stock, batch)
+  (every serial, _ in batch.curves { stock.drivers.has(serial) or not is_invented(serial) })
+    and has_no_second_spelling(stock, batch)
     and (stock.drivers.is_empty() or batch.frequencies == stock.frequencies)
     and every serial, levels in batch.curves {
       if stock.drivers.get(serial) is some(known) {
@@ -594,6 +598,10 @@ pub fn Stock.admit(edit self, batch: Batch, today: Date) -> Int {
   }
 
   claim succeeds == accepts(old self, batch)
+
+  for serial, _ in batch.curves {
+    if is_invented(serial) and not @drivers.has(serial) { fail Refusal.invented(serial) }
+  }
 
   @check_spellings(batch)
   if not @drivers.is_empty() and batch.frequencies != @frequencies {
