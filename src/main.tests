@@ -969,6 +969,15 @@ test "a spreadsheet's summary row doesn't become a driver" with scenarios {
   })
 }
 
+test "a long serial that a spreadsheet has rounded isn't paired with itself" with scenarios {
+  with_shelf(() => {
+    write_file("day.csv", "serial,100,1000\n202701090001,90,90\n")
+    _ = printed("pair day.csv")
+    write_file("saved.csv", "serial,100,1000\n2.02701{each("E", "e")}+11,90,90\n")
+    expect_refused("pair saved.csv", 1, "2.02701E+11 {looks_invented}")
+  })
+}
+
 test "an invented serial that's on record is a driver, until it's withdrawn" with scenarios {
   scenarios.run(main, autostart: false, () => {
     serial = "AVERAGE"
