@@ -64,3 +64,27 @@ test "a pair leaves the shelf with the best grade that it meets" {
     Ticket { date: day(2), grade: :standard, first: "D", second: "C" },
   ]
 }
+
+// How a spreadsheet may save a serial that it took for a number.
+type NumberFormat = padded(width: u8) | scientific(places: u8, is_capital: Bool)
+
+fn formatted(number: u64, format: NumberFormat) -> Text {
+  digits = "{number}"
+  match format {
+    :padded(width) => digits.pad_start(width, '0')
+    :scientific(places, is_capital) => {
+      point = if places == 0 { "" } else { "." }
+      mantissa = "{digits[..1]}{point}{digits[1..].pad_end(places, '0')[..places]}"
+      "{mantissa}{if is_capital { "E" } else { "e" }}+{(digits.size - 1).zero_pad(2)}"
+    }
+  }
+}
+
+test "a driver is on record once, however a spreadsheet saves its number" (
+  number: u64,
+  format: NumberFormat,
+) {
+  var stock = stock_of("{number},90")
+  _ = stock.admit(batch("{formatted(number, format)},90"), day(2)) catch Refusal(_) { 0 }
+  expect stock.drivers.keys() == ["{number}"]
+}
