@@ -81,7 +81,7 @@ A withdrawn serial with other levels has been measured again, and joins the shel
 
 A spreadsheet may save 007 as 7. So `pair` and `replace` refuse a file with a serial that's all digits, isn't on record, and differs only in leading zeros from one that's on record or in the same file. A07 and A7 are different drivers, and so are 007 and 7 on an older shelf that has both.
 
-A row whose levels were rounded, or whose serial was changed in any other way, isn't recognised. So it can bring back a withdrawn driver, or put one driver on record twice. Nor does a shelf know what was withdrawn or measured again under a release that didn't retire measurements.
+A row whose levels were rounded isn't recognised, and nor is one whose serial was changed in any other way, unless the next section lists it. So it can bring back a withdrawn driver, or put one driver on record twice. Nor does a shelf know what was withdrawn or measured again under a release that didn't retire measurements.
 
 ## Rows that a spreadsheet invents
 
@@ -89,6 +89,7 @@ A row whose levels were rounded, or whose serial was changed in any other way, i
 
 - AVERAGE, AVG, MEAN, MEDIAN, MIN, MAX, STDEV, SUM or TOTAL.
 - #N/A, or one that begins with `#` and ends with `!` or `?`.
+- Digits, perhaps a point and more digits, `E+` and digits, as when 202701090001 is saved as 2.02701E+11. 1E5 is still a serial.
 
 No other invented row is recognised, so one called `Overall` becomes a driver.
 

@@ -956,7 +956,8 @@ test "a survivor's old file doesn't pass as a fresh one" with scenarios {
   })
 }
 
-const looks_invented = "looks like a spreadsheet's summary or error, and not a driver's serial"
+const looks_invented =
+  "looks like a spreadsheet's summary, error or rounded number, and not a serial"
 
 test "a spreadsheet's summary row doesn't become a driver" with scenarios {
   with_shelf(() => {
@@ -980,7 +981,7 @@ test "a long serial that a spreadsheet has rounded isn't paired with itself" wit
 
 test "an invented serial that's on record is a driver, until it's withdrawn" with scenarios {
   scenarios.run(main, autostart: false, () => {
-    serial = "AVERAGE"
+    serial = each("AVERAGE", "2.02701E+11")
     write_file("shelf.json", before_orders.replace(`"F"`, "\"{serial}\""))
     write_file("day.csv", "serial,100,1000\n{serial},91.2,91.2\n")
     expect printed("pair day.csv")

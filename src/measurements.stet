@@ -55,11 +55,23 @@ const summary_labels: List<Text> = [
   "AVERAGE", "AVG", "MEAN", "MEDIAN", "MIN", "MAX", "STDEV", "SUM", "TOTAL",
 ]
 
+fn is_digits(text: Str) -> Bool {
+  not text.is_empty() and text.bytes.all(byte => byte.is_digit())
+}
+
+// A spreadsheet may save a long number such as 202701090001 as 2.02701E+11.
+fn is_scientific(serial: Serial) -> Bool {
+  (mantissa, some(exponent)) = serial.cut_text("E+") else return false
+  (whole, fraction) = mantissa.cut('.')
+  if fraction is some(places) and not is_digits(places) { return false }
+  is_digits(whole) and is_digits(exponent)
+}
+
 // Whether a spreadsheet is likely to have written this, and not the bench.
 pub fn is_invented(serial: Serial) -> Bool {
   is_error = serial == "#N/A"
     or (serial.starts_with("#") and (serial.ends_with("!") or serial.ends_with("?")))
-  is_error or summary_labels.has(serial)
+  is_error or summary_labels.has(serial) or is_scientific(serial)
 }
 
 // `long` is all digits, and is `short` with zeros in front.

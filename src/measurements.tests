@@ -58,6 +58,13 @@ test "a serial that only resembles a summary or an error is a serial" {
   }
 }
 
+test "a number in scientific notation is recognised, and no other serial with an E" {
+  for cell in "2.02701E+11 2.02701e+11 1E+5 007.0E+05".words() { expect looks_invented(cell) }
+  for cell in "1E5 1.5E5 1E-5 1.E+5 .5E+5 E+5 1E+ 1.2.3E+5 1E+5.0 1E+5E+5 -1E+5 A1E+5 1E+5A".words() {
+    expect not looks_invented(cell)
+  }
+}
+
 type Millionths = Int where -1_000_000_000 <= it <= 1_000_000_000
 type Row = driver([Millionths; 5]) | empty | only_commas
 

@@ -167,7 +167,7 @@ Refusal is Shown {
       :second_spelling(given, other) =>
         "{given} and {other} differ only in leading zeros, so they may be one driver"
       :invented(serial) =>
-        "{serial} looks like a spreadsheet's summary or error, and not a driver's serial"
+        "{serial} looks like a spreadsheet's summary, error or rounded number, and not a serial"
       :earlier_day(asked, latest) => "{asked} is before {latest}, which the shelf has work from"
       :unknown_driver(serial) => "there's no record of {serial}"
       :not_paired(serial) => "{serial} is on the shelf, and not in a pair"
