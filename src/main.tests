@@ -266,6 +266,12 @@ test "an option that's given twice is refused, so that neither value is lost" wi
   })
 }
 
+test "an option that has no value may be repeated" with scenarios {
+  with_shelf(() => {
+    expect printed("pair second.csv --dry-run --dry-run") == printed("pair second.csv --dry-run")
+  })
+}
+
 test "a drifted survivor can settle for a standard partner" with scenarios {
   with_shelf(() => {
     command = "replace --failed B --remeasured drifted.csv"
@@ -993,6 +999,73 @@ test "an invented serial that's on record is a driver, until it's withdrawn" wit
   })
 }
 
+// A and B are a premium pair, C and E are waiting, and order 1 has A at 91.
+const with_drifted_order = concat([
+  `{"policy":{"tolerances":{"premium":0.500000,"standard":1.000000},"wait_days":14,`,
+  `"recent_days":28},"frequencies":[100.000000,1000.000000],"drivers":{`,
+  `"A":{"measured":"2026-05-04","levels":[90.000000,90.000000],"place":{"paired":1},`,
+  `"is_production":true},`,
+  `"B":{"measured":"2026-05-04","levels":[90.000000,90.000000],"place":{"paired":1},`,
+  `"is_production":true},`,
+  `"C":{"measured":"2026-05-04","levels":[89.800000,90.000000],"place":"shelf",`,
+  `"is_production":true},`,
+  `"E":{"measured":"2026-05-04","levels":[91.800000,90.000000],"place":"shelf",`,
+  `"is_production":true}},`,
+  `"tickets":[{"date":"2026-05-04","grade":"premium","first":"A","second":"B"}],"retired":[],`,
+  `"orders":[[1,{"date":"2026-05-05","failed":"B","survivor":"A",`,
+  `"levels":[91.000000,90.000000],"grade":"premium"}]],"orders_opened":1}`,
+])
+
+test "an earlier release's order is cancelled, and only tickets that can be built follow"
+    with scenarios {
+  files: List<(Str, [u8])> = [
+    ("first.csv", "serial,100,1000\nA,90,90\nB,90,90\nC,89.8,90\nE,91.8,90\n"),
+    ("fresh.csv", "serial,100,1000\nA,91,90\n"),
+    ("log.csv", "serial,100,1000\nY,80,80\nX,80,78\nN,80,78.1\n1E5,75,75\nMAX1,75.2,75\n"),
+    ("summary.csv", "serial,100,1000\nG,85,85\nH,85.8,85\nAverage,85.4,85\n"),
+  ]
+
+  scenarios.run(main, autostart: false, files: files, () => {
+    write_file("shelf.json", with_drifted_order)
+    expect printed("orders --cancel 1") == "Order 1 was cancelled\n"
+
+    repair = "replace --failed B --allow-standard --date 2026-05-06"
+    expect_refused(
+      repair,
+      1,
+      "A had other levels in an order that was cancelled, so it needs --remeasured",
+    )
+    expect printed("{repair} --remeasured fresh.csv") == """
+      Ticket 2  STANDARD  2026-05-06
+        A + E  (E replaces B)
+        largest difference 0.8 dB at 100 Hz (limit 1 dB)
+
+
+      """
+    expect_refused(
+      "replace --failed E --remeasured first.csv --order --date 2026-05-07",
+      1,
+      "the file's row for A is a retired measurement, so it isn't a fresh one",
+    )
+
+    expect printed("replace --failed X --survivor Y --remeasured log.csv --order --date 2026-05-07")
+      == "Order 2  2026-05-07  Y needs a premium partner  (X failed)\n"
+    expect printed("pair log.csv --date 2026-05-07") == """
+      Ticket 3  PREMIUM  2026-05-07
+        1E5 + MAX1
+        largest difference 0.2 dB at 100 Hz (limit 0.5 dB)
+
+      Waiting
+        C  3 days  no partner within tolerance
+        N  0 days  no partner within tolerance
+
+      2026-05-07: 3 new drivers, 1 premium and 0 standard pairs, 2 waiting; orders: 0 filled, 1 open
+
+      """
+    expect_refused("pair summary.csv --date 2026-05-08", 1, "AVERAGE {looks_invented}")
+  })
+}
+
 // Each of these wants C.
 table Work     | arguments: Str {
   pair_second  | "pair second.csv --date 2020-01-02"
@@ -1027,6 +1100,16 @@ table OrderWork | arguments: Str {
 
 test "an order is opened, filled or cancelled just once by commands at once" with scenarios {
   with_order(() => check_concurrent(each(OrderWork.all).arguments, each(OrderWork.all).arguments))
+}
+
+// By the records, E would do for either driver.
+test "a replacement can't slip in beside a cancellation" with scenarios {
+  with_shelf(() => {
+    write_file("spare.csv", "serial,100,1000\nE,85,89.9\n")
+    _ = printed("pair spare.csv")
+    _ = printed("replace --failed B --remeasured drifted.csv --order")
+    check_concurrent("orders --cancel 1", "replace --failed {each("A", "B")}")
+  })
 }
 
 test "whatever fails, an order is wholly opened, filled or cancelled, or not at all"

@@ -18,6 +18,12 @@ def run(*arguments):
     return subprocess.run(command, check=True, stdout=subprocess.PIPE, text=True).stdout
 
 
+def refusal(*arguments):
+    ended = subprocess.run([os.environ["PROGRAM"], *arguments], capture_output=True, text=True)
+    assert (ended.returncode, ended.stdout) == (1, ""), ended
+    return ended.stderr
+
+
 def make_curve():
     gain, tilt, ripple = (random.gauss(0, 50) for _ in range(3))
     places = (at / FREQUENCIES for at in range(FREQUENCIES))
@@ -99,6 +105,12 @@ report = run("pair", "day.csv", "--shelf", "large.json")
 assert report.startswith(f"Skipped as withdrawn: {others[0]}\n\n")
 assert ": 0 new drivers, " in report
 
+# That file is no fresh measurement of the survivor, and is refused whole if it has a summary row.
+stale = refusal("replace", "--shelf", "large.json", "--failed", spare, "--remeasured", "day.csv")
+assert "retired" in stale
+write_measurements({**large.curves, "Average": large.curves[spare]})
+assert "AVERAGE" in refusal("pair", "day.csv", "--shelf", "large.json")
+
 # Forty customers order a partner that's unlike any on the shelf, half of them with no record.
 needs, spares = [], {}
 for at, (survivor, failed) in enumerate(large.premium_pairs[1:41]):
@@ -119,3 +131,8 @@ write_measurements(spares)
 report = run("pair", "day.csv", "--shelf", "large.json")
 assert [line for line in report.splitlines() if " replaces " in line] == needs[1:39]
 assert report.endswith("; orders: 38 filled, 1 open\n")
+
+# The order that's left is cancelled, so neither of its drivers can go by its record.
+run("orders", "--shelf", "large.json", "--cancel", "1")
+for failed in large.premium_pairs[1]:
+    assert "--remeasured" in refusal("replace", "--shelf", "large.json", "--failed", failed)
