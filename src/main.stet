@@ -6,14 +6,14 @@ import time { Date }
 import zone
 import ./curves { Tolerance, Tolerances }
 import ./matching
-import ./measurements { Batch, Serial }
+import ./measurements { Batch, Serial, is_invented }
 import ./replacement
 import ./reports
 import ./shelf_file
 import ./stock {
   Days, Period, Policy, Refusal, Stock, adds_no_second_spelling, keeps_driver, keeps_pairs,
   keeps_retired_out, retires_nothing_else, retires_what_it_drops, customers_come_first, is_filled,
-  fills_each_once, reuses_no_number,
+  fills_each_once, reuses_no_number, remembers_cancelling, retires_rows_of,
 }
 import ./workday
 
@@ -125,18 +125,25 @@ claim before shelf_file.encode(now) {
   last shelf_file.decode returned was and every number, order in was.orders {
     now.orders.get(number) == order
       or is_filled(was, now, number, order)
-      or (last Stock.cancel(_, cancelled) returned _ and cancelled == number)
+      or (last Stock.cancel(_, cancelled) returned _
+        and cancelled == number
+        and remembers_cancelling(was, now, order))
   }
+}
+
+claim before shelf_file.encode(now) {
+  last shelf_file.decode returned was and was.cancelled.is_prefix_of(now.cancelled)
 }
 
 claim before shelf_file.encode(now) {
   last shelf_file.decode returned was and fills_each_once(was, now) and reuses_no_number(was, now)
 }
 
-// Only these commands may make a shelf, remove a driver, end a pair, or close an order.
+// Only these commands may make a shelf, remove a driver, end a pair, or open or close an order.
 claim never uses shelf_file.create except [init]
 claim never uses Stock.withdraw except [withdraw]
 claim never uses Stock.replace except [replace_failed, Stock.fill]
+claim never uses Stock.add_order except [replace_failed]
 claim never uses Stock.fill except [pair]
 claim never uses Stock.cancel except [orders]
 
@@ -190,6 +197,11 @@ fn pair(shelf: Path, file: cli.File?, options: Pair) -> Text {
       and every serial, driver in now.drivers { was.drivers.has(serial) or driver.measured == day }
   }
 
+  claim before shelf_file.encode(now) {
+    last shelf_file.decode returned was
+      and every serial, _ in now.drivers { was.drivers.has(serial) or not is_invented(serial) }
+  }
+
   // Every driver in the file is saved, as it was measured, unless that measurement is retired or is
   // an open order's.
   claim before shelf_file.encode(now) {
@@ -219,6 +231,20 @@ fn replace_failed(shelf: Path, options: Replace) -> Text {
         now.tickets.last()?.replaces == named
       } else {
         options.order and any _, order in now.orders { order.failed == named }
+      }
+  }
+
+  claim before shelf_file.encode(now) {
+    last read_batch returned fresh
+      and last shelf_file.decode returned was
+      and replacement.goes_by_trusted_levels(was, now, fresh)
+  }
+
+  claim before shelf_file.encode(now) {
+    last read_serial returned named
+      and last read_batch returned fresh
+      and if options.survivor is not none and fresh is some(batch) {
+        retires_rows_of(now, batch, named)
       }
   }
 

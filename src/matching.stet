@@ -164,6 +164,7 @@ spec fn only_makes_pairs(was: Stock, now: Stock) -> Bool {
     // Every new pair is of two drivers from the shelf.
     and identical(now.orders, was.orders)
     and now.orders_opened == was.orders_opened
+    and now.cancelled == was.cancelled
     and (every at in was.tickets.size..now.tickets.size {
       now.tickets[at].replaces is none and now.tickets[at].order is none
     })

@@ -98,6 +98,15 @@ pub spec fn reuses_no_number(was: Stock, now: Stock) -> Bool {
     and every number, _ in now.orders { was.orders.has(number) or number > was.orders_opened }
 }
 
+// The order is the one cancellation that's been added, if its pair has a ticket.
+pub spec fn remembers_cancelling(was: Stock, now: Stock, order: Order) -> Bool {
+  if was.drivers.get(order.survivor)?.place is some(:paired(ticket)) {
+    now.cancelled == was.cancelled + [Cancellation { ticket, order }]
+  } else {
+    now.cancelled == was.cancelled
+  }
+}
+
 pub fn Order.has(self, serial: Serial) -> Bool { @failed == serial or @survivor == serial }
 
 // Returns the numbers of the open orders, lowest first.
@@ -188,6 +197,7 @@ pub fn Stock.cancel(edit self, asked: Int) {
   }
 
   claim @orders_opened == old @orders_opened and @tickets == old @tickets
+  claim if succeeds { remembers_cancelling(old self, self, (old @orders)[asked]) }
   claim if succeeds {
     order = (old @orders)[asked]
     (@drivers.get(order.survivor)?.levels == order.levels

@@ -7,7 +7,8 @@ import ./stock {
   Order, OrderNumber, Refusal, Stock, Ticket, customers_come_first, fills_each_once,
   has_no_second_spelling, is_filled, is_on_order, is_unrecorded, keeps_driver, keeps_pairs,
   keeps_rules, only_records_pair, other_pairs_stand, records_replacement, retires_only_survivors,
-  retires_what_it_drops, reuses_no_number, rules_hold_after_recording, suits, supersedes,
+  retires_rows_of, retires_what_it_drops, reuses_no_number, rules_hold_after_recording, suits,
+  supersedes,
 }
 
 pub data Request {
@@ -143,6 +144,34 @@ spec fn levels_now(stock: Stock, request: Request, survivor: Serial) -> Curve? {
   }
 }
 
+// The levels are the fresh file's and aren't outdated, or with no file are a record that's in no
+// doubt.
+spec fn is_trusted(stock: Stock, fresh: Batch?, survivor: Serial, levels: Curve) -> Bool {
+  if fresh is some(batch) {
+    batch.curves.get(survivor) == levels and not is_outdated(stock, survivor, levels)
+  } else {
+    stock.drivers.get(survivor)?.levels == levels and not is_in_doubt(stock, survivor)
+  }
+}
+
+// Every new ticket and every new order has levels for its survivor that can be trusted.
+pub spec fn goes_by_trusted_levels(was: Stock, now: Stock, fresh: Batch?) -> Bool {
+  (every at in was.tickets.size..now.tickets.size {
+    survivor = now.tickets[at].first
+    now.drivers.get(survivor) is some(driver) and is_trusted(was, fresh, survivor, driver.levels)
+  })
+    and every number, order in now.orders {
+      was.orders.has(number) or is_trusted(was, fresh, order.survivor, order.levels)
+    }
+}
+
+// If the pair had no record, any row that the fresh file has for its failed driver is retired.
+spec fn retires_failed_row(stock: Stock, request: Request) -> Bool {
+  if request.survivor is not none and request.remeasured is some(batch) {
+    retires_rows_of(stock, batch, request.failed)
+  }
+}
+
 // The ticket of the failed driver's pair, if that's current and on record.
 spec fn sold_as(stock: Stock, request: Request) -> Ticket? {
   some(:paired(number)) = stock.drivers.get(request.failed)?.place else return none
@@ -255,7 +284,7 @@ fn record_if_new(edit stock: Stock, request: Request, today: Date) {
     identical(stock, old stock)
   }
 
-  claim only_records_pair(old stock, stock)
+  claim only_records_pair(old stock, stock) and retires_failed_row(stock, request)
   claim every serial, driver in stock.drivers {
     (old stock.drivers).has(serial)
       or (not driver.is_production and (serial == request.failed or serial == request.survivor))
@@ -298,6 +327,9 @@ pub fn replace_driver(edit stock: Stock, request: Request, today: Date) {
     }
   }
 
+  claim if succeeds { goes_by_trusted_levels(old stock, stock, request.remeasured) }
+  claim if succeeds { retires_failed_row(stock, request) }
+
   // A customer is never turned away while the shelf has a driver that would do.
   claim every spare, _ in old stock.drivers {
     if would_do(old stock, request, spare) { succeeds }
@@ -335,6 +367,8 @@ pub fn replace_or_order(edit stock: Stock, request: Request, today: Date) -> Ord
   claim succeeds == is_valid(old stock, request)
   claim if fails { identical(stock, old stock) }
   claim keeps_rules(old stock, stock)
+  claim if succeeds { goes_by_trusted_levels(old stock, stock, request.remeasured) }
+  claim if succeeds { retires_failed_row(stock, request) }
   claim if succeeds and result is none {
     stock.tickets.size > old stock.tickets.size and stock.tickets.last()?.replaces == request.failed
   }
@@ -373,6 +407,7 @@ pub fn fill_orders(edit stock: Stock, today: Date) {
   claim fills_each_once(old stock, stock) and reuses_no_number(old stock, stock)
 
   // Nothing else changes.
+  claim stock.cancelled == old stock.cancelled
   claim stock.policy == old stock.policy and stock.frequencies == old stock.frequencies
   claim (old stock.tickets).is_prefix_of(stock.tickets) and keeps_pairs(old stock, stock)
   claim every at in (old stock.tickets).size..stock.tickets.size {

@@ -121,6 +121,7 @@ pub type Stock {
   claim every method except [add_order, cancel, fill] {
     identical(@orders, old @orders) and @orders_opened == old @orders_opened
   }
+  claim every method except [cancel] { @cancelled == old @cancelled }
   claim every method { retires_what_it_drops(old self, self) }
   claim every method { retires_nothing_else(old self, self) }
   claim every method { keeps_retired_out(old self, self) }
@@ -334,6 +335,7 @@ pub spec fn keeps_rules(was: Stock, now: Stock) -> Bool {
     and (not customers_come_first(was, was) or customers_come_first(was, now))
     and fills_each_once(was, now)
     and reuses_no_number(was, now)
+    and now.cancelled == was.cancelled
     and every number, order in was.orders {
       now.orders.get(number) == order or is_filled(was, now, number, order)
     }
@@ -346,6 +348,7 @@ pub spec fn only_records_pair(was: Stock, now: Stock) -> Bool {
     and identical(now.tickets, was.tickets)
     and identical(now.orders, was.orders)
     and now.orders_opened == was.orders_opened
+    and now.cancelled == was.cancelled
     and (if now.frequencies == was.frequencies {
       every past in was.retired { now.retired.has(past) }
     } else {
@@ -380,6 +383,15 @@ pub proof fn rules_hold_after_recording(was: Stock, recorded: Stock, now: Stock)
   prove if customers_come_first(was, was) { customers_come_first(recorded, recorded) }
   prove if customers_come_first(recorded, now) { customers_come_first(was, now) }
   prove fills_each_once(was, now)
+}
+
+// Each row that the batch has for this driver is retired, whatever leading zeros it has.
+pub spec fn retires_rows_of(stock: Stock, batch: Batch, driver: Serial) -> Bool {
+  every serial, levels in batch.curves {
+    if without_leading_zeros(serial) == without_leading_zeros(driver) {
+      stock.is_retired(serial, levels)
+    }
+  }
 }
 
 // Neither serial is on record, and they aren't the same, whatever leading zeros they have.
@@ -658,12 +670,16 @@ pub fn Stock.check_unrecorded(self, failed: Serial, survivor: Serial) {
 pub fn Stock.record_pair(edit self, failed: Serial, survivor: Serial, batch: Batch, today: Date) {
   require @drivers.is_empty() or batch.frequencies == @frequencies
   proved require is_unrecorded(self, failed, survivor) and batch.curves.has(survivor)
-  claim only_records_pair(old self, self)
+  claim only_records_pair(old self, self) and retires_rows_of(self, batch, failed)
 
   if batch.frequencies != @frequencies { @retired.clear() }
   @frequencies = batch.frequencies
   number = without_leading_zeros(failed)
+  spec earlier = @retired
   for serial, levels in batch.curves {
+    invariant every past in earlier { @retired.has(past) }
+    invariant every past in @retired { earlier.has(past) or past.serial == number }
+
     if without_leading_zeros(serial) == number { @retired.add(Measurement(serial, levels)) }
   }
 

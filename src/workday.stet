@@ -1,7 +1,7 @@
 // What `pair` does to the stock.
 import time { Date }
 import ./matching
-import ./measurements { Batch }
+import ./measurements { Batch, is_invented }
 import ./replacement
 import ./stock { Measurement, Stock, customers_come_first, keeps_rules }
 
@@ -21,7 +21,7 @@ pub fn run(edit stock: Stock, batch: Batch?, today: Date, is_premium_only: Bool)
 
   claim if succeeds {
     every serial, driver in stock.drivers {
-      (old stock.drivers).has(serial) or driver.measured == today
+      (old stock.drivers).has(serial) or (driver.measured == today and not is_invented(serial))
     }
   }
 
