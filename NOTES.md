@@ -2,7 +2,7 @@
 
 ## Open questions
 
-- Should `pair --premium-only` leave two overdue drivers waiting if they fit each other as standard? Its ticket says that a driver that would have taken a standard partner stays on the shelf, and doesn't mention overdue ones. SPEC.md says that two overdue drivers that could be paired are never both left waiting (rule 4). That rule is kept, so they get a standard ticket even on a premium day. To leave them on the shelf, SPEC.md's rule needs an exception.
+None.
 
 ## Rules that must always hold
 
@@ -38,11 +38,11 @@
 - `Skipped as withdrawn` spells each serial as the file does, in capitals.
 - Ties, for a turn or a partner, go to the driver that was measured on the earlier day, and then to the lower serial.
 - On a shelf that's younger than `--recent` days, the rate of production is taken over the days since its first driver.
-- An option that's given twice is refused.
+- An option with a value is refused if it's given twice. One with no value may be repeated.
 - Drivers are only paired when `pair` runs, so run it with no file on a day without production.
 - `--date` can't be after today in the local time zone, or before the shelf's latest measurement, ticket or open order.
 - A replacement may be a held driver. Its ticket has the best grade that it meets, so a standard pair can become premium.
-- If no replacement is found, the pair stays current, and nothing is recorded without `--order`.
+- If no replacement is found, the pair stays current.
 - A ticket can't be cancelled, and a pair can't be ended when both of its drivers fail.
 - A survivor's fresh measurement takes the place of its old one once it has a new partner. Only then is the old one retired, and only if its levels were different.
 - `replace` refuses a fresh file that gives a waiting driver other levels than are on record. That holds for a retired row too. Apart from the check of leading zeros, it ignores new drivers in that file, even a spreadsheet's inventions, and those in other pairs.

@@ -32,7 +32,7 @@ And later:
     ./partners tickets W-02             # print tickets again: all, a driver's, or with --date a day's
     ./partners withdraw W-12            # remove a waiting driver that's damaged or badly measured
 
-`replace` matches the survivor by its levels on record, or by a fresh one if you give `--remeasured FILE`. A premium pair stays premium unless you add `--allow-standard`.
+`replace` matches the survivor by its levels on record, or by a fresh one if you give `--remeasured FILE`. A premium pair stays premium unless you add `--allow-standard`. Without `--order`, a search that finds nothing is forgotten, along with the failure and any fresh levels.
 
 Everything is kept in shelf.json, so back that up. Give each model of driver its own file with `--shelf FILE`. `--date` defaults to today.
 
@@ -62,6 +62,8 @@ It says "standard" if the pair is standard, or with `--allow-standard`. The orde
 `pair` fills orders after reading its file and before any other matching, lowest number first. Each takes the driver that `replace` would, and one that nothing suits delays no other. The ticket says `(C replaces B, order 1)`. The report's last line doesn't count it as a pair, and ends as in `; orders: 1 filled, 0 open` if any was filled or is still open.
 
 `./partners orders --cancel 1` closes an order without filling it. If the order had other levels than its survivor's record, `replace` for that survivor is then refused without `--remeasured`, until it has a new ticket. Whatever its levels were, the order's failed driver likewise needs `--remeasured` to be a survivor.
+
+Earlier releases' cancellations only left a retired row, and only if the survivor's levels weren't on record. So after one of those, neither driver needs `--remeasured`, and the order's row is refused like any other that's retired.
 
 ## Pairs with no record
 
@@ -112,26 +114,31 @@ Proved, of the records that any command saves:
 - No driver is in two current pairs, or both in a pair and on the shelf.
 - A ticket is never changed or removed. A pair only ends when `replace` or an order gives it a new ticket that replaces its failed driver.
 - A driver stays on record, with its date and its levels. There are three exceptions: `withdraw` removes a waiting driver, cancelling an order removes a pair that had no record, and a replacement may give its survivor fresh levels.
-- A measurement is retired when it leaves the record, or when its order is cancelled and it isn't on record. No other is retired.
+- A measurement is retired when it leaves the record, or when its order is cancelled and it isn't on record. No other is retired, except under the serial of a failed driver that has just come on record.
 - While the shelf keeps its frequencies, a retired measurement never puts a driver on the shelf. So a withdrawn driver can't come back by the same row.
 - No serial is added that's all digits and differs only in leading zeros from another on record.
 - A shelf's tolerances and days never change, and nor do its frequencies while it has drivers.
 - Customers come first: no waiting driver would suit an order that's still open. Nor would any driver that the command has just paired with another from the shelf.
 - An order stays open and unchanged until it's cancelled, or filled by exactly one ticket. That ticket goes by the order's levels, and has its grade or better. An order's number is never reused.
+- A ticketed pair's cancelled order is saved, and is never changed or removed.
 - Neither driver of an open order is on the shelf, or in another open order.
 
 Proved, of `pair`:
 
 - It saves every driver that was read from its file, with those levels, unless the row is retired or is an open order's. A new driver's wait starts on that day.
+- It never adds a serial that's recognised as a spreadsheet's invention. Recognising them is only tested.
 - It never leaves two overdue drivers waiting that could be paired.
 - Without `--premium-only`, it leaves no overdue driver waiting beside any driver that it could be paired with.
 - With `--premium-only`, it leaves no two drivers waiting that would make a premium pair. It only writes a standard ticket to fill an order, or for two overdue drivers.
 
 Proved, of `replace`:
 
-- It finds a replacement whenever a waiting driver would do, unless it refuses the date, the pair or the fresh file.
+- It finds a replacement whenever a waiting driver would do, unless it refuses the date, the pair, the survivor's record or the fresh file.
   - A pair is refused if it isn't current, or has an open order. With `--survivor`, it's refused if either serial is on record, or both are the same.
-  - A file is refused for leading zeros, for other frequencies, for lacking the survivor, or for contradicting a waiting driver's record.
+  - With no fresh file, a survivor's record is refused if it's in doubt. That's when an order that was cancelled since its last ticket had it as failed, or had other levels for it.
+  - A file is refused for leading zeros, for other frequencies, for lacking the survivor, or for contradicting a waiting driver's record. Without `--survivor`, it's also refused if the survivor's row is retired, and is neither as on record nor from an order that was cancelled since its last ticket.
+- No ticket or order that it writes goes by a record that's in doubt, or by such a retired row. With a fresh file, it goes by that file's row.
+- With `--survivor`, any row that the file has for the failed driver is retired along with the ticket or the order.
 - Without `--order`, the survivor gets the closest waiting driver, and a premium pair stays premium unless you add `--allow-standard`. Any levels that the fresh file gives for those two drivers are the ones that count. With `--order`, all of this is only tested.
 - With `--order`, every request that isn't refused for one of those reasons gets a ticket, or an order if no waiting driver would do. The order has the grade that's needed and the survivor's levels, fresh if you gave them. It changes no driver's record.
 
@@ -139,7 +146,9 @@ Proved, of both: a dry run saves nothing, and any other run saves before it prin
 
 All of these rules go by the shelf's records, which can differ from the drivers themselves:
 
-- A survivor's fresh levels only go on record with its new ticket. If `replace` finds nothing and opens no order, give `--remeasured` again next time. Otherwise it's matched by its old levels, and the real pair may be out of tolerance.
+- A survivor's fresh levels only go on record with its new ticket. If `replace` finds nothing and opens no order, give `--remeasured` again next time. Otherwise it's matched by its old levels, and the real pair may be out of tolerance. Nor does anything then stop the failed driver from being ticketed as a survivor.
+- A row that's as on record always passes as fresh. So a driver's first file can still get it a ticket, after a cancelled order has shown that it drifted or failed.
+- Once the order for a pair with no record is cancelled, its failed driver is only known by the row that was retired, if the fresh file had one. Any other row for it joins the shelf.
 - A driver is a serial on one shelf. Nothing notices one that's on two shelves, or is entered under two serials that differ in more than leading zeros.
 - Few edits to the shelf's file are noticed. It's refused if a pair is out of tolerance, or if a driver is in two current pairs, in two open orders, or in either and on the shelf too.
 
@@ -153,6 +162,6 @@ The proofs start from the options, the measurements and the shelf as they were r
 - The order of turns, which partner a driver takes, ties, when to hold, and the reasons for waiting.
 - That a ticket has the best grade that it meets, and that a premium-only day makes its premium pairs before it pairs overdue drivers as standard.
 
-The tests compare the choice of pairs with a plain model, through months with premium-only days, replacements, orders, withdrawals and rows that are given again.
+The tests compare the choice of pairs with a plain model, through months with premium-only days, replacements, orders, withdrawals and rows that are given again. They also draw runs of repairs and cancellations, and check each ticket against the newest measurements and the failures that the shelf accepted.
 
 A day of 100 drivers takes about 0.1 s, and reading and saving a history of 50,000 adds about 0.4 s. The time grows with waiting drivers times recent ones, so 20,000 in one batch take about a minute. It also grows with the square of the open orders, and filling 10,000 takes about 1.5 s.
