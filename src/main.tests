@@ -1066,6 +1066,111 @@ test "an earlier release's order is cancelled, and only tickets that can be buil
   })
 }
 
+test "a week with its own policy has a hold, two overdue drivers and a standard repair"
+    with scenarios {
+  files: List<(Str, [u8])> = [
+    (
+      "mon.csv",
+      "serial,100,1000\nP,90,90\nQ,90.1,90\nR,90,90.2\nS,90.1,90.3\nT,80,80\nU,80.3,80\n",
+    ),
+    ("tue.csv", "serial,100,1000\nA,90,90.1\nB,90.7,90.2\nW,80,80.8\n"),
+    ("bad.csv", "serial,100,1000\nG,70,70\nH,70,70 dB\n"),
+  ]
+
+  scenarios.run(main, autostart: false, files: files, () => {
+    expect printed("init --premium 0.3 --standard 0.8 --wait 4 --recent 7") == """
+      Premium pairs are within 0.3 dB, and standard pairs within 0.8 dB.
+      A driver is overdue after 4 days. Recent production is the last 7 days.
+
+      """
+    expect printed("pair mon.csv --date 2026-06-01") == """
+      Ticket 1  PREMIUM  2026-06-01
+        T + U
+        largest difference 0.3 dB at 100 Hz (limit 0.3 dB)
+
+      Ticket 2  PREMIUM  2026-06-01
+        P + Q
+        largest difference 0.1 dB at 100 Hz (limit 0.3 dB)
+
+      Ticket 3  PREMIUM  2026-06-01
+        R + S
+        largest difference 0.1 dB at 100 Hz (limit 0.3 dB)
+
+      2026-06-01: 6 new drivers, 3 premium and 0 standard pairs, 0 waiting
+
+      """
+    expect printed("pair tue.csv --date 2026-06-02") == """
+      Waiting
+        A  0 days  held: fits B as standard, but 4 premium matches in the last 2 days
+        B  0 days  fits A, which is held
+        W  0 days  no partner within tolerance
+
+      2026-06-02: 3 new drivers, 0 premium and 0 standard pairs, 3 waiting
+
+      """
+    expect printed("pair --premium-only --date 2026-06-06") == """
+      Ticket 4  STANDARD  2026-06-06
+        A + B
+        largest difference 0.7 dB at 100 Hz (limit 0.8 dB)
+
+      Waiting
+        W  4 days, overdue  no partner within tolerance
+
+      2026-06-06: 0 new drivers, 0 premium and 1 standard pairs, 1 waiting
+
+      """
+
+    expect_refused(
+      "replace --failed U --date 2026-06-08",
+      1,
+      "T has no premium match: --allow-standard would pair it with W. {not_recorded}",
+    )
+    repair = printed("replace --failed u --allow-standard --date 2026-06-08")
+    expect repair == """
+      Ticket 5  STANDARD  2026-06-08
+        T + W  (W replaces U)
+        largest difference 0.8 dB at 1000 Hz (limit 0.8 dB)
+
+
+      """
+    expect printed("tickets U")
+      == "Ticket 1  PREMIUM  2026-06-01\n  T + U\n  ENDED: U failed\n\n{repair}2 tickets\n"
+    expect_refused(
+      "pair bad.csv --date 2026-06-09",
+      1,
+      "bad.csv: line 3: '70 dB' isn't a level in dB, from -1000 to 1000 with at most 6 decimals",
+    )
+  })
+}
+
+// Each file has the faults of those below it, and has them in earlier rows.
+test "a file with several faults is refused for the same one, wherever they are" with scenarios {
+  with_shelf(() => {
+    zeros = "07 and 7 differ only in leading zeros, so they may be one driver"
+    header = "this shelf's measurements need the header serial,100,1000"
+    levels = "C was measured on 2020-01-01, with other levels"
+    for (file, for_pair, for_replace) in [
+      ("serial,100,999\nC,1,1\n7,1,1\n07,1,1\nSUM,1,1\n", "SUM {looks_invented}", zeros),
+      ("serial,100,999\nC,1,1\n7,1,1\n07,1,1\n", zeros, zeros),
+      ("serial,100,999\nC,1,1\n", header, header),
+      ("serial,100,1000\nC,1,1\n", levels, levels),
+    ] {
+      write_file("bad.csv", file)
+      expect_refused("pair bad.csv", 1, for_pair)
+      expect_refused("replace --failed B --remeasured bad.csv", 1, for_replace)
+    }
+  })
+}
+
+test "replace refuses a bad survivor before a bad failed driver, and both before its file"
+    with scenarios {
+  with_shelf(() => {
+    command = "replace --failed 'X 1' --remeasured typo.csv --survivor"
+    expect_refused("{command} 'Y 1'", 1, "'Y 1' isn't a serial")
+    expect_refused("{command} Y", 1, "'X 1' isn't a serial")
+  })
+}
+
 // Each of these wants C.
 table Work     | arguments: Str {
   pair_second  | "pair second.csv --date 2020-01-02"
