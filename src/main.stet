@@ -7,11 +7,12 @@ import zone
 import ./curves { Tolerance, Tolerances }
 import ./matching
 import ./measurements { Batch, Serial, is_invented }
+import ./refusals { Refusal }
 import ./replacement
 import ./reports
 import ./shelf_file
 import ./stock {
-  Days, Period, Policy, Refusal, Stock, adds_no_second_spelling, keeps_driver, keeps_pairs,
+  Days, Period, Policy, Stock, adds_no_second_spelling, keeps_driver, keeps_pairs,
   keeps_retired_out, retires_nothing_else, retires_what_it_drops, customers_come_first, is_filled,
   fills_each_once, reuses_no_number, remembers_cancelling, retires_rows_of,
 }

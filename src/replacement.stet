@@ -3,12 +3,12 @@ import time { Date }
 import ./curves { Curve, Grade }
 import ./matching { fits, is_no_closer }
 import ./measurements { Batch, Serial }
+import ./refusals { Refusal }
 import ./stock {
-  Order, OrderNumber, Refusal, Stock, Ticket, customers_come_first, fills_each_once,
-  has_no_second_spelling, is_filled, is_on_order, is_unrecorded, keeps_driver, keeps_pairs,
-  keeps_rules, only_records_pair, other_pairs_stand, records_replacement, retires_only_survivors,
-  retires_rows_of, retires_what_it_drops, reuses_no_number, rules_hold_after_recording, suits,
-  supersedes,
+  Order, OrderNumber, Stock, Ticket, customers_come_first, fills_each_once, has_no_second_spelling,
+  is_filled, is_on_order, is_unrecorded, keeps_driver, keeps_pairs, keeps_rules, only_records_pair,
+  other_pairs_stand, records_replacement, retires_only_survivors, retires_rows_of,
+  retires_what_it_drops, reuses_no_number, rules_hold_after_recording, suits, supersedes,
 }
 
 pub data Request {

@@ -1,6 +1,8 @@
 // Replacements that the shelf couldn't meet when they were asked for.
 part of stock
 
+import ../refusals
+
 // Orders are numbered from 1, in the order that they were opened.
 pub type OrderNumber = Int where it >= 1
 
@@ -135,7 +137,7 @@ pub fn Stock.check_not_on_order(self, serial: Serial) {
   claim fails == is_on_order(self, serial)
 
   for number, order in @orders {
-    if order.has(serial) { fail Refusal.on_order(serial, number) }
+    if order.has(serial) { fail refusals.Refusal.on_order(serial, number) }
   }
 }
 
@@ -209,8 +211,8 @@ pub fn Stock.cancel(edit self, asked: Int) {
       }
   }
 
-  number = OrderNumber.of(asked) else fail Refusal.not_open(asked)
-  order = @orders.swap_remove(number) else fail Refusal.not_open(asked)
+  number = OrderNumber.of(asked) else fail refusals.Refusal.not_open(asked)
+  order = @orders.swap_remove(number) else fail refusals.Refusal.not_open(asked)
   if @drivers[order.survivor].place is :paired(ticket) {
     @cancelled.push(Cancellation { ticket, order })
   } else {
