@@ -1,6 +1,6 @@
 // Every driver that has been measured, every ticket, every open or cancelled order and every
 // retired measurement. Only this module can change them, so the rules about pairs are stated here.
-part stock/intake, stock/orders, stock/pairs, stock/repairs
+part stock/intake, stock/orders, stock/pairs, stock/repairs, stock/rules
 
 import json { Json }
 import time { Date }
@@ -140,125 +140,6 @@ pub type Stock {
 // Reading a Stock tests the claims above, so they hold even if someone has edited the file.
 pub Stock is Json { is_saved = true }
 
-// Every driver is still on record, with the levels and the date that it was measured with.
-pub spec fn keeps_measurements(was: Map<Serial, Driver>, now: Map<Serial, Driver>) -> Bool {
-  every serial, driver in was {
-    now.get(serial) is some(kept)
-      and kept.levels == driver.levels
-      and kept.measured == driver.measured
-      and kept.is_production == driver.is_production
-  }
-}
-
-// A measurement that leaves the record is retired.
-pub spec fn retires_what_it_drops(was: Stock, now: Stock) -> Bool {
-  every serial, driver in was.drivers {
-    driver.levels.is_empty()
-      or now.drivers.get(serial)?.levels == driver.levels
-      or now.is_retired(serial, driver.levels)
-  }
-}
-
-// Nothing else is retired, apart from a closed order's measurement that isn't on record, and the
-// row of a failed driver that has just come on record.
-pub spec fn retires_nothing_else(was: Stock, now: Stock) -> Bool {
-  every past in now.retired {
-    was.retired.has(past)
-      or is_for_new_failure(was, now, past)
-      or (any serial, driver in was.drivers {
-        past == Measurement(serial, driver.levels)
-          and now.drivers.get(serial)?.levels != driver.levels
-      })
-      or any number, order in was.orders {
-        past == Measurement(order.survivor, order.levels)
-          and not now.orders.has(number)
-          and now.drivers.get(order.survivor)?.levels != order.levels
-      }
-  }
-}
-
-// The measurement's driver has come on record with no levels, as the failed one of a pair.
-spec fn is_for_new_failure(was: Stock, now: Stock, past: Measurement) -> Bool {
-  any serial, driver in now.drivers {
-    not was.drivers.has(serial)
-      and driver.levels.is_empty()
-      and past.serial == without_leading_zeros(serial)
-  }
-}
-
-// A retired measurement stays retired while the shelf keeps its frequencies, and adds no driver
-// to production, which is the only way onto the shelf.
-pub spec fn keeps_retired_out(was: Stock, now: Stock) -> Bool {
-  (now.frequencies != was.frequencies or every past in was.retired { now.retired.has(past) })
-    and every serial, driver in now.drivers {
-      was.drivers.has(serial)
-        or not driver.is_production
-        or not now.is_retired(serial, driver.levels)
-    }
-}
-
-// No new serial differs only in leading zeros from another on record.
-pub spec fn adds_no_second_spelling(was: Map<Serial, Driver>, now: Map<Serial, Driver>) -> Bool {
-  every serial, _ in now {
-    was.has(serial) or every other, _ in now { not differ_only_in_zeros(serial, other) }
-  }
-}
-
-// No serial that a spreadsheet invented joins production, which is the only way onto the shelf.
-pub spec fn invents_no_driver(was: Map<Serial, Driver>, now: Map<Serial, Driver>) -> Bool {
-  every serial, driver in now {
-    was.has(serial) or not driver.is_production or not is_invented(serial)
-  }
-}
-
-// The driver's current ticket, if that's a new one on which it's the survivor.
-pub spec fn repair_of(was: Stock, now: Stock, survivor: Serial) -> Ticket? {
-  some(:paired(number)) = now.drivers.get(survivor)?.place else return none
-  written = try now.tickets.get(number - 1)
-  is_repair = written.replaces is not none and written.first == survivor
-  if is_repair and number > was.tickets.size { written } else { none }
-}
-
-// No pair has ended, except by a new ticket that replaces one of its drivers.
-pub spec fn keeps_pairs(was: Stock, now: Stock) -> Bool {
-  every ticket in was.tickets {
-    if has_ended(ticket, now.drivers) and not has_ended(ticket, was.drivers) {
-      repair_of(was, now, ticket.first)?.replaces == ticket.second
-        or repair_of(was, now, ticket.second)?.replaces == ticket.first
-    }
-  }
-}
-
-// The driver is on record as it was measured, though a new ticket's survivor may have fresh levels.
-pub spec fn keeps_driver(was: Stock, now: Stock, serial: Serial) -> Bool {
-  was.drivers.get(serial) is some(driver)
-    and now.drivers.get(serial) is some(kept)
-    and kept.measured == driver.measured
-    and kept.is_production == driver.is_production
-    and (kept.levels == driver.levels or repair_of(was, now, serial) is not none)
-}
-
-// What the rules in main.stet ask of a command that neither withdraws nor cancels.
-pub spec fn keeps_rules(was: Stock, now: Stock) -> Bool {
-  opaque
-  now.policy == was.policy
-    and (was.drivers.is_empty() or now.frequencies == was.frequencies)
-    and was.tickets.is_prefix_of(now.tickets)
-    and keeps_pairs(was, now)
-    and (every serial, _ in was.drivers { keeps_driver(was, now, serial) })
-    and adds_no_second_spelling(was.drivers, now.drivers)
-    and retires_what_it_drops(was, now)
-    and retires_nothing_else(was, now)
-    and keeps_retired_out(was, now)
-    and (not customers_come_first(was, was) or customers_come_first(was, now))
-    and fills_each_once(was, now)
-    and reuses_no_number(was, now)
-    and now.cancelled == was.cancelled
-    and every number, order in was.orders {
-      now.orders.get(number) == order or is_filled(was, now, number, order)
-    }
-}
-
 pub fn Measurement.new(serial: Serial, levels: Curve) -> Measurement {
   Measurement { serial: without_leading_zeros(serial), levels }
 }
@@ -346,4 +227,14 @@ spec fn owns_drivers(ticket: Ticket, number: Int, drivers: Map<Serial, Driver>) 
     and first == number
     and drivers.get(ticket.second)?.place is some(:paired(second))
     and second == number
+}
+
+// Every driver is still on record, with the levels and the date that it was measured with.
+pub spec fn keeps_measurements(was: Map<Serial, Driver>, now: Map<Serial, Driver>) -> Bool {
+  every serial, driver in was {
+    now.get(serial) is some(kept)
+      and kept.levels == driver.levels
+      and kept.measured == driver.measured
+      and kept.is_production == driver.is_production
+  }
 }

@@ -18,97 +18,6 @@ pub data Order {
 // A cancelled order for a ticketed pair. It counts for as long as that ticket is current.
 pub data Cancellation { ticket: TicketNumber, order: Order }
 
-// A pair that had no record has just what its order says, so cancelling that loses nothing else.
-spec fn is_for_current_pair(order: Order, drivers: Map<Serial, Driver>) -> Bool {
-  order.failed != order.survivor
-    and drivers.get(order.failed) is some(failed)
-    and drivers.get(order.survivor) is some(survivor)
-    and match survivor.place {
-      :paired(_) => failed.place == survivor.place
-      :unticketed(partner) =>
-        partner == order.failed and failed.levels.is_empty() and survivor.levels == order.levels
-      :shelf | :failed => false
-    }
-}
-
-pub spec fn is_on_order(stock: Stock, serial: Serial) -> Bool {
-  any _, order in stock.orders { order.failed == serial or order.survivor == serial }
-}
-
-pub spec fn suits(order: Order, levels: Curve, tolerances: Tolerances) -> Bool {
-  tolerance = if order.grade is :premium { tolerances.premium } else { tolerances.standard }
-  agree(order.levels, levels, tolerance)
-}
-
-// No open order would be suited by a driver that's waiting, or that has just been paired with
-// another from the shelf.
-pub spec fn customers_come_first(was: Stock, now: Stock) -> Bool {
-  every _, order in now.orders {
-    every _, driver in now.drivers {
-      is_newly_paired = driver.place is :paired(number)
-        and number > was.tickets.size
-        and now.tickets[number - 1].replaces is none
-      if driver.place is :shelf or is_newly_paired {
-        not suits(order, driver.levels, now.policy.tolerances)
-      }
-    }
-  }
-}
-
-// The order is closed, and its survivor is in a new pair, by its levels and at its grade or better.
-pub spec fn is_filled(was: Stock, now: Stock, number: OrderNumber, order: Order) -> Bool {
-  not now.orders.has(number)
-    and repair_of(was, now, order.survivor) is some(written)
-    and written.order == number
-    and written.replaces == order.failed
-    and (written.grade is :premium or order.grade is :standard)
-    and now.drivers.get(order.survivor)?.levels == order.levels
-    and now.drivers.get(order.failed)?.place is some(:failed)
-}
-
-// A new ticket only fills an order that was open and no longer is, and no other fills it too.
-pub spec fn fills_each_once(was: Stock, now: Stock) -> Bool {
-  every at in was.tickets.size..now.tickets.size {
-    if now.tickets[at].order is some(number) {
-      was.orders.get(number) is some(order)
-        and not now.orders.has(number)
-        and now.drivers.get(order.survivor)?.place is some(:paired(current))
-        and current == at + 1
-    }
-  }
-}
-
-// This order has closed, and has other levels than `past`, which was its survivor's record.
-pub spec fn supersedes(was: Stock, now: Stock, number: OrderNumber, past: Measurement) -> Bool {
-  opaque
-  was.orders.get(number) is some(order)
-    and not now.orders.has(number)
-    and was.drivers.get(order.survivor) is some(driver)
-    and past == Measurement(order.survivor, driver.levels)
-    and driver.levels != order.levels
-}
-
-pub spec fn retires_only_survivors(was: Stock, now: Stock) -> Bool {
-  every past in now.retired {
-    was.retired.has(past) or any number, _ in was.orders { supersedes(was, now, number, past) }
-  }
-}
-
-// A closed order is never opened again, and no other gets its number.
-pub spec fn reuses_no_number(was: Stock, now: Stock) -> Bool {
-  now.orders_opened >= was.orders_opened
-    and every number, _ in now.orders { was.orders.has(number) or number > was.orders_opened }
-}
-
-// The order is the one cancellation that's been added, if its pair has a ticket.
-pub spec fn remembers_cancelling(was: Stock, now: Stock, order: Order) -> Bool {
-  if was.drivers.get(order.survivor)?.place is some(:paired(ticket)) {
-    now.cancelled == was.cancelled + [Cancellation { ticket, order }]
-  } else {
-    now.cancelled == was.cancelled
-  }
-}
-
 pub fn Order.has(self, serial: Serial) -> Bool { @failed == serial or @survivor == serial }
 
 // Returns the numbers of the open orders, lowest first.
@@ -222,5 +131,43 @@ pub fn Stock.cancel(edit self, asked: Int) {
 
   if @drivers.get(order.survivor)?.levels != order.levels {
     @retired.add(Measurement(order.survivor, order.levels))
+  }
+}
+
+// A pair that had no record has just what its order says, so cancelling that loses nothing else.
+spec fn is_for_current_pair(order: Order, drivers: Map<Serial, Driver>) -> Bool {
+  order.failed != order.survivor
+    and drivers.get(order.failed) is some(failed)
+    and drivers.get(order.survivor) is some(survivor)
+    and match survivor.place {
+      :paired(_) => failed.place == survivor.place
+      :unticketed(partner) =>
+        partner == order.failed and failed.levels.is_empty() and survivor.levels == order.levels
+      :shelf | :failed => false
+    }
+}
+
+pub spec fn is_on_order(stock: Stock, serial: Serial) -> Bool {
+  any _, order in stock.orders { order.failed == serial or order.survivor == serial }
+}
+
+pub spec fn suits(order: Order, levels: Curve, tolerances: Tolerances) -> Bool {
+  tolerance = if order.grade is :premium { tolerances.premium } else { tolerances.standard }
+  agree(order.levels, levels, tolerance)
+}
+
+// This order has closed, and has other levels than `past`, which was its survivor's record.
+pub spec fn supersedes(was: Stock, now: Stock, number: OrderNumber, past: Measurement) -> Bool {
+  opaque
+  was.orders.get(number) is some(order)
+    and not now.orders.has(number)
+    and was.drivers.get(order.survivor) is some(driver)
+    and past == Measurement(order.survivor, driver.levels)
+    and driver.levels != order.levels
+}
+
+pub spec fn retires_only_survivors(was: Stock, now: Stock) -> Bool {
+  every past in now.retired {
+    was.retired.has(past) or any number, _ in was.orders { supersedes(was, now, number, past) }
   }
 }
