@@ -11,11 +11,7 @@ import ./refusals { Refusal }
 import ./replacement
 import ./reports
 import ./shelf_file
-import ./stock {
-  Days, Period, Policy, Stock, adds_no_second_spelling, keeps_driver, keeps_pairs,
-  keeps_retired_out, retires_nothing_else, retires_what_it_drops, customers_come_first, is_filled,
-  fills_each_once, reuses_no_number, remembers_cancelling, retires_rows_of,
-}
+import ./stock { Days, Period, Policy, Stock, keeps_rules, keeps_rules_except, retires_rows_of }
 import ./workday
 
 // Matches loudspeaker drivers into stereo pairs.
@@ -85,59 +81,15 @@ Tickets is cli.Cli { date as "--date YYYY-MM-DD" }
 // Nothing else writes to the shelf, so every save is of a Stock, and is whole or not at all.
 claim never uses files except [files.read, shelf_file.create, shelf_file.change]
 
-// These compare each save with the shelf that was read for it. So they cover a command that's added
+// This compares each save with the shelf that was read for it. So it covers a command that's added
 // later, even one that swaps the whole stock for another.
 claim before shelf_file.encode(now) {
   last shelf_file.decode returned was
-    and now.policy == was.policy
-    and (was.drivers.is_empty() or now.frequencies == was.frequencies)
-    and was.tickets.is_prefix_of(now.tickets)
-    and keeps_pairs(was, now)
-}
-
-claim before shelf_file.encode(now) {
-  last shelf_file.decode returned was and every serial, driver in was.drivers {
-    keeps_driver(was, now, serial)
-      or (driver.place is :shelf and last Stock.withdraw(_, asked) returned _ and asked == serial)
-      or (driver.place is :unticketed(_)
-        and last Stock.cancel(_, cancelled) returned _
-        and any number, order in was.orders { number == cancelled and order.has(serial) })
-  }
-}
-
-claim before shelf_file.encode(now) {
-  last shelf_file.decode returned was and adds_no_second_spelling(was.drivers, now.drivers)
-}
-
-claim before shelf_file.encode(now) {
-  last shelf_file.decode returned was
-    and retires_what_it_drops(was, now)
-    and retires_nothing_else(was, now)
-    and keeps_retired_out(was, now)
-}
-
-// A new shelf has no orders, and nor has one from an earlier release. So this always holds.
-claim before shelf_file.encode(now) {
-  last shelf_file.decode returned was
-    and if customers_come_first(was, was) { customers_come_first(was, now) }
-}
-
-claim before shelf_file.encode(now) {
-  last shelf_file.decode returned was and every number, order in was.orders {
-    now.orders.get(number) == order
-      or is_filled(was, now, number, order)
-      or (last Stock.cancel(_, cancelled) returned _
-        and cancelled == number
-        and remembers_cancelling(was, now, order))
-  }
-}
-
-claim before shelf_file.encode(now) {
-  last shelf_file.decode returned was and was.cancelled.is_prefix_of(now.cancelled)
-}
-
-claim before shelf_file.encode(now) {
-  last shelf_file.decode returned was and fills_each_once(was, now) and reuses_no_number(was, now)
+    and (keeps_rules(was, now)
+      or (last Stock.withdraw(_, serial) returned _
+        and keeps_rules_except(was, now, :withdrawal(serial)))
+      or (last Stock.cancel(_, number) returned _
+        and keeps_rules_except(was, now, :cancellation(number))))
 }
 
 // Only these commands may make a shelf, remove a driver, end a pair, or open or close an order.

@@ -3,7 +3,7 @@ import time { Date }
 import ./curves { Curve, Tolerance, agree, gap_within }
 import ./measurements { Serial }
 import ./production { Outlook, Recent }
-import ./stock { Stock, keeps_measurements }
+import ./stock { Stock, only_makes_pairs }
 
 pub type WaitReason =
   | no_partner
@@ -149,30 +149,6 @@ pub spec fn is_premium_day(stock: Stock, earlier_tickets: Size, today: Date) -> 
       or ticket.order is not none
       or (is_past_wait(stock, ticket.first, today) and is_past_wait(stock, ticket.second, today))
   }
-}
-
-// The rules above can't be met by dropping a driver, inventing one, or changing what was measured.
-spec fn only_makes_pairs(was: Stock, now: Stock) -> Bool {
-  now.policy == was.policy
-    and now.frequencies == was.frequencies
-    and keeps_measurements(was.drivers, now.drivers)
-    and (every serial, _ in now.drivers { was.drivers.has(serial) })
-    // A driver only leaves the shelf for a pair.
-    and (every serial, driver in now.drivers {
-      if was.is_waiting(serial) { driver.place is not :failed }
-    })
-    // Every new pair is of two drivers from the shelf.
-    and identical(now.orders, was.orders)
-    and now.orders_opened == was.orders_opened
-    and now.cancelled == was.cancelled
-    and (every at in was.tickets.size..now.tickets.size {
-      now.tickets[at].replaces is none and now.tickets[at].order is none
-    })
-    // Every earlier pair stands.
-    and was.tickets.is_prefix_of(now.tickets)
-    and every serial, driver in was.drivers {
-      driver.place is :shelf or now.drivers.get(serial) == driver
-    }
 }
 
 // Gives each overdue driver that's still waiting another turn, in which it takes the closest one

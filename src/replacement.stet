@@ -5,10 +5,9 @@ import ./matching { fits, is_no_closer }
 import ./measurements { Batch, Serial }
 import ./refusals { Refusal }
 import ./stock {
-  Order, OrderNumber, Stock, Ticket, customers_come_first, fills_each_once, has_no_second_spelling,
-  is_filled, is_on_order, is_unrecorded, keeps_driver, keeps_pairs, keeps_rules, only_records_pair,
-  other_pairs_stand, records_replacement, retires_only_survivors, retires_rows_of,
-  retires_what_it_drops, reuses_no_number, rules_hold_after_recording, suits, supersedes,
+  Order, OrderNumber, Stock, Ticket, customers_come_first, has_no_second_spelling, is_on_order,
+  is_unrecorded, keeps_rules, only_fills_orders, only_records_pair, other_pairs_stand,
+  records_replacement, retires_rows_of, rules_hold_after_filling, rules_hold_after_recording, suits,
 }
 
 pub data Request {
@@ -400,50 +399,14 @@ pub fn replace_or_order(edit stock: Stock, request: Request, today: Date) -> Ord
 // Gives each open order its turn at the shelf, lowest number first.
 pub fn fill_orders(edit stock: Stock, today: Date) {
   claim customers_come_first(stock, stock)
-  claim every number, order in old stock.orders {
-    stock.orders.get(number) == order or is_filled(old stock, stock, number, order)
-  }
-
-  claim fills_each_once(old stock, stock) and reuses_no_number(old stock, stock)
-
-  // Nothing else changes.
-  claim stock.cancelled == old stock.cancelled
-  claim stock.policy == old stock.policy and stock.frequencies == old stock.frequencies
-  claim (old stock.tickets).is_prefix_of(stock.tickets) and keeps_pairs(old stock, stock)
-  claim every at in (old stock.tickets).size..stock.tickets.size {
-    stock.tickets[at].replaces is not none and stock.tickets[at].order is not none
-  }
-
-  claim every serial, _ in old stock.drivers { keeps_driver(old stock, stock, serial) }
-  claim every serial, _ in stock.drivers { (old stock.drivers).has(serial) }
-  claim retires_what_it_drops(old stock, stock) and retires_only_survivors(old stock, stock)
-  claim every past in old stock.retired { stock.retired.has(past) }
+  claim keeps_rules(old stock, stock) and only_fills_orders(old stock, stock)
 
   if stock.orders.is_empty() { return }
 
   shelf = stock.waiting()
   queue = stock.open_orders()
   for at, number in queue {
-    invariant stock.policy == old stock.policy and stock.frequencies == old stock.frequencies
-    invariant (old stock.tickets).is_prefix_of(stock.tickets)
-    invariant stock.orders_opened == old stock.orders_opened
-    invariant every serial, driver in stock.drivers {
-      (old stock.drivers).has(serial)
-        and if driver.place is :shelf {
-          shelf.has(serial) and (old stock.drivers).get(serial) == driver
-        }
-    }
-
-    invariant every open, order in stock.orders {
-      (old stock.orders).get(open) == order
-        and stock.drivers.get(order.failed) == (old stock.drivers).get(order.failed)
-        and stock.drivers.get(order.survivor) == (old stock.drivers).get(order.survivor)
-    }
-
-    invariant every was_open, order in old stock.orders {
-      stock.orders.has(was_open) or is_filled(old stock, stock, was_open, order)
-    }
-
+    invariant keeps_rules(old stock, stock) and only_fills_orders(old stock, stock)
     invariant every done in queue[..at] {
       if stock.orders.get(done) is some(order) {
         every _, driver in stock.drivers {
@@ -452,39 +415,12 @@ pub fn fill_orders(edit stock: Stock, today: Date) {
       }
     }
 
-    invariant every new in (old stock.tickets).size..stock.tickets.size {
-      stock.tickets[new].replaces is not none and stock.tickets[new].order is not none
-    }
-
-    invariant fills_each_once(old stock, stock)
-    invariant keeps_pairs(old stock, stock)
-    invariant every serial, _ in old stock.drivers { keeps_driver(old stock, stock, serial) }
-    invariant retires_what_it_drops(old stock, stock)
-    invariant retires_only_survivors(old stock, stock)
-    invariant every past in old stock.retired { stock.retired.has(past) }
-
     substitute = choose_substitute(stock, stock.orders[number], shelf) catch Obstacle(_) {
       continue
     }
 
-    spec order = stock.orders[number]
-    prove (old stock.orders).get(number) == order
-    prove (old stock.drivers).get(order.survivor) == stock.drivers[order.survivor]
-    prove every open, other in stock.orders {
-      open == number
-        or not (other.has(order.failed) or other.has(order.survivor) or other.has(substitute))
-    }
-
     spec before = stock
     stock.fill(number, substitute, today)
-    prove every past in before.retired {
-      every other, _ in old stock.orders {
-        if supersedes(old stock, before, other, past) { supersedes(old stock, stock, other, past) }
-      }
-    }
-
-    prove every past in stock.retired {
-      before.retired.has(past) or supersedes(old stock, stock, number, past)
-    }
+    proof rules_hold_after_filling(old stock, before, stock, number)
   }
 }

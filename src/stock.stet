@@ -1,6 +1,7 @@
 // Every driver that has been measured, every ticket, every open or cancelled order and every
-// retired measurement. Only this module can change them, so the rules about pairs are stated here.
-part stock/intake, stock/orders, stock/pairs, stock/repairs, stock/rules
+// retired measurement. This file says what's true of any stock, and stock/rules.stet how one may
+// change. Only the methods in the other parts can change it.
+part stock/intake, stock/lemmas, stock/orders, stock/pairs, stock/repairs, stock/rules
 
 import json { Json }
 import time { Date }
@@ -106,14 +107,8 @@ pub type Stock {
     }
   },
     "a driver is in two open orders"
-  // The tolerances that a pair was sold under never move, and nor do the days that a driver waits.
-  claim every method { @policy == old @policy }
-  // A level on record never comes to stand for another frequency.
-  claim every method {
-    (old @drivers).is_empty() or @frequencies == old @frequencies
-  }
-  // A ticket is never changed or taken back.
-  claim every method { (old @tickets).is_prefix_of(@tickets) }
+  // These two claim the same, apart from what they're asked to remove.
+  claim every method except [withdraw, cancel] { keeps_records(old self, self, :nothing) }
   // Only a withdrawal or a cancellation takes a driver off the record, and only a replacement
   // measures one again.
   claim every method except [withdraw, cancel, replace, fill] {
@@ -122,14 +117,6 @@ pub type Stock {
   claim every method except [add_order, cancel, fill] {
     identical(@orders, old @orders) and @orders_opened == old @orders_opened
   }
-  claim every method except [cancel] { @cancelled == old @cancelled }
-  claim every method { retires_what_it_drops(old self, self) }
-  claim every method { retires_nothing_else(old self, self) }
-  claim every method { keeps_retired_out(old self, self) }
-  // This is about each change, since an older shelf may have both 007 and 7.
-  claim every method { adds_no_second_spelling(old @drivers, @drivers) }
-  // So is this, since an older shelf may have a driver called AVERAGE.
-  claim every method { invents_no_driver(old @drivers, @drivers) }
   // Nothing else touches a driver that has left the shelf. These three say which they do.
   claim every method except [replace, fill, cancel] {
     every serial, driver in old @drivers {

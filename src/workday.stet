@@ -3,7 +3,10 @@ import time { Date }
 import ./matching
 import ./measurements { Batch, is_invented }
 import ./replacement
-import ./stock { Measurement, Stock, customers_come_first, keeps_rules }
+import ./stock {
+  Measurement, Stock, customers_come_first, filling_only_retires_survivors, keeps_records,
+  keeps_rules, keeps_rules_except,
+}
 
 // Admits any batch, serves the open orders, and then pairs the shelf. Returns how many drivers are
 // new.
@@ -38,6 +41,7 @@ pub fn run(edit stock: Stock, batch: Batch?, today: Date, is_premium_only: Bool)
   spec admitted = stock
   replacement.fill_orders(edit stock, today)
   spec served = stock
+  proof filling_only_retires_survivors(admitted, served)
   prove every past in served.retired {
     admitted.retired.has(past) or any serial, driver in old stock.drivers {
       past == Measurement(serial, driver.levels)
@@ -72,6 +76,13 @@ pub fn run(edit stock: Stock, batch: Batch?, today: Date, is_premium_only: Bool)
       and earlier.levels == driver.levels
       and (earlier.place is :shelf or earlier == driver)
   }
+
+  prove keeps_records(admitted, served, :nothing) by {
+    unfold keeps_rules_except(admitted, served, :nothing)
+  }
+
+  prove keeps_records(old stock, served, :nothing)
+  prove keeps_records(old stock, stock, :nothing)
 
   new_drivers
 }

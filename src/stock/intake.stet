@@ -100,6 +100,7 @@ pub fn Stock.check_spellings(self, batch: Batch) {
 // serial can then be used again, with other levels.
 pub fn Stock.withdraw(edit self, serial: Serial) {
   claim succeeds == (old self).is_waiting(serial)
+  claim keeps_rules_except(old self, self, :withdrawal(serial))
   claim if succeeds { not @drivers.has(serial) } else { identical(self, old self) }
   claim every other: Serial {
     other == serial or @drivers.get(other) == (old @drivers).get(other)

@@ -74,25 +74,8 @@ pub fn Stock.add_order(edit self, order: Order) -> OrderNumber {
 pub fn Stock.fill(edit self, number: OrderNumber, substitute: Serial, today: Date) {
   require @orders.has(number) and @is_waiting(substitute)
   proved require suits(@orders[number], @drivers[substitute].levels, @policy.tolerances)
-  claim succeeds and is_filled(old self, self, number, (old @orders)[number])
-  claim every other: OrderNumber {
-    other == number or @orders.get(other) == (old @orders).get(other)
-  }
-
-  claim @orders_opened == old @orders_opened
-  claim other_pairs_stand(old self, self, (old @orders)[number].failed)
-  claim every past in @retired {
-    order = (old @orders)[number]
-    earlier = (old @drivers)[order.survivor].levels
-    (old @retired).has(past)
-      or (past == Measurement(order.survivor, earlier) and earlier != order.levels)
-  }
-
-  claim @tickets.size == old @tickets.size + 1
-    and @tickets.last() is some(written)
-    and written.second == substitute
-    and written.date == today
-    and records_replacement(old @drivers, @drivers, (old @orders)[number].failed, written)
+  claim succeeds and fills_one(old self, self, number) and keeps_rules(old self, self)
+  claim @tickets.last() is some(written) and written.second == substitute and written.date == today
 
   order = @orders.swap_remove(number) else panic("the caller found it open")
   @replace(order.failed, substitute, order.levels, today, number)
@@ -108,7 +91,7 @@ pub fn Stock.cancel(edit self, asked: Int) {
   }
 
   claim @orders_opened == old @orders_opened and @tickets == old @tickets
-  claim if succeeds { remembers_cancelling(old self, self, (old @orders)[asked]) }
+  claim keeps_rules_except(old self, self, :cancellation(asked))
   claim if succeeds {
     order = (old @orders)[asked]
     (@drivers.get(order.survivor)?.levels == order.levels
@@ -154,6 +137,45 @@ pub spec fn is_on_order(stock: Stock, serial: Serial) -> Bool {
 pub spec fn suits(order: Order, levels: Curve, tolerances: Tolerances) -> Bool {
   tolerance = if order.grade is :premium { tolerances.premium } else { tolerances.standard }
   agree(order.levels, levels, tolerance)
+}
+
+// One ticket has filled this order, and nothing else has happened.
+spec fn fills_one(was: Stock, now: Stock, number: OrderNumber) -> Bool {
+  was.orders.get(number) is some(order)
+    and is_filled(was, now, number, order)
+    and (every other: OrderNumber {
+      other == number or now.orders.get(other) == was.orders.get(other)
+    })
+    and only_fills_orders(was, now)
+    and other_pairs_stand(was, now, order.failed)
+    and (every past in now.retired { was.retired.has(past) or supersedes(was, now, number, past) })
+    and now.tickets.size == was.tickets.size + 1
+    and now.tickets.last() is some(written)
+    and was.is_waiting(written.second)
+    and records_replacement(was.drivers, now.drivers, order.failed, written)
+}
+
+// Nothing has happened but the filling of orders, each with a driver that was waiting.
+pub spec fn only_fills_orders(was: Stock, now: Stock) -> Bool {
+  identical(now, Stock {
+    ..was,
+    drivers: now.drivers,
+    tickets: now.tickets,
+    retired: now.retired,
+    orders: now.orders,
+  })
+    and (every serial, driver in now.drivers {
+      was.drivers.has(serial) and if driver.place is :shelf { was.drivers.get(serial) == driver }
+    })
+    and (every at in was.tickets.size..now.tickets.size {
+      now.tickets[at].replaces is not none and now.tickets[at].order is not none
+    })
+    and retires_only_survivors(was, now)
+    and every number, order in now.orders {
+      was.orders.get(number) == order
+        and now.drivers.get(order.failed) == was.drivers.get(order.failed)
+        and now.drivers.get(order.survivor) == was.drivers.get(order.survivor)
+    }
 }
 
 // This order has closed, and has other levels than `past`, which was its survivor's record.

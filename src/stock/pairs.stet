@@ -67,3 +67,24 @@ pub proof fn no_driver_is_in_two_pairs(stock: Stock, serial: Serial) {
     }
   }
 }
+
+// Nothing has happened but the pairing of waiting drivers. So a rule about what's left on the shelf
+// can't be met by dropping a driver, inventing one, or changing what was measured.
+pub spec fn only_makes_pairs(was: Stock, now: Stock) -> Bool {
+  identical(now, Stock { ..was, drivers: now.drivers, tickets: now.tickets })
+    and keeps_measurements(was.drivers, now.drivers)
+    and (every serial, _ in now.drivers { was.drivers.has(serial) })
+    // A driver only leaves the shelf for a pair.
+    and (every serial, driver in now.drivers {
+      if was.is_waiting(serial) { driver.place is not :failed }
+    })
+    // Every new pair is of two drivers from the shelf.
+    and (every at in was.tickets.size..now.tickets.size {
+      now.tickets[at].replaces is none and now.tickets[at].order is none
+    })
+    // Every earlier pair stands.
+    and was.tickets.is_prefix_of(now.tickets)
+    and every serial, driver in was.drivers {
+      driver.place is :shelf or now.drivers.get(serial) == driver
+    }
+}

@@ -66,6 +66,7 @@ pub fn Stock.replace(
   @drivers[survivor].levels = levels
   @drivers[survivor].place = :paired(@tickets.size)
   @drivers[substitute].place = :paired(@tickets.size)
+  proof rules_hold_after_replacing(old self, self, failed, @tickets[@tickets.size - 1])
 }
 
 // Refuses two serials that can't be a pair with no record, whatever leading zeros they have.
@@ -167,11 +168,12 @@ pub spec fn retires_rows_of(stock: Stock, batch: Batch, driver: Serial) -> Bool 
 // Nothing has changed, except that drivers which aren't production may have come on record, and
 // a failed one's row may have been retired.
 pub spec fn only_records_pair(was: Stock, now: Stock) -> Bool {
-  now.policy == was.policy
-    and identical(now.tickets, was.tickets)
-    and identical(now.orders, was.orders)
-    and now.orders_opened == was.orders_opened
-    and now.cancelled == was.cancelled
+  identical(now, Stock {
+    ..was,
+    frequencies: now.frequencies,
+    drivers: now.drivers,
+    retired: now.retired,
+  })
     and (if now.frequencies == was.frequencies {
       every past in was.retired { now.retired.has(past) }
     } else {
@@ -184,26 +186,4 @@ pub spec fn only_records_pair(was: Stock, now: Stock) -> Bool {
     and adds_no_second_spelling(was.drivers, now.drivers)
     and (every serial, driver in was.drivers { now.drivers.get(serial) == driver })
     and every serial, driver in now.drivers { was.drivers.has(serial) or not driver.is_production }
-}
-
-// Recording a pair first breaks no rule, if what follows keeps its levels and adds nobody else.
-pub proof fn rules_hold_after_recording(was: Stock, recorded: Stock, now: Stock) {
-  require only_records_pair(was, recorded) and keeps_rules(recorded, now)
-  require now.frequencies == recorded.frequencies
-  require every serial, _ in now.drivers { recorded.drivers.has(serial) }
-  require every serial, driver in recorded.drivers {
-    was.drivers.has(serial) or now.drivers.get(serial)?.levels == driver.levels
-  }
-
-  claim keeps_rules(was, now)
-
-  prove keeps_pairs(was, now)
-  prove every serial, _ in was.drivers { keeps_driver(was, now, serial) }
-  prove adds_no_second_spelling(was.drivers, now.drivers)
-  prove retires_what_it_drops(was, now)
-  prove retires_nothing_else(was, now)
-  prove keeps_retired_out(was, now)
-  prove if customers_come_first(was, was) { customers_come_first(recorded, recorded) }
-  prove if customers_come_first(recorded, now) { customers_come_first(was, now) }
-  prove fills_each_once(was, now)
 }

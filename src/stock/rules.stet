@@ -1,25 +1,48 @@
 // What every save must keep. Each rule compares the stock as it was with the stock as it is now.
 part of stock
 
-// What the rules in main.stet ask of a command that neither withdraws nor cancels.
-pub spec fn keeps_rules(was: Stock, now: Stock) -> Bool {
+// What a command was asked to take away, which is its one exception to the rules.
+pub type Removal = nothing | withdrawal(Serial) | cancellation(Int)
+
+pub spec fn keeps_rules(was: Stock, now: Stock) -> Bool { keeps_rules_except(was, now, :nothing) }
+
+// main.stet claims this of every save.
+pub spec fn keeps_rules_except(was: Stock, now: Stock, asked: Removal) -> Bool {
   opaque
+  keeps_records(was, now, asked)
+    and keeps_orders(was, now, asked)
+    // A new shelf has no orders, and nor has one from before there were any. So this always
+    // applies.
+    and if customers_come_first(was, was) { customers_come_first(was, now) }
+}
+
+// These rules also hold after each step of a command, so Stock claims them of its methods.
+pub spec fn keeps_records(was: Stock, now: Stock, asked: Removal) -> Bool {
+  // The tolerances that a pair was sold under never move, and nor do the days that a driver waits.
   now.policy == was.policy
+    // A level on record never comes to stand for another frequency.
     and (was.drivers.is_empty() or now.frequencies == was.frequencies)
+    // A ticket is never changed or taken back.
     and was.tickets.is_prefix_of(now.tickets)
     and keeps_pairs(was, now)
-    and (every serial, _ in was.drivers { keeps_driver(was, now, serial) })
+    and (every serial, _ in was.drivers {
+      keeps_driver(was, now, serial) or may_leave_record(was, serial, asked)
+    })
     and adds_no_second_spelling(was.drivers, now.drivers)
+    and invents_no_driver(was.drivers, now.drivers)
     and retires_what_it_drops(was, now)
     and retires_nothing_else(was, now)
     and keeps_retired_out(was, now)
-    and (not customers_come_first(was, was) or customers_come_first(was, now))
-    and fills_each_once(was, now)
-    and reuses_no_number(was, now)
-    and now.cancelled == was.cancelled
-    and every number, order in was.orders {
-      now.orders.get(number) == order or is_filled(was, now, number, order)
-    }
+    and keeps_cancellations(was, now, asked)
+}
+
+// An order stays open and unchanged until it's filled or cancelled.
+spec fn keeps_orders(was: Stock, now: Stock, asked: Removal) -> Bool {
+  fills_each_once(was, now) and reuses_no_number(was, now) and every number, order in was.orders {
+    now.orders.get(number) == order
+      or is_filled(was, now, number, order)
+      or asked == :cancellation(number)
+  }
 }
 
 // No pair has ended, except by a new ticket that replaces one of its drivers.
@@ -49,14 +72,30 @@ pub spec fn repair_of(was: Stock, now: Stock, survivor: Serial) -> Ticket? {
   if is_repair and number > was.tickets.size { written } else { none }
 }
 
-// No new serial differs only in leading zeros from another on record.
+// Only a waiting driver can be withdrawn, and a cancellation only removes a pair that had no
+// record.
+spec fn may_leave_record(was: Stock, serial: Serial, asked: Removal) -> Bool {
+  match was.drivers.get(serial)?.place {
+    some(:shelf) => asked == :withdrawal(serial)
+    some(:unticketed(_)) => order_to_cancel(was, asked) is some(order) and order.has(serial)
+    else => false
+  }
+}
+
+spec fn order_to_cancel(was: Stock, asked: Removal) -> Order? {
+  if asked is :cancellation(number) and number >= 1 { was.orders.get(number) } else { none }
+}
+
+// No new serial differs only in leading zeros from another on record. An older shelf may already
+// have both 007 and 7.
 pub spec fn adds_no_second_spelling(was: Map<Serial, Driver>, now: Map<Serial, Driver>) -> Bool {
   every serial, _ in now {
     was.has(serial) or every other, _ in now { not differ_only_in_zeros(serial, other) }
   }
 }
 
-// No serial that a spreadsheet invented joins production, which is the only way onto the shelf.
+// No serial that a spreadsheet invented joins production, which is the only way onto the shelf. An
+// older shelf may already have a driver called AVERAGE.
 pub spec fn invents_no_driver(was: Map<Serial, Driver>, now: Map<Serial, Driver>) -> Bool {
   every serial, driver in now {
     was.has(serial) or not driver.is_production or not is_invented(serial)
@@ -110,9 +149,10 @@ pub spec fn keeps_retired_out(was: Stock, now: Stock) -> Bool {
     }
 }
 
-// The order is the one cancellation that's been added, if its pair has a ticket.
-pub spec fn remembers_cancelling(was: Stock, now: Stock, order: Order) -> Bool {
-  if was.drivers.get(order.survivor)?.place is some(:paired(ticket)) {
+// Cancelling a ticketed pair's order adds it to those that are remembered, which never change.
+spec fn keeps_cancellations(was: Stock, now: Stock, asked: Removal) -> Bool {
+  if order_to_cancel(was, asked) is some(order)
+      and was.drivers.get(order.survivor)?.place is some(:paired(ticket)) {
     now.cancelled == was.cancelled + [Cancellation { ticket, order }]
   } else {
     now.cancelled == was.cancelled
