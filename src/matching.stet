@@ -3,13 +3,16 @@ import time { Date }
 import ./curves { Curve, Tolerance, agree, gap_within }
 import ./measurements { Serial }
 import ./production { Outlook, Recent }
-import ./stock { Stock, only_makes_pairs }
+import ./stock { Order, Stock, only_makes_pairs, suits }
 
 pub type WaitReason =
   | no_partner
   | held(offer: Serial, Outlook)
   | partner_held(Serial)
   | premium_only(offer: Serial)
+
+// The waiting driver that's closest to a survivor, and whether it has the grade that's needed.
+pub type Substitute = suits(Serial) | only_standard(Serial) | nothing_fits
 
 data Turn { serial: Serial, outlook: Outlook }
 
@@ -68,6 +71,31 @@ pub fn closest(
   }
 
   best
+}
+
+// A customer comes before a hoped-for pair, so this may choose a driver that's being held.
+pub fn find_substitute(stock: Stock, order: Order, shelf: [Serial]) -> Substitute {
+  proved require every serial, _ in stock.drivers {
+    if stock.is_waiting(serial) { shelf.has(serial) }
+  }
+
+  claim if result is :suits(found) {
+    stock.is_waiting(found) and suits(order, stock.drivers[found].levels, stock.policy.tolerances)
+  }
+
+  claim every spare, driver in stock.drivers {
+    if driver.place is :shelf {
+      if result is :suits(found) {
+        is_no_closer(stock, order.levels, spare, found)
+      } else {
+        not suits(order, driver.levels, stock.policy.tolerances)
+      }
+    }
+  }
+
+  found = closest(stock, order.levels, shelf, _ => true) else return :nothing_fits
+  grade = stock.policy.tolerances.grade(order.levels, stock.drivers[found].levels)
+  if order.grade is :premium and grade != :premium { :only_standard(found) } else { :suits(found) }
 }
 
 // Returns the order in which drivers choose: the most unusual first, and otherwise as on the shelf.

@@ -7,6 +7,7 @@ import ./measurements { Batch, Serial }
 import ./replacement { Request }
 import ./samples { day }
 import ./stock { Policy, Stock }
+import ./workday
 
 type Quarters = Int where 0 <= it <= 11
 type Small = Int where 0 <= it <= 6
@@ -403,7 +404,7 @@ fn compare(steps: [Step], wait_days: Small, recent_days: Int) {
 
         // A second run on the same day has nothing left to do.
         for _ in 0..2 {
-          replacement.fill_orders(edit stock, day(today))
+          workday.fill_orders(edit stock, day(today))
           matching.pair_waiting(edit stock, day(today), is_premium_only)
           expect_same(stock, model)
         }

@@ -5,9 +5,9 @@ import ./matching { fits, is_no_closer }
 import ./measurements { Batch, Serial }
 import ./refusals { Refusal }
 import ./stock {
-  Order, OrderNumber, Stock, Ticket, customers_come_first, has_no_second_spelling, is_on_order,
-  is_unrecorded, keeps_rules, only_fills_orders, only_records_pair, other_pairs_stand,
-  records_replacement, retires_rows_of, rules_hold_after_filling, rules_hold_after_recording, suits,
+  Order, OrderNumber, Stock, Ticket, has_no_second_spelling, is_on_order, is_unrecorded,
+  keeps_rules, only_records_pair, other_pairs_stand, records_replacement, retires_rows_of,
+  rules_hold_after_recording,
 }
 
 pub data Request {
@@ -241,36 +241,6 @@ fn order_for(stock: Stock, request: Request, today: Date) -> Order {
   Order { date: today, failed: request.failed, survivor, levels, grade }
 }
 
-// A customer comes before a hoped-for pair, so this may choose a driver that's being held.
-fn choose_substitute(stock: Stock, order: Order, shelf: [Serial]) -> Serial {
-  proved require every serial, _ in stock.drivers {
-    if stock.is_waiting(serial) { shelf.has(serial) }
-  }
-
-  claim if succeeds {
-    stock.is_waiting(result) and suits(order, stock.drivers[result].levels, stock.policy.tolerances)
-  }
-
-  claim every spare, driver in stock.drivers {
-    if driver.place is :shelf {
-      if succeeds {
-        is_no_closer(stock, order.levels, spare, result)
-      } else {
-        not suits(order, driver.levels, stock.policy.tolerances)
-      }
-    }
-  }
-
-  substitute = matching.closest(stock, order.levels, shelf, _ => true)
-    else fail Obstacle.nothing_fits(order.survivor)
-  grade = stock.policy.tolerances.grade(order.levels, stock.drivers[substitute].levels)
-  if order.grade is :premium and grade != :premium {
-    fail Obstacle.only_standard(order.survivor, substitute)
-  }
-
-  substitute
-}
-
 fn record_if_new(edit stock: Stock, request: Request, today: Date) {
   proved require is_valid(stock, request)
   claim if request.survivor is some(survivor) {
@@ -354,7 +324,12 @@ pub fn replace_driver(edit stock: Stock, request: Request, today: Date) {
   }
 
   order = order_for(stock, request, today)
-  substitute = choose_substitute(stock, order, stock.waiting())
+  substitute = match matching.find_substitute(stock, order, stock.waiting()) {
+    :suits(found) => found
+    :only_standard(found) => fail Obstacle.only_standard(order.survivor, found)
+    :nothing_fits => fail Obstacle.nothing_fits(order.survivor)
+  }
+
   record_if_new(edit stock, request, today)
   spec recorded = stock
   stock.replace(order.failed, substitute, order.levels, today)
@@ -394,33 +369,4 @@ pub fn replace_or_order(edit stock: Stock, request: Request, today: Date) -> Ord
   }
 
   none
-}
-
-// Gives each open order its turn at the shelf, lowest number first.
-pub fn fill_orders(edit stock: Stock, today: Date) {
-  claim customers_come_first(stock, stock)
-  claim keeps_rules(old stock, stock) and only_fills_orders(old stock, stock)
-
-  if stock.orders.is_empty() { return }
-
-  shelf = stock.waiting()
-  queue = stock.open_orders()
-  for at, number in queue {
-    invariant keeps_rules(old stock, stock) and only_fills_orders(old stock, stock)
-    invariant every done in queue[..at] {
-      if stock.orders.get(done) is some(order) {
-        every _, driver in stock.drivers {
-          if driver.place is :shelf { not suits(order, driver.levels, stock.policy.tolerances) }
-        }
-      }
-    }
-
-    substitute = choose_substitute(stock, stock.orders[number], shelf) catch Obstacle(_) {
-      continue
-    }
-
-    spec before = stock
-    stock.fill(number, substitute, today)
-    proof rules_hold_after_filling(old stock, before, stock, number)
-  }
 }

@@ -1,5 +1,6 @@
 import ./samples { batch, day, stock_of }
 import ./stock { Ticket }
+import ./workday
 
 const years_later = day(2000)
 
@@ -125,7 +126,7 @@ test "only a driver in a current pair can be replaced" {
 fn filled_by(edit stock: Stock, drivers: Str) -> List<Text> {
   _ = stock.admit(batch(drivers), years_later)
   earlier = stock.tickets.size
-  fill_orders(edit stock, years_later)
+  workday.fill_orders(edit stock, years_later)
   stock.tickets[earlier..].map(ticket => {
     "{ticket.order else panic("it fills one")}: {ticket.first}+{ticket.second} {ticket.grade.name}"
   })

@@ -2,10 +2,9 @@
 import time { Date }
 import ./matching
 import ./measurements { Batch, is_invented }
-import ./replacement
 import ./stock {
   Measurement, Stock, customers_come_first, filling_only_retires_survivors, keeps_records,
-  keeps_rules, keeps_rules_except,
+  keeps_rules, keeps_rules_except, only_fills_orders, rules_hold_after_filling, suits,
 }
 
 // Admits any batch, serves the open orders, and then pairs the shelf. Returns how many drivers are
@@ -39,7 +38,7 @@ pub fn run(edit stock: Stock, batch: Batch?, today: Date, is_premium_only: Bool)
 
   new_drivers = if batch is some(measured) { stock.admit(measured, today) } else { 0 }
   spec admitted = stock
-  replacement.fill_orders(edit stock, today)
+  fill_orders(edit stock, today)
   spec served = stock
   proof filling_only_retires_survivors(admitted, served)
   prove every past in served.retired {
@@ -85,4 +84,30 @@ pub fn run(edit stock: Stock, batch: Batch?, today: Date, is_premium_only: Bool)
   prove keeps_records(old stock, stock, :nothing)
 
   new_drivers
+}
+
+// Gives each open order its turn at the shelf, lowest number first.
+pub fn fill_orders(edit stock: Stock, today: Date) {
+  claim customers_come_first(stock, stock)
+  claim keeps_rules(old stock, stock) and only_fills_orders(old stock, stock)
+
+  if stock.orders.is_empty() { return }
+
+  shelf = stock.waiting()
+  queue = stock.open_orders()
+  for at, number in queue {
+    invariant keeps_rules(old stock, stock) and only_fills_orders(old stock, stock)
+    invariant every done in queue[..at] {
+      if stock.orders.get(done) is some(order) {
+        every _, driver in stock.drivers {
+          if driver.place is :shelf { not suits(order, driver.levels, stock.policy.tolerances) }
+        }
+      }
+    }
+
+    :suits(substitute) = matching.find_substitute(stock, stock.orders[number], shelf) else continue
+    spec before = stock
+    stock.fill(number, substitute, today)
+    proof rules_hold_after_filling(old stock, before, stock, number)
+  }
 }
