@@ -1,4 +1,6 @@
 // Finds a new partner for the survivor of a pair in which one driver has failed.
+part replacement/specs
+
 import time { Date }
 import ./curves { Curve, Grade }
 import ./matching { fits, is_no_closer }
@@ -43,224 +45,6 @@ Obstacle is Shown {
         "{survivor} has no premium match: --allow-standard would pair it with {substitute}. "
           + suggest_order
     }
-  }
-}
-
-// The file has the frequencies and spellings of any drivers on record, and any waiting driver in it
-// measures as it's on record.
-spec fn agrees_with_shelf(stock: Stock, batch: Batch) -> Bool {
-  has_no_second_spelling(stock, batch)
-    and (stock.drivers.is_empty() or batch.frequencies == stock.frequencies)
-    and every serial, levels in batch.curves {
-      if stock.drivers.get(serial) is some(known) and known.place is :shelf {
-        known.levels == levels
-      }
-    }
-}
-
-// Spares are judged by their records, so a file that shows one of those to be wrong is refused.
-fn check_against_shelf(stock: Stock, batch: Batch) {
-  claim succeeds == agrees_with_shelf(stock, batch)
-
-  stock.check_spellings(batch)
-  if not stock.drivers.is_empty() and batch.frequencies != stock.frequencies {
-    fail Refusal.other_frequencies(stock.frequencies)
-  }
-
-  for serial, levels in batch.curves {
-    if stock.drivers.get(serial) is some(known)
-        and known.place is :shelf
-        and known.levels != levels {
-      fail Refusal.measured_differently(serial, known.measured)
-    }
-  }
-}
-
-// Refuses a survivor whose record a cancelled order has put in doubt.
-fn levels_on_record(stock: Stock, survivor: Serial) -> Curve {
-  levels = stock.drivers[survivor].levels
-  for order in stock.cancelled_orders(survivor) {
-    if order.failed == survivor { fail Obstacle.reported_failed(survivor) }
-    if order.survivor == survivor and order.levels != levels { fail Obstacle.drifted(survivor) }
-  }
-
-  levels
-}
-
-// Refuses a row from an old file. Cancelling an order retires its row too, but that one is newer
-// than the survivor's record.
-fn check_fresh(stock: Stock, survivor: Serial, levels: Curve) {
-  if stock.is_retired(survivor, levels)
-      and stock.drivers[survivor].levels != levels
-      and not stock.cancelled_orders(survivor)
-        .any(order => order.survivor == survivor and order.levels == levels) {
-    fail Obstacle.retired_row(survivor)
-  }
-}
-
-fn survivor_levels(stock: Stock, survivor: Serial, request: Request) -> Curve {
-  batch = request.remeasured else return levels_on_record(stock, survivor)
-  check_against_shelf(stock, batch)
-  levels = batch.curves.get(survivor) else fail Obstacle.survivor_not_measured(survivor)
-  if request.survivor is none { check_fresh(stock, survivor, levels) }
-  levels
-}
-
-// Since the driver's last ticket, an order was cancelled that had it as failed, or at other levels.
-spec fn is_in_doubt(stock: Stock, serial: Serial) -> Bool {
-  stock.drivers.get(serial) is some(driver) and any past in stock.cancelled {
-    driver.place == :paired(past.ticket)
-      and (past.order.failed == serial
-        or (past.order.survivor == serial and past.order.levels != driver.levels))
-  }
-}
-
-// The row is retired, and is neither the driver's record nor from an order that was cancelled since
-// its last ticket. A driver that isn't on record has no such row.
-spec fn is_outdated(stock: Stock, serial: Serial, levels: Curve) -> Bool {
-  stock.drivers.get(serial) is some(driver)
-    and stock.is_retired(serial, levels)
-    and driver.levels != levels
-    and not any past in stock.cancelled {
-      driver.place == :paired(past.ticket)
-        and past.order.survivor == serial
-        and past.order.levels == levels
-    }
-}
-
-// How the survivor measures: by the fresh file if there's one, and otherwise as on record. It's
-// none if that file or record is of no use.
-spec fn levels_now(stock: Stock, request: Request, survivor: Serial) -> Curve? {
-  batch = request.remeasured else {
-    return if is_in_doubt(stock, survivor) { none } else { stock.drivers.get(survivor)?.levels }
-  }
-
-  levels = try batch.curves.get(survivor)
-  if agrees_with_shelf(stock, batch) and not is_outdated(stock, survivor, levels) {
-    levels
-  } else {
-    none
-  }
-}
-
-// The levels are the fresh file's and aren't outdated, or with no file are a record that's in no
-// doubt.
-spec fn is_trusted(stock: Stock, fresh: Batch?, survivor: Serial, levels: Curve) -> Bool {
-  if fresh is some(batch) {
-    batch.curves.get(survivor) == levels and not is_outdated(stock, survivor, levels)
-  } else {
-    stock.drivers.get(survivor)?.levels == levels and not is_in_doubt(stock, survivor)
-  }
-}
-
-// Every new ticket and every new order has levels for its survivor that can be trusted.
-pub spec fn goes_by_trusted_levels(was: Stock, now: Stock, fresh: Batch?) -> Bool {
-  (every at in was.tickets.size..now.tickets.size {
-    survivor = now.tickets[at].first
-    now.drivers.get(survivor) is some(driver) and is_trusted(was, fresh, survivor, driver.levels)
-  })
-    and every number, order in now.orders {
-      was.orders.has(number) or is_trusted(was, fresh, order.survivor, order.levels)
-    }
-}
-
-// If the pair had no record, any row that the fresh file has for its failed driver is retired.
-spec fn retires_failed_row(stock: Stock, request: Request) -> Bool {
-  if request.survivor is not none and request.remeasured is some(batch) {
-    retires_rows_of(stock, batch, request.failed)
-  }
-}
-
-// The ticket of the failed driver's pair, if that's current and on record.
-spec fn sold_as(stock: Stock, request: Request) -> Ticket? {
-  some(:paired(number)) = stock.drivers.get(request.failed)?.place else return none
-  stock.tickets[number - 1]
-}
-
-// This is none unless the request names a pair that can be repaired.
-spec fn survivor_of(stock: Stock, request: Request) -> Serial? {
-  if request.survivor is some(named) {
-    return if is_unrecorded(stock, request.failed, named) { named } else { none }
-  }
-
-  ticket = try sold_as(stock, request)
-  if is_on_order(stock, request.failed) { return none }
-  if ticket.first == request.failed { ticket.second } else { ticket.first }
-}
-
-spec fn may_be_standard(stock: Stock, request: Request) -> Bool {
-  request.allows_standard or sold_as(stock, request)?.grade == :standard
-}
-
-// Whether this waiting driver could be the survivor's new partner.
-spec fn would_do(stock: Stock, request: Request, spare: Serial) -> Bool {
-  tolerances = stock.policy.tolerances
-  stock.drivers.get(spare)?.place is some(:shelf)
-    and survivor_of(stock, request) is some(survivor)
-    and levels_now(stock, request, survivor) is some(levels)
-    and fits(
-      stock,
-      spare,
-      levels,
-      if may_be_standard(stock, request) { tolerances.standard } else { tolerances.premium },
-    )
-}
-
-// The request names a pair that can be repaired, and there are levels to match its survivor by.
-spec fn is_valid(stock: Stock, request: Request) -> Bool {
-  survivor_of(stock, request) is some(survivor) and levels_now(stock, request, survivor) is not none
-}
-
-spec fn asks_for(stock: Stock, request: Request, order: Order) -> Bool {
-  order.failed == request.failed
-    and order.survivor == survivor_of(stock, request)
-    and order.levels == levels_now(stock, request, order.survivor)
-    and (order.grade is :standard) == may_be_standard(stock, request)
-}
-
-// Returns the survivor, and the grade of its pair. One with no record counts as premium.
-fn broken_pair(stock: Stock, request: Request) -> (Serial, Grade) {
-  if request.survivor is some(survivor) {
-    stock.check_unrecorded(request.failed, survivor)
-    return (survivor, :premium)
-  }
-
-  stock.check_not_on_order(request.failed)
-  ticket = stock.current_ticket(request.failed)
-  (ticket.partner_of(request.failed), ticket.grade)
-}
-
-// Checks the request, and says what its survivor needs.
-fn order_for(stock: Stock, request: Request, today: Date) -> Order {
-  claim succeeds == is_valid(stock, request)
-  claim if succeeds { asks_for(stock, request, result) and result.date == today }
-
-  (survivor, sold_grade) = broken_pair(stock, request)
-  levels = survivor_levels(stock, survivor, request)
-  grade: Grade = if request.allows_standard { :standard } else { sold_grade }
-  Order { date: today, failed: request.failed, survivor, levels, grade }
-}
-
-fn record_if_new(edit stock: Stock, request: Request, today: Date) {
-  proved require is_valid(stock, request)
-  claim if request.survivor is some(survivor) {
-    stock.drivers.get(survivor) is some(recorded)
-      and recorded.place == :unticketed(request.failed)
-      and recorded.levels == levels_now(old stock, request, survivor)
-      and stock.drivers.get(request.failed) is some(failed)
-      and failed.levels.is_empty()
-  } else {
-    identical(stock, old stock)
-  }
-
-  claim only_records_pair(old stock, stock) and retires_failed_row(stock, request)
-  claim every serial, driver in stock.drivers {
-    (old stock.drivers).has(serial)
-      or (not driver.is_production and (serial == request.failed or serial == request.survivor))
-  }
-
-  if request.survivor is some(survivor) and request.remeasured is some(batch) {
-    stock.record_pair(request.failed, survivor, batch, today)
   }
 }
 
@@ -330,7 +114,7 @@ pub fn replace_driver(edit stock: Stock, request: Request, today: Date) {
     :nothing_fits => fail Obstacle.nothing_fits(order.survivor)
   }
 
-  record_if_new(edit stock, request, today)
+  record_unrecorded_pair(edit stock, request, today)
   spec recorded = stock
   stock.replace(order.failed, substitute, order.levels, today)
   proof rules_hold_after_recording(old stock, recorded, stock)
@@ -361,7 +145,7 @@ pub fn replace_or_order(edit stock: Stock, request: Request, today: Date) -> Ord
     :nothing_fits(_) | :only_standard(_, _)
   ) {
     order = order_for(stock, request, today)
-    record_if_new(edit stock, request, today)
+    record_unrecorded_pair(edit stock, request, today)
     spec recorded = stock
     number = stock.add_order(order)
     proof rules_hold_after_recording(old stock, recorded, stock)
@@ -369,4 +153,99 @@ pub fn replace_or_order(edit stock: Stock, request: Request, today: Date) -> Ord
   }
 
   none
+}
+
+// Checks the request, and says what its survivor needs.
+fn order_for(stock: Stock, request: Request, today: Date) -> Order {
+  claim succeeds == is_valid(stock, request)
+  claim if succeeds { asks_for(stock, request, result) and result.date == today }
+
+  (survivor, sold_grade) = broken_pair(stock, request)
+  levels = survivor_levels(stock, survivor, request)
+  grade: Grade = if request.allows_standard { :standard } else { sold_grade }
+  Order { date: today, failed: request.failed, survivor, levels, grade }
+}
+
+// Returns the survivor, and the grade of its pair. One with no record counts as premium.
+fn broken_pair(stock: Stock, request: Request) -> (Serial, Grade) {
+  if request.survivor is some(survivor) {
+    stock.check_unrecorded(request.failed, survivor)
+    return (survivor, :premium)
+  }
+
+  stock.check_not_on_order(request.failed)
+  ticket = stock.current_ticket(request.failed)
+  (ticket.partner_of(request.failed), ticket.grade)
+}
+
+fn survivor_levels(stock: Stock, survivor: Serial, request: Request) -> Curve {
+  batch = request.remeasured else return levels_on_record(stock, survivor)
+  check_against_shelf(stock, batch)
+  levels = batch.curves.get(survivor) else fail Obstacle.survivor_not_measured(survivor)
+  if request.survivor is none { check_fresh(stock, survivor, levels) }
+  levels
+}
+
+// Refuses a survivor whose record a cancelled order has put in doubt.
+fn levels_on_record(stock: Stock, survivor: Serial) -> Curve {
+  levels = stock.drivers[survivor].levels
+  for order in stock.cancelled_orders(survivor) {
+    if order.failed == survivor { fail Obstacle.reported_failed(survivor) }
+    if order.survivor == survivor and order.levels != levels { fail Obstacle.drifted(survivor) }
+  }
+
+  levels
+}
+
+// Spares are judged by their records, so a file that shows one of those to be wrong is refused.
+fn check_against_shelf(stock: Stock, batch: Batch) {
+  claim succeeds == agrees_with_shelf(stock, batch)
+
+  stock.check_spellings(batch)
+  if not stock.drivers.is_empty() and batch.frequencies != stock.frequencies {
+    fail Refusal.other_frequencies(stock.frequencies)
+  }
+
+  for serial, levels in batch.curves {
+    if stock.drivers.get(serial) is some(known)
+        and known.place is :shelf
+        and known.levels != levels {
+      fail Refusal.measured_differently(serial, known.measured)
+    }
+  }
+}
+
+// Refuses a row from an old file. Cancelling an order retires its row too, but that one is newer
+// than the survivor's record.
+fn check_fresh(stock: Stock, survivor: Serial, levels: Curve) {
+  if stock.is_retired(survivor, levels)
+      and stock.drivers[survivor].levels != levels
+      and not stock.cancelled_orders(survivor)
+        .any(order => order.survivor == survivor and order.levels == levels) {
+    fail Obstacle.retired_row(survivor)
+  }
+}
+
+// A pair that was sold before the shelf was kept has to be on record for its ticket or its order.
+fn record_unrecorded_pair(edit stock: Stock, request: Request, today: Date) {
+  proved require is_valid(stock, request)
+  claim if request.survivor is some(survivor) {
+    stock.drivers.get(survivor) is some(recorded)
+      and recorded.place == :unticketed(request.failed)
+      and recorded.levels == levels_now(old stock, request, survivor)
+      and stock.drivers.get(request.failed) is some(failed)
+      and failed.levels.is_empty()
+  } else {
+    identical(stock, old stock)
+  }
+
+  claim only_records_pair(old stock, stock) and retires_failed_row(stock, request)
+  claim every serial, driver in stock.drivers {
+    (old stock.drivers).has(serial)
+      or (not driver.is_production and (serial == request.failed or serial == request.survivor))
+  }
+
+  if request.survivor is some(survivor) and request.remeasured is some(batch) {
+    stock.record_pair(request.failed, survivor, batch, today)
+  }
 }
