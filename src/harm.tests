@@ -47,13 +47,8 @@ fn Workshop.make(edit self, serial: Serial, level: Quarters) {
 
 // Returns whether the request got a ticket or an order.
 fn Workshop.ask(edit self, asked: Request, terms: Terms) -> Bool {
-  request = Request { ..asked, allows_standard: terms.allows_standard }
-  if terms.may_order {
-    _ = replacement.replace_or_order(edit @stock, request, day(1)) catch _ { return false }
-  } else {
-    replacement.replace_driver(edit @stock, request, day(1)) catch _ { return false }
-  }
-
+  request = Request { ..asked, allows_standard: terms.allows_standard, may_order: terms.may_order }
+  _ = replacement.replace_driver(edit @stock, request, day(1)) catch _ { return false }
   @dead.add(request.failed)
   if request.remeasured is some(file) { @files.push(file) }
   true

@@ -207,17 +207,15 @@ fn replace_failed(shelf: Path, options: Replace) -> Text {
     failed: read_serial(options.failed),
     remeasured: read_batch(options.remeasured),
     allows_standard: options.allow_standard,
+    may_order: options.order,
   }
 
   shelf_file.change(shelf, options.dry_run, (edit stock) => {
     stock.check_day(today)
-    if not options.order {
-      replacement.replace_driver(edit stock, request, today)
-    } else if replacement.replace_or_order(edit stock, request, today) is some(number) {
-      return reports.order_line(stock, number)
+    match replacement.replace_driver(edit stock, request, today) {
+      some(number) => reports.order_line(stock, number)
+      none => reports.tickets(stock, [stock.tickets.size])
     }
-
-    reports.tickets(stock, [stock.tickets.size])
   })
 }
 

@@ -357,12 +357,8 @@ fn give(edit stock: Stock, edit model: Model, rows: [Unit], today: Int) {
 }
 
 fn ask(edit stock: Stock, request: Request, may_order: Bool, today: Int) -> Answer {
-  if not may_order {
-    replacement.replace_driver(edit stock, request, day(today)) catch _ { return :refused }
-    return :ticket
-  }
-
-  opened = replacement.replace_or_order(edit stock, request, day(today)) catch _ { return :refused }
+  asked = Request { ..request, may_order }
+  opened = replacement.replace_driver(edit stock, asked, day(today)) catch _ { return :refused }
   if opened is some(number) { :order(number) } else { :ticket }
 }
 

@@ -17,6 +17,7 @@ pub data Request {
   survivor: Serial? = none,   // Only for a pair that has no record.
   remeasured: Batch? = none,  // Has the survivor as it measures now, since drivers drift with age.
   allows_standard: Bool = false,
+  may_order: Bool = false,
 } where survivor is none or remeasured is not none
 
 pub type Obstacle =
@@ -48,111 +49,51 @@ Obstacle is Shown {
   }
 }
 
-pub fn replace_driver(edit stock: Stock, request: Request, today: Date) {
-  claim if fails { identical(stock, old stock) }
-  claim stock.policy == old stock.policy
+// Writes a ticket for the survivor and the closest waiting driver. If nothing is close enough and
+// the request allows it, this opens an order instead, and returns its number.
+pub fn replace_driver(edit stock: Stock, request: Request, today: Date) -> OrderNumber? {
   claim keeps_rules(old stock, stock)
-  claim if succeeds {
-    stock.tickets.last() is some(written)
-      and written.first == survivor_of(old stock, request)
-      and (old stock).is_waiting(written.second)
-  }
+  claim if succeeds { is_valid(old stock, request) } else { identical(stock, old stock) }
 
-  // Only the failed driver's pair ends, and one ticket is written in its place.
-  claim (old stock.tickets).is_prefix_of(stock.tickets)
-  claim other_pairs_stand(old stock, stock, request.failed)
-  claim if succeeds {
-    stock.drivers[request.failed].place is :failed
-      and stock.tickets.size == old stock.tickets.size + 1
-      and stock.tickets.last() is some(written)
-      and written.replaces == request.failed
-      and written.order is none
-      and written.date == today
-      and stock.drivers[written.first].place == :paired(stock.tickets.size)
-      and stock.drivers[written.first].levels == levels_now(old stock, request, written.first)
-      and records_replacement(old stock.drivers, stock.drivers, request.failed, written)
-  }
-
-  // The new pair's grade is judged by its levels on record, so those have to be the freshest.
-  claim if succeeds and request.remeasured is some(batch) {
-    stock.tickets.last() is some(written) and every serial, levels in batch.curves {
-      if written.has(serial) { stock.drivers[serial].levels == levels }
-    }
-  }
-
-  claim if succeeds { goes_by_trusted_levels(old stock, stock, request.remeasured) }
-  claim if succeeds { retires_failed_row(stock, request) }
-
-  // A customer is never turned away while the shelf has a driver that would do.
+  // A customer is never turned away, or kept waiting, while the shelf has a driver that would do.
   claim every spare, _ in old stock.drivers {
-    if would_do(old stock, request, spare) { succeeds }
+    if would_do(old stock, request, spare) { succeeds and result is none }
   }
 
   // A valid request only fails for want of a close enough driver.
   claim if is_valid(old stock, request) {
-    succeeds or fails Obstacle(:nothing_fits(_) | :only_standard(_, _))
+    succeeds or (not request.may_order and fails Obstacle(:nothing_fits(_) | :only_standard(_, _)))
   }
 
-  // Nothing on the shelf was closer.
-  claim if succeeds {
-    stock.tickets.last() is some(written) and every spare, driver in old stock.drivers {
-      if driver.place is :shelf {
-        is_no_closer(old stock, stock.drivers[written.first].levels, spare, written.second)
-      }
-    }
+  claim if succeeds { goes_by_trusted_levels(old stock, stock, request.remeasured) }
+  claim if succeeds { retires_failed_row(stock, request) }
+  claim if succeeds and result is some(number) {
+    opens_order(old stock, stock, request, number, today)
   }
 
-  // A customer who paid for premium isn't given less by accident.
-  claim if succeeds and not may_be_standard(old stock, request) {
-    stock.tickets.last()?.grade == :premium
+  claim if succeeds and result is none {
+    repairs_pair(old stock, stock, request, today) and chooses_well(old stock, stock, request)
   }
 
   order = order_for(stock, request, today)
-  substitute = match matching.find_substitute(stock, order, stock.waiting()) {
+  substitute: Serial? = match matching.find_substitute(stock, order, stock.waiting()) {
     :suits(found) => found
+    _ if request.may_order => none
     :only_standard(found) => fail Obstacle.only_standard(order.survivor, found)
     :nothing_fits => fail Obstacle.nothing_fits(order.survivor)
   }
 
   record_unrecorded_pair(edit stock, request, today)
   spec recorded = stock
-  stock.replace(order.failed, substitute, order.levels, today)
+  opened: OrderNumber? = if substitute is some(found) {
+    stock.replace(order.failed, found, order.levels, today)
+    none
+  } else {
+    stock.add_order(order)
+  }
+
   proof rules_hold_after_recording(old stock, recorded, stock)
-}
-
-// Returns the number of a new order, if nothing on the shelf is close enough.
-pub fn replace_or_order(edit stock: Stock, request: Request, today: Date) -> OrderNumber? {
-  claim succeeds == is_valid(old stock, request)
-  claim if fails { identical(stock, old stock) }
-  claim keeps_rules(old stock, stock)
-  claim if succeeds { goes_by_trusted_levels(old stock, stock, request.remeasured) }
-  claim if succeeds { retires_failed_row(stock, request) }
-  claim if succeeds and result is none {
-    stock.tickets.size > old stock.tickets.size and stock.tickets.last()?.replaces == request.failed
-  }
-
-  claim if succeeds and result is some(number) {
-    stock.orders.get(number) is some(order)
-      and asks_for(old stock, request, order)
-      and order.date == today
-      and stock.tickets == old stock.tickets
-      and every serial, driver in old stock.drivers {
-        stock.drivers.get(serial) == driver and not would_do(old stock, request, serial)
-      }
-  }
-
-  replace_driver(edit stock, request, today) catch Obstacle(
-    :nothing_fits(_) | :only_standard(_, _)
-  ) {
-    order = order_for(stock, request, today)
-    record_unrecorded_pair(edit stock, request, today)
-    spec recorded = stock
-    number = stock.add_order(order)
-    proof rules_hold_after_recording(old stock, recorded, stock)
-    return number
-  }
-
-  none
+  opened
 }
 
 // Checks the request, and says what its survivor needs.

@@ -15,14 +15,20 @@ fn with_spares(spares: Str) -> Stock {
 
 // Returns the new pair, such as "A+E premium".
 fn replaced(edit stock: Stock, request: Request) -> Text {
-  replace_driver(edit stock, request, years_later)
+  opened = replace_driver(edit stock, request, years_later)
+  expect opened is none
   ticket = stock.tickets[stock.tickets.size - 1]
   "{ticket.first}+{ticket.second} {ticket.grade.name}"
 }
 
+// Asks with --order, and returns the order's number if one is opened.
+fn ordered(edit stock: Stock, request: Request) -> OrderNumber? {
+  replace_driver(edit stock, Request { ..request, may_order: true }, years_later)
+}
+
 test "the replacement is the closest to the survivor, and not to the driver that failed" {
   var stock = with_spares("E,90.4 F,89.9 G,89.7")
-  replace_driver(edit stock, Request { failed: "B" }, years_later)
+  expect replace_driver(edit stock, Request { failed: "B" }, years_later) is none
   expect stock.tickets[2..]
     == [Ticket { date: years_later, grade: :premium, first: "A", second: "F", replaces: "B" }]
   expect stock.waiting() == ["E", "G"]
@@ -134,30 +140,30 @@ fn filled_by(edit stock: Stock, drivers: Str) -> List<Text> {
 
 test "the lower order chooses first, even if the other is closer or needs a better grade" {
   var stock = with_spares("")
-  expect replace_or_order(edit stock, Request { failed: "C" }, years_later) == 1
-  expect replace_or_order(edit stock, Request { failed: "B" }, years_later) == 2
+  expect ordered(edit stock, Request { failed: "C" }) == 1
+  expect ordered(edit stock, Request { failed: "B" }) == 2
   expect filled_by(edit stock, "E,90 F,89.4") == ["1: D+E standard"]
   expect stock.open_orders() == [2] and stock.waiting() == ["F"]
 }
 
 test "an order that nothing suits delays no other" {
   var stock = with_spares("")
-  expect replace_or_order(edit stock, Request { failed: "B" }, years_later) == 1
-  expect replace_or_order(edit stock, Request { failed: "D" }, years_later) == 2
+  expect ordered(edit stock, Request { failed: "B" }) == 1
+  expect ordered(edit stock, Request { failed: "D" }) == 2
   expect filled_by(edit stock, "E,89.499999") == ["2: C+E standard"]
   expect filled_by(edit stock, "F,89.5") == ["1: A+F premium"]
 }
 
 test "a standard order gets the best grade that its driver meets" {
   var stock = with_spares("")
-  _ = replace_or_order(edit stock, Request { failed: "B", allows_standard: true }, years_later)
+  _ = ordered(edit stock, Request { failed: "B", allows_standard: true })
   expect filled_by(edit stock, "E,90.9 F,90.1") == ["1: A+F premium"]
 }
 
 test "an order's fresh levels only go on record once it's filled" {
   var stock = with_spares("")
   sold = stock.drivers
-  _ = replace_or_order(edit stock, Request { failed: "B", remeasured: batch("A,80") }, years_later)
+  _ = ordered(edit stock, Request { failed: "B", remeasured: batch("A,80") })
   expect stock.drivers == sold and stock.retired.is_empty()
   expect filled_by(edit stock, "E,90 F,80") == ["1: A+F premium"]
   expect stock.drivers["A"].levels == [80] and stock.is_retired("A", [90])
@@ -166,8 +172,8 @@ test "an order's fresh levels only go on record once it's filled" {
 test "cancelling an order retires its measurement, unless that's on record" {
   var stock = with_spares("")
   sold = stock.drivers
-  _ = replace_or_order(edit stock, Request { failed: "B", remeasured: batch("A,90") }, years_later)
-  _ = replace_or_order(edit stock, Request { failed: "D", remeasured: batch("C,80") }, years_later)
+  _ = ordered(edit stock, Request { failed: "B", remeasured: batch("A,90") })
+  _ = ordered(edit stock, Request { failed: "D", remeasured: batch("C,80") })
   stock.cancel(1)
   expect stock.retired.is_empty() and stock.open_orders() == [2]
   stock.cancel(2)
@@ -178,7 +184,7 @@ test "cancelling an order retires its measurement, unless that's on record" {
 // Orders a replacement that nothing suits, and cancels it.
 fn order_and_cancel(edit stock: Stock, failed: Serial, rows: Str) {
   request = Request { failed, remeasured: batch(rows) }
-  stock.cancel(replace_or_order(edit stock, request, years_later) else panic("a spare suits it"))
+  stock.cancel(ordered(edit stock, request) else panic("a spare suits it"))
 }
 
 test "a survivor that drifted in a cancelled order needs a fresh file until its next ticket" {
@@ -193,7 +199,7 @@ test "a survivor that drifted in a cancelled order needs a fresh file until its 
   level = each(80, 90, 85)
   _ = stock.admit(batch(each("", "E,{level}")), years_later)
   request = Request { failed: "B", remeasured: batch("A,{level}") }
-  _ = replace_or_order(edit stock, request, years_later)
+  _ = ordered(edit stock, request)
   _ = filled_by(edit stock, "E,{level} F,{level}")
   expect replaced(edit stock, Request { failed: "E" }) == "A+F premium"
 }
@@ -214,16 +220,21 @@ test "a cancelled order's row passes as fresh until the survivor's next ticket" 
   for level in [80, 70, 80] { order_and_cancel(edit stock, "B", "A,{level}") }
   _ = stock.admit(batch("E,80 F,70 G,80 H,70 J,90"), years_later)
   (taken, other) = each((80, 70), (70, 80))
-  replace_driver(edit stock, Request { failed: "B", remeasured: batch("A,{taken}") }, years_later)
+  expect replace_driver(
+    edit stock,
+    Request { failed: "B", remeasured: batch("A,{taken}") },
+    years_later,
+  ) is none
 
   failed = stock.partner_of("A")
   for level in [other, 90] {
     request = Request { failed, remeasured: batch("A,{level}") }
-    expect replace_or_order(edit stock, request, years_later) fails :retired_row("A")
+    expect ordered(edit stock, request) fails :retired_row("A")
   }
 
   // This one is still retired, but it's as on record.
-  replace_driver(edit stock, Request { failed, remeasured: batch("A,{taken}") }, years_later)
+  expect replace_driver(edit stock, Request { failed, remeasured: batch("A,{taken}") }, years_later)
+    is none
 }
 
 test "a cancelled order's row doesn't excuse the same levels for its failed driver" {
@@ -249,7 +260,10 @@ test "a cancelled order casts no doubt on the levels that it had, or on another 
 test "orders keep their turns when an earlier one is cancelled" {
   var stock = stock_of("A,90 B,90 C,90 D,90 E,90 F,90")
   matching.pair_waiting(edit stock, day(1))
-  for failed in ["B", "D", "F"] { _ = replace_or_order(edit stock, Request { failed }, day(1)) }
+  for failed in ["B", "D", "F"] {
+    _ = replace_driver(edit stock, Request { failed, may_order: true }, day(1))
+  }
+
   stock.cancel(1)
   expect filled_by(edit stock, "G,90") == ["2: C+G premium"]
 }
@@ -303,7 +317,7 @@ test "the row of a failed driver with no record is retired by a ticket or an ord
   expect replaced(edit stock, unrecorded(Serial(typed), "Z", rows)) fails :nothing_fits("Z")
   expect stock.retired.is_empty()
 
-  _ = replace_or_order(edit stock, unrecorded(Serial(typed), "Y", rows), years_later)
+  _ = ordered(edit stock, unrecorded(Serial(typed), "Y", rows))
   expect stock.retired.size == 1 and stock.admit(batch("{typed},70"), years_later) == 0
 }
 
@@ -311,7 +325,7 @@ test "a failed driver's row is retired even as its file changes the shelf's freq
   var stock = stock_of("A,90")
   stock.withdraw("A")
   remeasured = measurements.parse("serial,999\nX,70\nY,80")
-  _ = replace_or_order(edit stock, Request { failed: "X", survivor: "Y", remeasured }, years_later)
+  _ = ordered(edit stock, Request { failed: "X", survivor: "Y", remeasured })
   stock.cancel(1)
   expect stock.admit(remeasured, years_later) == 0
 }
@@ -325,7 +339,7 @@ test "an order sets the frequencies of a shelf with no drivers, for as long as i
   expect replaced(edit stock, request) fails :nothing_fits("Y")
   expect stock.frequencies == [1000]
 
-  expect replace_or_order(edit stock, request, years_later) == 1
+  expect ordered(edit stock, request) == 1
   expect stock.frequencies == remeasured.frequencies
   expect stock.is_retired("A", [90]) == (hertz == 1000)
 

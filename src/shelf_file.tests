@@ -107,7 +107,7 @@ test "a shelf from before cancelled orders were kept has the same drivers, ticke
   // Order 1 only left a retired row.
   ordered = Request { failed: "B", remeasured: measurements.parse("serial,100\nA,80") }
   expect replacement.replace_driver(edit stock, ordered, day(3)) fails :retired_row("A")
-  replacement.replace_driver(edit stock, Request { failed: "B" }, day(3))
+  expect replacement.replace_driver(edit stock, Request { failed: "B" }, day(3)) is none
   expect stock.tickets.last()?.second == "C"
 }
 
@@ -115,7 +115,7 @@ test "a shelf with an order that breaks a rule is refused, with that rule" {
   var stock = decode(before_orders)
   remeasured = measurements.parse("serial,100\nY,60")
   for request in [Request { failed: "C" }, Request { failed: "X", survivor: "Y", remeasured }] {
-    _ = replacement.replace_or_order(edit stock, request, day(3))
+    _ = replacement.replace_driver(edit stock, Request { ..request, may_order: true }, day(3))
   }
 
   expect decode(encode(stock)) == stock

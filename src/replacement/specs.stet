@@ -124,3 +124,54 @@ spec fn retires_failed_row(stock: Stock, request: Request) -> Bool {
     retires_rows_of(stock, batch, request.failed)
   }
 }
+
+// The order is what the request asked for, and no driver's record has changed.
+spec fn opens_order(
+  was: Stock,
+  now: Stock,
+  request: Request,
+  number: OrderNumber,
+  today: Date,
+) -> Bool {
+  request.may_order
+    and now.orders.get(number) is some(order)
+    and asks_for(was, request, order)
+    and order.date == today
+    and now.tickets == was.tickets
+    and every serial, driver in was.drivers { now.drivers.get(serial) == driver }
+}
+
+// Only the failed driver's pair has ended, and one ticket has been written in its place.
+spec fn repairs_pair(was: Stock, now: Stock, request: Request, today: Date) -> Bool {
+  other_pairs_stand(was, now, request.failed)
+    and now.drivers.get(request.failed)?.place is some(:failed)
+    and now.tickets.size == was.tickets.size + 1
+    and now.tickets.last() is some(written)
+    and written.first == survivor_of(was, request)
+    and was.is_waiting(written.second)
+    and written.replaces == request.failed
+    and written.order is none
+    and written.date == today
+    and now.drivers.get(written.first) is some(survivor)
+    and survivor.place == :paired(now.tickets.size)
+    and survivor.levels == levels_now(was, request, written.first)
+    and records_replacement(was.drivers, now.drivers, request.failed, written)
+}
+
+// The last ticket gives the survivor the best partner that it could have had.
+spec fn chooses_well(was: Stock, now: Stock, request: Request) -> Bool {
+  now.tickets.last() is some(written)
+    and now.drivers.get(written.first) is some(survivor)
+    // Nothing on the shelf was closer.
+    and (every spare, driver in was.drivers {
+      if driver.place is :shelf { is_no_closer(was, survivor.levels, spare, written.second) }
+    })
+    // A customer who paid for premium isn't given less by accident.
+    and (written.grade is :premium or may_be_standard(was, request))
+    // The new pair's grade is judged by its levels on record, so those have to be the freshest.
+    and if request.remeasured is some(batch) {
+      every serial, levels in batch.curves {
+        if written.has(serial) { now.drivers.get(serial)?.levels == levels }
+      }
+    }
+}
