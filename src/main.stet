@@ -178,7 +178,7 @@ fn pair(shelf: Path, file: cli.File?, options: Pair) -> Text {
 fn replace_failed(shelf: Path, options: Replace) -> Text {
   claim if options.dry_run { io.update never called } else if succeeds { io.update returned _ }
   claim before shelf_file.encode(now) {
-    last read_serial returned named
+    measurements.read_serial(options.failed) is some(named)
       and last shelf_file.decode returned was
       and if now.tickets.size > was.tickets.size {
         now.tickets.last()?.replaces == named
@@ -194,13 +194,14 @@ fn replace_failed(shelf: Path, options: Replace) -> Text {
   }
 
   claim before shelf_file.encode(now) {
-    last read_serial returned named
+    measurements.read_serial(options.failed) is some(named)
       and last read_batch returned fresh
       and if options.survivor is not none and fresh is some(batch) {
         retires_rows_of(now, batch, named)
       }
   }
 
+  // If several of these are wrong, the first is the one that's reported.
   today = working_day(options.date)
   request = replacement.Request {
     survivor: options.survivor.map(typed => read_serial(typed)),
