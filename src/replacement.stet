@@ -5,10 +5,9 @@ import time { Date }
 import ./curves { Curve, Grade }
 import ./matching { fits, is_no_closer }
 import ./measurements { Batch, Serial }
-import ./refusals { Refusal }
 import ./stock {
-  Order, OrderNumber, Stock, Ticket, has_no_second_spelling, is_on_order, is_unrecorded,
-  keeps_rules, only_records_pair, other_pairs_stand, records_replacement, retires_rows_of,
+  Order, OrderNumber, Stock, Ticket, accepts_for_repair, is_on_order, is_unrecorded, keeps_rules,
+  only_records_pair, other_pairs_stand, records_replacement, retires_rows_of,
   rules_hold_after_recording,
 }
 
@@ -121,7 +120,7 @@ fn broken_pair(stock: Stock, request: Request) -> (Serial, Grade) {
 
 fn survivor_levels(stock: Stock, survivor: Serial, request: Request) -> Curve {
   batch = request.remeasured else return levels_on_record(stock, survivor)
-  check_against_shelf(stock, batch)
+  stock.check_file(batch, :repair)
   levels = batch.curves.get(survivor) else fail Obstacle.survivor_not_measured(survivor)
   if request.survivor is none { check_fresh(stock, survivor, levels) }
   levels
@@ -136,24 +135,6 @@ fn levels_on_record(stock: Stock, survivor: Serial) -> Curve {
   }
 
   levels
-}
-
-// Spares are judged by their records, so a file that shows one of those to be wrong is refused.
-fn check_against_shelf(stock: Stock, batch: Batch) {
-  claim succeeds == agrees_with_shelf(stock, batch)
-
-  stock.check_spellings(batch)
-  if not stock.drivers.is_empty() and batch.frequencies != stock.frequencies {
-    fail Refusal.other_frequencies(stock.frequencies)
-  }
-
-  for serial, levels in batch.curves {
-    if stock.drivers.get(serial) is some(known)
-        and known.place is :shelf
-        and known.levels != levels {
-      fail Refusal.measured_differently(serial, known.measured)
-    }
-  }
 }
 
 // Refuses a row from an old file. Cancelling an order retires its row too, but that one is newer

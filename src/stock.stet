@@ -1,7 +1,13 @@
 // Every driver that has been measured, every ticket, every open or cancelled order and every
 // retired measurement. This file says what's true of any stock, and stock/rules.stet how one may
 // change. Only the methods in the other parts can change it.
-part stock/intake, stock/lemmas, stock/orders, stock/pairs, stock/repairs, stock/rules
+part stock/file_checks
+part stock/intake
+part stock/lemmas
+part stock/orders
+part stock/pairs
+part stock/repairs
+part stock/rules
 
 import json { Json }
 import time { Date }

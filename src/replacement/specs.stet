@@ -35,23 +35,11 @@ spec fn levels_now(stock: Stock, request: Request, survivor: Serial) -> Curve? {
   }
 
   levels = try batch.curves.get(survivor)
-  if agrees_with_shelf(stock, batch) and not is_outdated(stock, survivor, levels) {
+  if accepts_for_repair(stock, batch) and not is_outdated(stock, survivor, levels) {
     levels
   } else {
     none
   }
-}
-
-// The file has the frequencies and spellings of any drivers on record, and any waiting driver in it
-// measures as it's on record.
-spec fn agrees_with_shelf(stock: Stock, batch: Batch) -> Bool {
-  has_no_second_spelling(stock, batch)
-    and (stock.drivers.is_empty() or batch.frequencies == stock.frequencies)
-    and every serial, levels in batch.curves {
-      if stock.drivers.get(serial) is some(known) and known.place is :shelf {
-        known.levels == levels
-      }
-    }
 }
 
 // Since the driver's last ticket, an order was cancelled that had it as failed, or at other levels.

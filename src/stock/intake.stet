@@ -26,30 +26,11 @@ pub fn Stock.admit(edit self, batch: Batch, today: Date) -> Int {
     @retired.is_empty()
   }
 
-  claim succeeds == accepts(old self, batch)
+  claim succeeds == accepts_production(old self, batch)
 
-  for serial, _ in batch.curves {
-    if is_invented(serial) and not @drivers.has(serial) { fail Refusal.invented(serial) }
-  }
-
-  @check_spellings(batch)
-  if not @drivers.is_empty() and batch.frequencies != @frequencies {
-    fail Refusal.other_frequencies(@frequencies)
-  }
-
-  for serial, levels in batch.curves {
-    if @drivers.get(serial) is some(known)
-        and known.levels != levels
-        and not @is_retired(serial, levels)
-        and not @is_ordered_for(serial, levels) {
-      if known.levels.is_empty() { fail Refusal.never_measured(serial) }
-      fail Refusal.measured_differently(serial, known.measured)
-    }
-  }
-
+  @check_file(batch, :production)
+  @take_frequencies(batch)
   known_count = @drivers.size
-  if batch.frequencies != @frequencies { @retired.clear() }
-  @frequencies = batch.frequencies
   for serial, levels in batch.curves {
     invariant every given, curve in batch.curves {
       @is_retired(given, curve)
@@ -69,31 +50,12 @@ pub fn Stock.admit(edit self, batch: Batch, today: Date) -> Int {
   @drivers.size - known_count
 }
 
-// Refuses a batch in which a new serial may be another driver's, with more or fewer leading zeros.
-pub fn Stock.check_spellings(self, batch: Batch) {
-  claim succeeds == has_no_second_spelling(self, batch)
+// A shelf with no drivers may take other frequencies. What it had retired then means nothing.
+fn Stock.take_frequencies(edit self, batch: Batch) {
+  require @drivers.is_empty() or batch.frequencies == @frequencies
 
-  proof measurements.only_zeros_are_ignored()
-  var spellings = Map.of(@drivers.keys(), serial => (without_leading_zeros(serial), serial))
-  for serial, _ in batch.curves {
-    invariant every number, spelling in spellings {
-      without_leading_zeros(spelling) == number
-        and (@drivers.has(spelling) or (batch.curves.has(spelling) and not _rest.has(spelling)))
-    }
-
-    invariant every known, _ in @drivers { spellings.has(without_leading_zeros(known)) }
-    invariant every given, _ in batch.curves {
-      _rest.has(given)
-        or @drivers.has(given)
-        or (spellings.get(without_leading_zeros(given)) == given
-          and every known, _ in @drivers { not differ_only_in_zeros(given, known) })
-    }
-
-    if @drivers.has(serial) { continue }
-    number = without_leading_zeros(serial)
-    if spellings.get(number) is some(other) { fail Refusal.second_spelling(serial, other) }
-    spellings[number] = serial
-  }
+  if batch.frequencies != @frequencies { @retired.clear() }
+  @frequencies = batch.frequencies
 }
 
 // Removes a waiting driver that was damaged or badly measured, and retires its measurement. Its
@@ -111,29 +73,6 @@ pub fn Stock.withdraw(edit self, serial: Serial) {
   if not @is_waiting(serial) { fail Refusal.not_waiting(serial) }
   @retired.add(Measurement(serial, @drivers[serial].levels))
   _ = @drivers.swap_remove(serial)
-}
-
-// The batch has the shelf's frequencies, invents no driver, and contradicts nothing on record.
-spec fn accepts(stock: Stock, batch: Batch) -> Bool {
-  (every serial, _ in batch.curves { stock.drivers.has(serial) or not is_invented(serial) })
-    and has_no_second_spelling(stock, batch)
-    and (stock.drivers.is_empty() or batch.frequencies == stock.frequencies)
-    and every serial, levels in batch.curves {
-      if stock.drivers.get(serial) is some(known) {
-        known.levels == levels
-          or stock.is_retired(serial, levels)
-          or stock.is_ordered_for(serial, levels)
-      }
-    }
-}
-
-// No new serial differs only in leading zeros from one that's on record or in the batch.
-pub spec fn has_no_second_spelling(stock: Stock, batch: Batch) -> Bool {
-  every serial, _ in batch.curves {
-    stock.drivers.has(serial)
-      or ((every other, _ in stock.drivers { not differ_only_in_zeros(serial, other) })
-        and every other, _ in batch.curves { not differ_only_in_zeros(serial, other) })
-  }
 }
 
 // The measurement is on record, is retired, or is an open order's.

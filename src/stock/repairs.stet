@@ -89,8 +89,7 @@ pub fn Stock.record_pair(edit self, failed: Serial, survivor: Serial, batch: Bat
   proved require is_unrecorded(self, failed, survivor) and batch.curves.has(survivor)
   claim only_records_pair(old self, self) and retires_rows_of(self, batch, failed)
 
-  if batch.frequencies != @frequencies { @retired.clear() }
-  @frequencies = batch.frequencies
+  @take_frequencies(batch)
   number = without_leading_zeros(failed)
   spec earlier = @retired
   for serial, levels in batch.curves {
