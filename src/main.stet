@@ -7,6 +7,7 @@ import zone
 import ./curves { Tolerance, Tolerances }
 import ./matching
 import ./measurements { Batch, Serial, is_invented }
+import ./premium_day
 import ./refusals { Refusal }
 import ./replacement
 import ./reports
@@ -139,7 +140,8 @@ fn pair(shelf: Path, file: cli.File?, options: Pair) -> Text {
     last working_day returned day
       and last shelf_file.decode returned was
       and if options.premium_only {
-        matching.no_premium_pair_waits(now) and matching.is_premium_day(now, was.tickets.size, day)
+        premium_day.no_premium_pair_waits(now)
+          and premium_day.is_premium_day(now, was.tickets.size, day)
       }
   }
 

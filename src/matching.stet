@@ -1,4 +1,4 @@
-// Decides which of the waiting drivers to pair.
+// Decides which of the waiting drivers to pair. premium_day.stet has the other kind of day.
 import time { Date }
 import ./curves { Curve, Tolerance, agree, gap_within }
 import ./measurements { Serial }
@@ -14,20 +14,7 @@ pub type WaitReason =
 // The waiting driver that's closest to a survivor, and whether it has the grade that's needed.
 pub type Substitute = suits(Serial) | only_standard(Serial) | nothing_fits
 
-data Turn { serial: Serial, outlook: Outlook }
-
-pub spec fn fits(stock: Stock, serial: Serial, levels: Curve, tolerance: Tolerance) -> Bool {
-  stock.drivers.get(serial) is some(driver) and agree(levels, driver.levels, tolerance)
-}
-
-// `best` meets every tolerance that `serial` does, up to the standard one.
-pub spec fn is_no_closer(stock: Stock, levels: Curve, serial: Serial, best: Serial?) -> Bool {
-  every tolerance: Tolerance {
-    if tolerance <= stock.policy.tolerances.standard and fits(stock, serial, levels, tolerance) {
-      best is some(found) and fits(stock, found, levels, tolerance)
-    }
-  }
-}
+pub data Turn { serial: Serial, outlook: Outlook }
 
 // Returns the waiting driver that's closest to `levels`, of the allowed candidates that are within
 // the standard tolerance. A tie goes to the earlier candidate.
@@ -99,7 +86,7 @@ pub fn find_substitute(stock: Stock, order: Order, shelf: [Serial]) -> Substitut
 }
 
 // Returns the order in which drivers choose: the most unusual first, and otherwise as on the shelf.
-fn turns(stock: Stock, shelf: [Serial], today: Date) -> List<Turn> {
+pub fn turns(stock: Stock, shelf: [Serial], today: Date) -> List<Turn> {
   claim every serial in shelf {
     any turn in result { turn.serial == serial }
   }
@@ -118,119 +105,10 @@ fn is_worth_holding(stock: Stock, turn: Turn, today: Date) -> Bool {
   stock.days_waited(turn.serial, today) + days_to_partner <= stock.policy.wait_days
 }
 
-spec fn is_past_wait(stock: Stock, serial: Serial, today: Date) -> Bool {
-  stock.drivers.get(serial) is some(driver)
-    and today.day_number() - driver.measured.day_number() >= stock.policy.wait_days
-}
-
-spec fn has_waited_out(stock: Stock, serial: Serial, today: Date) -> Bool {
-  stock.drivers.get(serial)?.place is some(:shelf) and is_past_wait(stock, serial, today)
-}
-
-spec fn has_no_partner(stock: Stock, serial: Serial, tolerance: Tolerance) -> Bool {
-  stock.drivers.get(serial) is some(driver) and every other, candidate in stock.drivers {
-    if other != serial and candidate.place is :shelf {
-      not agree(driver.levels, candidate.levels, tolerance)
-    }
-  }
-}
-
-// An overdue driver is only left waiting if nothing else on the shelf fits it.
-pub spec fn overdue_have_no_partner(stock: Stock, today: Date) -> Bool {
-  every serial, _ in stock.drivers {
-    if has_waited_out(stock, serial, today) {
-      has_no_partner(stock, serial, stock.policy.tolerances.standard)
-    }
-  }
-}
-
-spec fn has_no_overdue_partner(stock: Stock, serial: Serial, today: Date) -> Bool {
-  stock.drivers.get(serial) is some(driver) and every other, candidate in stock.drivers {
-    if other != serial and has_waited_out(stock, other, today) {
-      not agree(driver.levels, candidate.levels, stock.policy.tolerances.standard)
-    }
-  }
-}
-
-// Two overdue drivers that could be paired aren't both waiting.
-pub spec fn no_overdue_pair_waits(stock: Stock, today: Date) -> Bool {
-  every serial, _ in stock.drivers {
-    if has_waited_out(stock, serial, today) { has_no_overdue_partner(stock, serial, today) }
-  }
-}
-
-// Two drivers that would make a premium pair aren't both waiting.
-pub spec fn no_premium_pair_waits(stock: Stock) -> Bool {
-  every serial, driver in stock.drivers {
-    if driver.place is :shelf {
-      has_no_partner(stock, serial, stock.policy.tolerances.premium)
-    }
-  }
-}
-
-// After the first `earlier_tickets`, a standard ticket fills an order or is for two overdue
-// drivers.
-pub spec fn is_premium_day(stock: Stock, earlier_tickets: Size, today: Date) -> Bool {
-  every at in earlier_tickets..stock.tickets.size {
-    ticket = stock.tickets[at]
-    ticket.grade is :premium
-      or ticket.order is not none
-      or (is_past_wait(stock, ticket.first, today) and is_past_wait(stock, ticket.second, today))
-  }
-}
-
-// Gives each overdue driver that's still waiting another turn, in which it takes the closest one
-// that's overdue too.
-fn pair_overdue(edit stock: Stock, shelf: [Serial], queue: [Turn], today: Date) {
-  proved require every serial, _ in stock.drivers {
-    if stock.is_waiting(serial) {
-      shelf.has(serial) and any turn in queue { turn.serial == serial }
-    }
-  }
-
-  claim no_overdue_pair_waits(stock, today)
-  claim is_premium_day(stock, (old stock.tickets).size, today)
-  claim only_makes_pairs(old stock, stock)
-
-  for at, turn in queue {
-    invariant only_makes_pairs(old stock, stock)
-    invariant is_premium_day(stock, (old stock.tickets).size, today)
-    invariant every serial, _ in stock.drivers {
-      if stock.is_waiting(serial) { shelf.has(serial) }
-    }
-
-    invariant every done in queue[..at] {
-      if has_waited_out(stock, done.serial, today) {
-        has_no_overdue_partner(stock, done.serial, today)
-      }
-    }
-
-    serial = turn.serial
-    if not stock.is_waiting(serial) or not stock.is_overdue(serial, today) { continue }
-
-    levels = stock.drivers[serial].levels
-    offer =
-      closest(stock, levels, shelf, other => other != serial and stock.is_overdue(other, today))
-    prove every other, _ in stock.drivers {
-      if other != serial and has_waited_out(stock, other, today) {
-        shelf.has(other)
-          and stock.is_overdue(other, today)
-          and is_no_closer(stock, levels, other, offer)
-      }
-    }
-
-    if offer is some(partner) { stock.pair(serial, partner, today) }
-  }
-}
-
-// Gives each waiting driver a turn, in which it takes its closest partner or is held for a better
-// one. Only an overdue driver may take one that's held. On a premium-only day, a driver with no
-// premium partner passes its turn.
-pub fn pair_waiting(edit stock: Stock, today: Date, is_premium_only: Bool = false) {
-  claim no_overdue_pair_waits(stock, today)
-  claim is_premium_only or overdue_have_no_partner(stock, today)
-  claim if is_premium_only { no_premium_pair_waits(stock) }
-  claim if is_premium_only { is_premium_day(stock, (old stock.tickets).size, today) }
+// Pairs the shelf on a usual day. Each waiting driver gets a turn, in which it takes its closest
+// partner or is held for a better one. Only an overdue driver may take one that's held.
+pub fn pair_waiting(edit stock: Stock, today: Date) {
+  claim no_overdue_pair_waits(stock, today) and overdue_have_no_partner(stock, today)
   claim only_makes_pairs(old stock, stock)
 
   shelf = stock.waiting()
@@ -242,22 +120,8 @@ pub fn pair_waiting(edit stock: Stock, today: Date, is_premium_only: Bool = fals
     }
 
     invariant every done in queue[..at] {
-      if not is_premium_only and has_waited_out(stock, done.serial, today) {
+      if is_overdue_on_shelf(stock, done.serial, today) {
         has_no_partner(stock, done.serial, stock.policy.tolerances.standard)
-      }
-    }
-
-    invariant every number in (old stock.tickets).size..stock.tickets.size {
-      if is_premium_only { stock.tickets[number].grade is :premium }
-    }
-
-    invariant if is_premium_only {
-      every serial in shelf { not held.has(serial) }
-    }
-
-    invariant every done in queue[..at] {
-      if is_premium_only and stock.is_waiting(done.serial) {
-        has_no_partner(stock, done.serial, stock.policy.tolerances.premium)
       }
     }
 
@@ -275,17 +139,12 @@ pub fn pair_waiting(edit stock: Stock, today: Date, is_premium_only: Bool = fals
     is_premium = offer is some(other)
       and stock.policy.tolerances.grade(levels, stock.drivers[other].levels) == :premium
 
-    if is_premium_only and not is_premium { continue }
     if not is_premium and is_worth_holding(stock, turn, today) {
       held.add(serial)
     } else if offer is some(partner) {
       stock.pair(serial, partner, today)
     }
   }
-
-  // Two overdue drivers that could be paired are never both left waiting, even on such a day. This
-  // comes last, so that it costs no premium pair.
-  if is_premium_only { pair_overdue(edit stock, shelf, queue, today) }
 }
 
 // Says why each driver is still on the shelf, after that day's `pair_waiting`.
@@ -305,4 +164,59 @@ pub fn wait_reasons(
     is_held = is_worth_holding(stock, Turn { serial, outlook }, today)
     (serial, if is_held { :held(offer, outlook) } else { :partner_held(offer) })
   })
+}
+
+pub spec fn fits(stock: Stock, serial: Serial, levels: Curve, tolerance: Tolerance) -> Bool {
+  stock.drivers.get(serial) is some(driver) and agree(levels, driver.levels, tolerance)
+}
+
+// `best` meets every tolerance that `serial` does, up to the standard one.
+pub spec fn is_no_closer(stock: Stock, levels: Curve, serial: Serial, best: Serial?) -> Bool {
+  every tolerance: Tolerance {
+    if tolerance <= stock.policy.tolerances.standard and fits(stock, serial, levels, tolerance) {
+      best is some(found) and fits(stock, found, levels, tolerance)
+    }
+  }
+}
+
+// The driver was measured long enough ago to be overdue, whether or not it has been paired since.
+pub spec fn is_overdue_by_date(stock: Stock, serial: Serial, today: Date) -> Bool {
+  stock.drivers.get(serial) is some(driver)
+    and today.day_number() - driver.measured.day_number() >= stock.policy.wait_days
+}
+
+pub spec fn is_overdue_on_shelf(stock: Stock, serial: Serial, today: Date) -> Bool {
+  stock.drivers.get(serial)?.place is some(:shelf) and is_overdue_by_date(stock, serial, today)
+}
+
+pub spec fn has_no_partner(stock: Stock, serial: Serial, tolerance: Tolerance) -> Bool {
+  stock.drivers.get(serial) is some(driver) and every other, candidate in stock.drivers {
+    if other != serial and candidate.place is :shelf {
+      not agree(driver.levels, candidate.levels, tolerance)
+    }
+  }
+}
+
+// An overdue driver is only left waiting if nothing else on the shelf fits it.
+pub spec fn overdue_have_no_partner(stock: Stock, today: Date) -> Bool {
+  every serial, _ in stock.drivers {
+    if is_overdue_on_shelf(stock, serial, today) {
+      has_no_partner(stock, serial, stock.policy.tolerances.standard)
+    }
+  }
+}
+
+pub spec fn has_no_overdue_partner(stock: Stock, serial: Serial, today: Date) -> Bool {
+  stock.drivers.get(serial) is some(driver) and every other, candidate in stock.drivers {
+    if other != serial and is_overdue_on_shelf(stock, other, today) {
+      not agree(driver.levels, candidate.levels, stock.policy.tolerances.standard)
+    }
+  }
+}
+
+// Two overdue drivers that could be paired aren't both waiting.
+pub spec fn no_overdue_pair_waits(stock: Stock, today: Date) -> Bool {
+  every serial, _ in stock.drivers {
+    if is_overdue_on_shelf(stock, serial, today) { has_no_overdue_partner(stock, serial, today) }
+  }
 }

@@ -400,8 +400,7 @@ fn compare(steps: [Step], wait_days: Small, recent_days: Int) {
 
         // A second run on the same day has nothing left to do.
         for _ in 0..2 {
-          workday.fill_orders(edit stock, day(today))
-          matching.pair_waiting(edit stock, day(today), is_premium_only)
+          _ = workday.run(edit stock, none, day(today), is_premium_only)
           expect_same(stock, model)
         }
 

@@ -2,6 +2,7 @@
 import time { Date }
 import ./matching
 import ./measurements { Batch, is_invented }
+import ./premium_day
 import ./stock {
   Measurement, Stock, customers_come_first, filling_only_retires_survivors, keeps_records,
   keeps_rules, keeps_rules_except, only_fills_orders, rules_hold_after_filling, suits,
@@ -17,8 +18,8 @@ pub fn run(edit stock: Stock, batch: Batch?, today: Date, is_premium_only: Bool)
   claim if succeeds { matching.no_overdue_pair_waits(stock, today) }
   claim if succeeds and not is_premium_only { matching.overdue_have_no_partner(stock, today) }
   claim if succeeds and is_premium_only {
-    matching.no_premium_pair_waits(stock)
-      and matching.is_premium_day(stock, (old stock.tickets).size, today)
+    premium_day.no_premium_pair_waits(stock)
+      and premium_day.is_premium_day(stock, (old stock.tickets).size, today)
   }
 
   claim if succeeds {
@@ -69,7 +70,12 @@ pub fn run(edit stock: Stock, batch: Batch?, today: Date, is_premium_only: Bool)
     every serial, levels in measured.curves { served.accounts_for(serial, levels) }
   }
 
-  matching.pair_waiting(edit stock, today, is_premium_only)
+  if is_premium_only {
+    premium_day.pair_waiting(edit stock, today)
+  } else {
+    matching.pair_waiting(edit stock, today)
+  }
+
   prove every serial, driver in stock.drivers {
     served.drivers.get(serial) is some(earlier)
       and earlier.levels == driver.levels
