@@ -4,6 +4,7 @@ import server/scenarios {
   CommandResult, check_all_or_nothing, check_concurrent, read_file, run_command, start_command,
   write_file,
 }
+import ./old_shelves
 import ./samples
 
 // Runs a command that has to succeed, and returns what it prints.
@@ -338,17 +339,9 @@ test "a fresh file is refused if the survivor or a spare has lost its zeros" wit
   })
 }
 
-// A shelf as it was saved before leading zeros were checked, or anything was retired.
-const with_both_spellings = concat([
-  `{"policy":{"tolerances":{"premium":0.500000,"standard":1.000000},"wait_days":14,`,
-  `"recent_days":28},"frequencies":[100.000000,1000.000000],"drivers":{`,
-  `"007":{"measured":"2026-03-02","levels":[90.000000,90.000000],"place":"shelf"},`,
-  `"7":{"measured":"2026-03-02","levels":[93.000000,93.000000],"place":"shelf"}},"tickets":[]}`,
-])
-
 test "a shelf that already has 007 and 7 keeps them as two drivers" with scenarios {
   scenarios.run(main, autostart: false, () => {
-    write_file("shelf.json", with_both_spellings)
+    write_file("shelf.json", old_shelves.both_spellings)
     write_file(
       "day.csv",
       "serial,100,1000\n007,90,90\n7,93,93\n70,90.1,90\nA07,96,96\nA7,96,96.3\n",
@@ -451,7 +444,7 @@ test "the report names the withdrawn drivers that it skipped, as the file has th
 
 test "a second spelling is refused even if its row is a retired measurement" with scenarios {
   scenarios.run(main, autostart: false, () => {
-    write_file("shelf.json", with_both_spellings)
+    write_file("shelf.json", old_shelves.both_spellings)
     _ = printed("withdraw 7")
     write_file("log.csv", "serial,100,1000\n7,93,93\n")
     expect_refused(
@@ -655,19 +648,9 @@ test "a pair with no record is on record while it has an order" with scenarios {
   })
 }
 
-// A and B are a premium pair, and F is waiting.
-const before_orders = concat([
-  `{"policy":{"tolerances":{"premium":0.500000,"standard":1.000000},"wait_days":14,`,
-  `"recent_days":28},"frequencies":[100.000000,1000.000000],"drivers":{`,
-  `"A":{"measured":"2026-03-02","levels":[90.000000,90.000000],"place":{"paired":1}},`,
-  `"B":{"measured":"2026-03-02","levels":[90.100000,90.200000],"place":{"paired":1}},`,
-  `"F":{"measured":"2026-03-02","levels":[91.200000,91.200000],"place":"shelf"}},`,
-  `"tickets":[{"date":"2026-03-02","grade":"premium","first":"A","second":"B"}],"retired":[]}`,
-])
-
 test "of two orders, one is filled, and one is cancelled and met as standard" with scenarios {
   scenarios.run(main, autostart: false, () => {
-    write_file("shelf.json", before_orders)
+    write_file("shelf.json", old_shelves.pair_and_spare)
     write_file("fresh.csv", "serial,100,1000\nA,90.4,90.4\n")
     write_file("old.csv", "serial,100,1000\nY,90.4,89.9\n")
     first = printed("replace --failed B --remeasured fresh.csv --order --date 2026-03-04")
@@ -723,23 +706,10 @@ test "of two orders, one is filled, and one is cancelled and met as standard" wi
   })
 }
 
-// A and B are a standard pair, and A has order 1.
-const with_standard_order = concat([
-  `{"policy":{"tolerances":{"premium":0.500000,"standard":1.000000},"wait_days":14,`,
-  `"recent_days":28},"frequencies":[100.000000,1000.000000],"drivers":{`,
-  `"A":{"measured":"2026-04-01","levels":[80.000000,80.000000],"place":{"paired":1},`,
-  `"is_production":true},`,
-  `"B":{"measured":"2026-04-01","levels":[80.800000,80.200000],"place":{"paired":1},`,
-  `"is_production":true}},`,
-  `"tickets":[{"date":"2026-04-01","grade":"standard","first":"A","second":"B"}],"retired":[],`,
-  `"orders":[[1,{"date":"2026-04-02","failed":"B","survivor":"A",`,
-  `"levels":[80.000000,80.000000],"grade":"standard"}]],"orders_opened":1}`,
-])
-
 test "premium-only days fill orders, and leave standard pairs for the next usual run"
     with scenarios {
   scenarios.run(main, autostart: false, () => {
-    write_file("shelf.json", with_standard_order)
+    write_file("shelf.json", old_shelves.standard_order)
     write_file(
       "mon.csv",
       "serial,100,1000\nC,90,90\nD,90.8,90.1\nE,91.2,90.2\nF,85,85\nG,85.7,85.1\n",
@@ -988,7 +958,7 @@ test "a long serial that a spreadsheet has rounded isn't paired with itself" wit
 test "an invented serial that's on record is a driver, until it's withdrawn" with scenarios {
   scenarios.run(main, autostart: false, () => {
     serial = each("AVERAGE", "2.02701E+11")
-    write_file("shelf.json", before_orders.replace(`"F"`, "\"{serial}\""))
+    write_file("shelf.json", old_shelves.pair_and_spare.replace(`"F"`, "\"{serial}\""))
     write_file("day.csv", "serial,100,1000\n{serial},91.2,91.2\n")
     expect printed("pair day.csv")
       .ends_with("0 new drivers, 0 premium and 0 standard pairs, 1 waiting\n")
@@ -998,23 +968,6 @@ test "an invented serial that's on record is a driver, until it's withdrawn" wit
     expect_refused("pair day.csv", 1, "{serial} {looks_invented}")
   })
 }
-
-// A and B are a premium pair, C and E are waiting, and order 1 has A at 91.
-const with_drifted_order = concat([
-  `{"policy":{"tolerances":{"premium":0.500000,"standard":1.000000},"wait_days":14,`,
-  `"recent_days":28},"frequencies":[100.000000,1000.000000],"drivers":{`,
-  `"A":{"measured":"2026-05-04","levels":[90.000000,90.000000],"place":{"paired":1},`,
-  `"is_production":true},`,
-  `"B":{"measured":"2026-05-04","levels":[90.000000,90.000000],"place":{"paired":1},`,
-  `"is_production":true},`,
-  `"C":{"measured":"2026-05-04","levels":[89.800000,90.000000],"place":"shelf",`,
-  `"is_production":true},`,
-  `"E":{"measured":"2026-05-04","levels":[91.800000,90.000000],"place":"shelf",`,
-  `"is_production":true}},`,
-  `"tickets":[{"date":"2026-05-04","grade":"premium","first":"A","second":"B"}],"retired":[],`,
-  `"orders":[[1,{"date":"2026-05-05","failed":"B","survivor":"A",`,
-  `"levels":[91.000000,90.000000],"grade":"premium"}]],"orders_opened":1}`,
-])
 
 test "an earlier release's order is cancelled, and only tickets that can be built follow"
     with scenarios {
@@ -1026,7 +979,7 @@ test "an earlier release's order is cancelled, and only tickets that can be buil
   ]
 
   scenarios.run(main, autostart: false, files: files, () => {
-    write_file("shelf.json", with_drifted_order)
+    write_file("shelf.json", old_shelves.drifted_order)
     expect printed("orders --cancel 1") == "Order 1 was cancelled\n"
 
     repair = "replace --failed B --allow-standard --date 2026-05-06"

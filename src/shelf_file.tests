@@ -1,21 +1,9 @@
 import ./curves { Tolerances }
+import ./measurements
+import ./old_shelves { before_cancellations, before_orders, first_release }
 import ./replacement { Request }
 import ./samples { day }
 import ./stock { Driver, Ticket }
-import ./measurements
-
-// A shelf as the first release saved it. Replacements are asked for years later, so this text must
-// never be edited to suit a new layout.
-const first_release = concat([
-  `{"policy":{"tolerances":{"premium":0.250000,"standard":0.750000},"wait_days":3,"recent_days":9},`,
-  `"frequencies":[100.000000,31.500000],"drivers":{`,
-  `"A":{"measured":"2020-01-01","levels":[85.000000,90.000001],"place":{"paired":2}},`,
-  `"B":{"measured":"2020-01-01","levels":[85.100000,90.200000],"place":"failed"},`,
-  `"C":{"measured":"2020-01-02","levels":[85.500000,90.000000],"place":{"paired":2}},`,
-  `"D":{"measured":"2020-01-03","levels":[-3.000000,70.000000],"place":"shelf"}},"tickets":[`,
-  `{"date":"2020-01-01","grade":"premium","first":"A","second":"B"},`,
-  `{"date":"2020-01-04","grade":"standard","first":"A","second":"C","replaces":"B"}]}`,
-])
 
 test "a shelf from the first release is read with the same meaning" {
   stock = decode(first_release)
@@ -61,18 +49,6 @@ test "a shelf that breaks a rule is refused, with that rule" {
   panic("it was accepted")
 }
 
-// A shelf as the last release before orders saved it. This must never be edited either.
-const before_orders = concat([
-  `{"policy":{"tolerances":{"premium":0.500000,"standard":1.000000},"wait_days":14,"recent_days":28},`,
-  `"frequencies":[100.000000],"drivers":{`,
-  `"A":{"measured":"2020-01-01","levels":[80.200000],"place":{"paired":2}},`,
-  `"B":{"measured":"2020-01-01","levels":[90.100000],"place":"failed"},`,
-  `"C":{"measured":"2020-01-01","levels":[80.000000],"place":{"paired":2}}},"tickets":[`,
-  `{"date":"2020-01-01","grade":"premium","first":"A","second":"B"},`,
-  `{"date":"2020-01-02","grade":"premium","first":"A","second":"C","replaces":"B"}],`,
-  `"retired":[{"serial":"7","levels":[70.000000]},{"serial":"A","levels":[90.000000]}]}`,
-])
-
 test "a shelf from before orders has none, and all of its drivers are production" {
   stock = decode(before_orders)
   expect stock.orders.is_empty() and stock.orders_opened == 0
@@ -81,23 +57,6 @@ test "a shelf from before orders has none, and all of its drivers are production
   expect stock.is_retired("007", [70]) and stock.is_retired("A", [90])
   expect decode(encode(stock)) == stock
 }
-
-// A shelf as the last release that forgot cancelled orders saved it. This must never be edited.
-// Order 1 was for A at 80, and order 2 is open.
-const before_cancellations = concat([
-  `{"policy":{"tolerances":{"premium":0.500000,"standard":1.000000},"wait_days":14,"recent_days":28},`,
-  `"frequencies":[100.000000],"drivers":{`,
-  `"A":{"measured":"2020-01-01","levels":[90.000000],"place":{"paired":1},"is_production":true},`,
-  `"B":{"measured":"2020-01-01","levels":[90.000000],"place":{"paired":1},"is_production":true},`,
-  `"C":{"measured":"2020-01-01","levels":[89.800000],"place":"shelf","is_production":true},`,
-  `"X":{"measured":"2020-01-02","levels":[],"place":{"unticketed":"Y"},"is_production":false},`,
-  `"Y":{"measured":"2020-01-02","levels":[60.000000],"place":{"unticketed":"X"},`,
-  `"is_production":false}},`,
-  `"tickets":[{"date":"2020-01-01","grade":"premium","first":"A","second":"B"}],`,
-  `"retired":[{"serial":"A","levels":[80.000000]}],`,
-  `"orders":[[2,{"date":"2020-01-02","failed":"X","survivor":"Y","levels":[60.000000],`,
-  `"grade":"premium"}]],"orders_opened":2}`,
-])
 
 test "a shelf from before cancelled orders were kept has the same drivers, tickets and orders" {
   var stock = decode(before_cancellations)
