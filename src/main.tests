@@ -20,20 +20,78 @@ fn expect_refused(arguments: Str, exit_code: Int, message: Str) {
   expect read_file("shelf.json") == before
 }
 
+// Makes a file at 100 and 1000 Hz from rows such as "A,85,90 B,85.1,90.2".
+fn bench_file(rows: Str) -> Text { "serial,100,1000\n{rows.replace(" ", "\n")}\n" }
+
+fn write_rows(path: Str, rows: Str) { write_file(path, bench_file(rows)) }
+
+// Gives `pair` a file of these rows, and returns what it prints.
+fn pair_rows(rows: Str, options: Str = "") -> Text {
+  write_rows("rows.csv", rows)
+  printed("pair rows.csv {options}")
+}
+
 const not_recorded = "Nothing was recorded: add --order to have `pair` find one later"
+
+const looks_invented =
+  "looks like a spreadsheet's summary, error or rounded number, and not a serial"
+
+const unrecorded = "replace --failed X --survivor Y --remeasured old.csv"
+
+fn with_no_shelf(files: [(Str, [u8])], scene: fn()) {
+  scenarios.run(main, autostart: false, files: files, scene: scene)
+}
+
+fn with_new_shelf(files: [(Str, [u8])] = [], scene: fn()) {
+  with_no_shelf(files, () => {
+    _ = printed("init")
+    scene()
+  })
+}
+
+fn with_old_shelf(saved: [u8], files: [(Str, [u8])] = [], scene: fn()) {
+  with_no_shelf(files, () => {
+    write_file("shelf.json", saved)
+    scene()
+  })
+}
 
 // Starts with a shelf on which A and B have ticket 1, and C is waiting.
 fn with_shelf(scene: fn()) {
   files: List<(Str, [u8])> = [
-    ("first.csv", "serial,100,1000\nA,85,90\nB,85.1,90.2\nC,87,90\n"),
-    ("second.csv", "serial,100,1000\nD,87,90.8\nE,85,89.9\n"),
-    ("rival.csv", "serial,100,1000\nF,87,90.1\n"),
-    ("drifted.csv", "serial,100,1000\nA,86.3,90\n"),
+    ("first.csv", bench_file("A,85,90 B,85.1,90.2 C,87,90")),
+    ("second.csv", bench_file("D,87,90.8 E,85,89.9")),
+    ("rival.csv", bench_file("F,87,90.1")),
+    ("drifted.csv", bench_file("A,86.3,90")),
   ]
 
-  scenarios.run(main, autostart: false, files: files, () => {
-    _ = printed("init")
+  with_new_shelf(files: files, () => {
     _ = printed("pair first.csv --date 2020-01-01")
+    scene()
+  })
+}
+
+// Y has order 1. E would suit that, and an order for A too.
+fn with_order(scene: fn()) {
+  with_shelf(() => {
+    write_rows("old.csv", "Y,85,90")
+    _ = printed("{unrecorded} --order --date 2020-01-02")
+    scene()
+  })
+}
+
+// A and B were a pair, and C is waiting. B's replacement was ordered with a fresh measurement of A,
+// which is 1.2 dB from C, and then cancelled.
+fn with_cancelled_order(scene: fn()) {
+  files: List<(Str, [u8])> = [
+    ("first.csv", bench_file("A,90,90 B,90,90 C,89.8,90")),
+    ("fresh.csv", bench_file("A,91,90")),
+  ]
+
+  with_new_shelf(files: files, () => {
+    _ = printed("pair first.csv")
+    _ = printed("replace --failed B --remeasured fresh.csv --order")
+    _ = printed("orders --cancel 1")
     scene()
   })
 }
@@ -152,9 +210,9 @@ test "a mistake is refused, and changes nothing" with scenarios {
       1,
       "the new measurements don't have the survivor, A",
     )
-    write_file("bad.csv", "serial,100,1000\nG,87,90\nH,87\n")
+    write_rows("bad.csv", "G,87,90 H,87")
     expect_refused("pair bad.csv", 1, "bad.csv: line 3: expected 3 cells, but found 2")
-    write_file("bad.csv", "serial,100,1000\nG,87,90\na,87,90\n")
+    write_rows("bad.csv", "G,87,90 a,87,90")
     expect_refused("pair bad.csv", 1, "A was measured on 2020-01-01, with other levels")
     write_file("bad.csv", "serial,1000,100\nG,90,87\n")
     expect_refused("pair bad.csv", 1, "this shelf's measurements need the header serial,100,1000")
@@ -164,7 +222,7 @@ test "a mistake is refused, and changes nothing" with scenarios {
 // H's columns are the other way round, so it's 5 dB from G.
 test "two files joined into one are refused at the second header" with scenarios {
   with_shelf(() => {
-    write_file("joined.csv", "serial,100,1000\nG,70,75\n" + "serial,1000,100\nH,70,75\n")
+    write_file("joined.csv", bench_file("G,70,75") + "serial,1000,100\nH,70,75\n")
     expect_refused(
       "pair joined.csv",
       1,
@@ -194,8 +252,7 @@ test "a file that's been edited to break a rule is refused, and kept" with scena
 
 test "the waiting list has the policy, and the oldest driver first" with scenarios {
   with_shelf(() => {
-    write_file("new.csv", "serial,100,1000\nAA,70,70\n")
-    _ = printed("pair new.csv")
+    _ = pair_rows("AA,70,70")
     today = time.date(Clock.now())
     lines = printed("waiting").lines()
     expect lines[0].starts_with("Premium pairs are within 0.5 dB")
@@ -288,7 +345,7 @@ test "a drifted survivor can settle for a standard partner" with scenarios {
 // By its record C fits the first A and not the second. By these files it's the other way round.
 test "a replacement isn't chosen by levels that the fresh file contradicts" with scenarios {
   with_shelf(() => {
-    write_file("fresh.csv", "serial,100,1000\n{each("A,87,90\nC,91,90", "A,85,90\nC,85,90")}\n")
+    write_rows("fresh.csv", each("A,87,90 C,91,90", "A,85,90 C,85,90"))
     expect_refused(
       "replace --failed B --remeasured fresh.csv",
       1,
@@ -303,16 +360,14 @@ test "a waiting driver can be withdrawn and measured again, but not a paired one
     expect printed("withdraw c") == "C was withdrawn\n"
     expect_refused("withdraw C", 1, "there's no record of C")
     expect printed("pair rival.csv").ends_with("0 premium and 0 standard pairs, 1 waiting\n")
-    write_file("again.csv", "serial,100,1000\nC,87.2,90\n")
-    expect printed("pair again.csv").contains("  C + F\n")
+    expect pair_rows("C,87.2,90").contains("  C + F\n")
   })
 }
 
 test "a file that has lost its leading zeros doesn't pair a driver with itself" with scenarios {
   with_shelf(() => {
-    write_file("day.csv", "serial,100,1000\n007,90,90\n")
-    _ = printed("pair day.csv")
-    write_file("saved.csv", "serial,100,1000\n7,90,90\n")
+    _ = pair_rows("007,90,90")
+    write_rows("saved.csv", "7,90,90")
     expect_refused(
       "pair saved.csv",
       1,
@@ -323,14 +378,13 @@ test "a file that has lost its leading zeros doesn't pair a driver with itself" 
 
 test "a fresh file is refused if the survivor or a spare has lost its zeros" with scenarios {
   with_shelf(() => {
-    write_file("day.csv", "serial,100,1000\n01,70,70\n02,70,70\n03,75,75\n")
-    _ = printed("pair day.csv")
+    _ = pair_rows("01,70,70 02,70,70 03,75,75")
     (rows, serials) = each(
       ("1,75,75", "1 and 01"),
-      ("01,75,75\n3,79,79", "3 and 03"),
-      ("01,75,75\n4,60,60\n04,61,61", "04 and 4"),
+      ("01,75,75 3,79,79", "3 and 03"),
+      ("01,75,75 4,60,60 04,61,61", "04 and 4"),
     )
-    write_file("fresh.csv", "serial,100,1000\n{rows}\n")
+    write_rows("fresh.csv", rows)
     expect_refused(
       "replace --failed 02 --remeasured fresh.csv",
       1,
@@ -340,38 +394,31 @@ test "a fresh file is refused if the survivor or a spare has lost its zeros" wit
 }
 
 test "a shelf that already has 007 and 7 keeps them as two drivers" with scenarios {
-  scenarios.run(main, autostart: false, () => {
-    write_file("shelf.json", old_shelves.both_spellings)
-    write_file(
-      "day.csv",
-      "serial,100,1000\n007,90,90\n7,93,93\n70,90.1,90\nA07,96,96\nA7,96,96.3\n",
-    )
-    expect printed("pair day.csv --date 2026-03-03") == """
-      Ticket 1  PREMIUM  2026-03-03
-        007 + 70
-        largest difference 0.1 dB at 100 Hz (limit 0.5 dB)
+  with_old_shelf(old_shelves.both_spellings, () => {
+    expect pair_rows("007,90,90 7,93,93 70,90.1,90 A07,96,96 A7,96,96.3", "--date 2026-03-03")
+      == """
+        Ticket 1  PREMIUM  2026-03-03
+          007 + 70
+          largest difference 0.1 dB at 100 Hz (limit 0.5 dB)
 
-      Ticket 2  PREMIUM  2026-03-03
-        A07 + A7
-        largest difference 0.3 dB at 1000 Hz (limit 0.5 dB)
+        Ticket 2  PREMIUM  2026-03-03
+          A07 + A7
+          largest difference 0.3 dB at 1000 Hz (limit 0.5 dB)
 
-      Waiting
-        7  1 day  no partner within tolerance
+        Waiting
+          7  1 day  no partner within tolerance
 
-      2026-03-03: 3 new drivers, 2 premium and 0 standard pairs, 1 waiting
+        2026-03-03: 3 new drivers, 2 premium and 0 standard pairs, 1 waiting
 
-      """
+        """
   })
 }
 
 test "a withdrawn driver isn't brought back by its old row" with scenarios {
-  scenarios.run(main, autostart: false, () => {
-    _ = printed("init")
-    write_file("log.csv", "serial,100,1000\nA,90,90\n")
-    _ = printed("pair log.csv --date 2026-03-02")
+  with_new_shelf(() => {
+    _ = pair_rows("A,90,90", "--date 2026-03-02")
     _ = printed("withdraw A")
-    write_file("log.csv", "serial,100,1000\nA,90,90\nB,90.1,90.2\n")
-    expect printed("pair log.csv --date 2026-03-03") == """
+    expect pair_rows("A,90,90 B,90.1,90.2", "--date 2026-03-03") == """
       Skipped as withdrawn: A
 
       Waiting
@@ -384,14 +431,12 @@ test "a withdrawn driver isn't brought back by its old row" with scenarios {
 }
 
 test "a survivor's old row is skipped after it has been measured again" with scenarios {
-  scenarios.run(main, autostart: false, () => {
-    _ = printed("init")
-    write_file("first.csv", "serial,100,1000\nA,90,90\n")
-    _ = printed("pair first.csv --date 2026-03-02")
+  with_new_shelf(() => {
+    _ = pair_rows("A,90,90", "--date 2026-03-02")
     _ = printed("withdraw A")
-    write_file("log.csv", "serial,100,1000\nA,90,90\nB,90.1,90.2\n")
+    write_rows("log.csv", "A,90,90 B,90.1,90.2")
     _ = printed("pair log.csv --date 2026-03-03")
-    write_file("again.csv", "serial,100,1000\nA,90.2,90.1\nC,90.6,90.5\n")
+    write_rows("again.csv", "A,90.2,90.1 C,90.6,90.5")
     expect printed("pair again.csv --date 2026-03-03") == """
       Ticket 1  PREMIUM  2026-03-03
         A + B
@@ -403,7 +448,7 @@ test "a survivor's old row is skipped after it has been measured again" with sce
       2026-03-03: 2 new drivers, 1 premium and 0 standard pairs, 1 waiting
 
       """
-    write_file("fresh.csv", "serial,100,1000\nA,90.4,90.4\n")
+    write_rows("fresh.csv", "A,90.4,90.4")
     expect printed("replace --failed B --remeasured fresh.csv --date 2026-03-04") == """
       Ticket 2  PREMIUM  2026-03-04
         A + C  (C replaces B)
@@ -420,14 +465,12 @@ test "a survivor's old row is skipped after it has been measured again" with sce
 
 test "the report names the withdrawn drivers that it skipped, as the file has them" with scenarios {
   with_shelf(() => {
-    write_file("log.csv", "serial,100,1000\n007,60,60\nG,65,65\nH,70,70\n")
-    _ = printed("pair log.csv")
+    _ = pair_rows("007,60,60 G,65,65 H,70,70")
     for serial in ["007", "C", "G", "H"] { _ = printed("withdraw {serial}") }
 
     // G is measured again, so it's on record, and its old row is skipped without a word.
-    write_file("again.csv", "serial,100,1000\nG,65,65.000001\n")
-    expect printed("pair again.csv").contains(": 1 new driver,")
-    write_file("log.csv", "serial,100,1000\nh,70,70\nG,65,65\nA,85,90\n7,60.0,60\nC,87,90\n")
+    expect pair_rows("G,65,65.000001").contains(": 1 new driver,")
+    write_rows("log.csv", "h,70,70 G,65,65 A,85,90 7,60.0,60 C,87,90")
     preview = printed("pair log.csv --dry-run")
     report = printed("pair log.csv")
     expect preview == "DRY RUN: nothing below was saved.\n\n{report}" and report == """
@@ -443,10 +486,9 @@ test "the report names the withdrawn drivers that it skipped, as the file has th
 }
 
 test "a second spelling is refused even if its row is a retired measurement" with scenarios {
-  scenarios.run(main, autostart: false, () => {
-    write_file("shelf.json", old_shelves.both_spellings)
+  with_old_shelf(old_shelves.both_spellings, () => {
     _ = printed("withdraw 7")
-    write_file("log.csv", "serial,100,1000\n7,93,93\n")
+    write_rows("log.csv", "7,93,93")
     expect_refused(
       "pair log.csv",
       1,
@@ -517,7 +559,7 @@ test "an open order stops another replacement in its pair, and work before its d
 test "an order is filled before any pair is made, and only once" with scenarios {
   with_shelf(() => {
     _ = printed("replace --failed B --order --date 2020-01-02")
-    write_file("day.csv", "serial,100,1000\nG,85.4,90\nH,85.3,90\n")
+    write_rows("day.csv", "G,85.4,90 H,85.3,90")
     preview = printed("pair day.csv --date 2020-01-03 --dry-run")
     report = printed("pair day.csv --date 2020-01-03")
     expect preview == "DRY RUN: nothing below was saved.\n\n{report}" and report == """
@@ -553,12 +595,11 @@ test "a survivor's fresh row and its old one are skipped, before and after filli
 
       """
     for (serial, level) in [("A", "86.4"), ("B", "86.3")] {
-      write_file("day.csv", "serial,100,1000\n{serial},{level},90\n")
+      write_rows("day.csv", "{serial},{level},90")
       expect_refused("pair day.csv", 1, "{serial} was measured on 2020-01-01, with other levels")
     }
 
-    write_file("day.csv", "serial,100,1000\nG,86.2,90\n")
-    expect printed("pair day.csv").contains("order 1)\n  largest difference 0.1 dB at 100 Hz")
+    expect pair_rows("G,86.2,90").contains("order 1)\n  largest difference 0.1 dB at 100 Hz")
     expect printed("pair {file}").starts_with("Waiting\n")
   })
 }
@@ -576,13 +617,10 @@ test "a cancelled order is never filled, and its number isn't used again" with s
     // E would have suited it, and the order's date no longer counts.
     expect printed("pair second.csv --date 2020-01-02").ends_with(" pairs, 1 waiting\n")
     expect printed("replace --failed B --remeasured drifted.csv --order").starts_with("Order 2  ")
-    write_file("day.csv", "serial,100,1000\nG,86.2,90\n")
-    expect printed("pair day.csv").contains("(G replaces B, order 2)")
+    expect pair_rows("G,86.2,90").contains("(G replaces B, order 2)")
     expect_refused("orders --cancel 2", 1, "order 2 isn't open")
   })
 }
-
-const unrecorded = "replace --failed X --survivor Y --remeasured old.csv"
 
 test "a pair with no record is repaired as a premium one, and then has a record" with scenarios {
   with_shelf(() => {
@@ -591,7 +629,7 @@ test "a pair with no record is repaired as a premium one, and then has a record"
       2,
       "--survivor needs --remeasured (see --help)",
     )
-    write_file("old.csv", "serial,100,1000\nY,87.6,90\n")
+    write_rows("old.csv", "Y,87.6,90")
     expect_refused(
       unrecorded,
       1,
@@ -609,10 +647,9 @@ test "a pair with no record is repaired as a premium one, and then has a record"
     expect_refused(unrecorded, 1, "X is on record, and --survivor is only for a pair that isn't")
     expect_refused("replace --failed X", 1, "X has been replaced already")
 
-    write_file("day.csv", "serial,100,1000\nX,87.6,90\n")
+    write_rows("day.csv", "X,87.6,90")
     expect_refused("pair day.csv", 1, "X is on record as a driver that failed")
-    write_file("day.csv", "serial,100,1000\nY,87.6,90\nG,87.3,90\n")
-    expect printed("pair day.csv").contains(": 1 new driver,")
+    expect pair_rows("Y,87.6,90 G,87.3,90").contains(": 1 new driver,")
     (failed, survivor) = each(("C", "Y"), ("Y", "C"))
     expect printed("replace --failed {failed}").contains("{survivor} + G  (G replaces {failed})")
   })
@@ -620,7 +657,7 @@ test "a pair with no record is repaired as a premium one, and then has a record"
 
 test "a pair with no record is on record while it has an order" with scenarios {
   with_shelf(() => {
-    write_file("old.csv", "serial,100,1000\nY,70,70\n")
+    write_rows("old.csv", "Y,70,70")
     _ = printed("{unrecorded} --order")
     for serial in ["X", "Y"] {
       expect printed("tickets {serial}") == "0 tickets\n"
@@ -635,7 +672,7 @@ test "a pair with no record is on record while it has an order" with scenarios {
     }
 
     expect printed("pair old.csv").starts_with("Waiting\n")
-    write_file("day.csv", "serial,100,1000\nX,70,70\nY,70,70\n")
+    write_rows("day.csv", "X,70,70 Y,70,70")
     expect_refused("pair day.csv", 1, "X is on record as a driver that failed")
 
     _ = printed("orders --cancel 1")
@@ -649,10 +686,9 @@ test "a pair with no record is on record while it has an order" with scenarios {
 }
 
 test "of two orders, one is filled, and one is cancelled and met as standard" with scenarios {
-  scenarios.run(main, autostart: false, () => {
-    write_file("shelf.json", old_shelves.pair_and_spare)
-    write_file("fresh.csv", "serial,100,1000\nA,90.4,90.4\n")
-    write_file("old.csv", "serial,100,1000\nY,90.4,89.9\n")
+  with_old_shelf(old_shelves.pair_and_spare, () => {
+    write_rows("fresh.csv", "A,90.4,90.4")
+    write_rows("old.csv", "Y,90.4,89.9")
     first = printed("replace --failed B --remeasured fresh.csv --order --date 2026-03-04")
     expect first == "Order 1  2026-03-04  A needs a premium partner  (B failed)\n"
     second = printed("{unrecorded} --order --date 2026-03-05")
@@ -664,11 +700,10 @@ test "of two orders, one is filled, and one is cancelled and met as standard" wi
     )
     expect printed("orders") == "{first}{second}2 open orders\n"
 
-    write_file(
-      "log.csv",
-      "serial,100,1000\nA,90.4,90.4\nY,90.4,89.9\nG,90.5,90.3\nH,90.6,90.6\nJ,93,93\nK,93.1,93.3\n",
-    )
-    expect printed("pair log.csv --date 2026-03-06") == """
+    expect pair_rows(
+      "A,90.4,90.4 Y,90.4,89.9 G,90.5,90.3 H,90.6,90.6 J,93,93 K,93.1,93.3",
+      "--date 2026-03-06",
+    ) == """
       Ticket 2  PREMIUM  2026-03-06
         A + G  (G replaces B, order 1)
         largest difference 0.1 dB at 100 Hz (limit 0.5 dB)
@@ -686,8 +721,7 @@ test "of two orders, one is filled, and one is cancelled and met as standard" wi
       """
     expect printed("orders --cancel 2") == "Order 2 was cancelled\n"
 
-    write_file("next.csv", "serial,100,1000\nY,90.4,89.9\nL,89.7,89.6\n")
-    expect printed("pair next.csv --date 2026-03-07") == """
+    expect pair_rows("Y,90.4,89.9 L,89.7,89.6", "--date 2026-03-07") == """
       Skipped as withdrawn: Y
 
       Waiting
@@ -708,16 +742,9 @@ test "of two orders, one is filled, and one is cancelled and met as standard" wi
 
 test "premium-only days fill orders, and leave standard pairs for the next usual run"
     with scenarios {
-  scenarios.run(main, autostart: false, () => {
-    write_file("shelf.json", old_shelves.standard_order)
-    write_file(
-      "mon.csv",
-      "serial,100,1000\nC,90,90\nD,90.8,90.1\nE,91.2,90.2\nF,85,85\nG,85.7,85.1\n",
-    )
-    write_file(
-      "tue.csv",
-      "serial,100,1000\nH,86.2,85.2\nJ,80.7,80.1\nL,91.3,90.2\nM,92.1,90.2\nN,84.2,85\nP,85,84.2\n",
-    )
+  with_old_shelf(old_shelves.standard_order, () => {
+    write_rows("mon.csv", "C,90,90 D,90.8,90.1 E,91.2,90.2 F,85,85 G,85.7,85.1")
+    write_rows("tue.csv", "H,86.2,85.2 J,80.7,80.1 L,91.3,90.2 M,92.1,90.2 N,84.2,85 P,85,84.2")
     expect printed("pair mon.csv --premium-only --dry-run --date 2026-04-06") == """
       DRY RUN: nothing below was saved.
 
@@ -859,23 +886,6 @@ test "days of waiting count on premium-only days, until two overdue drivers are 
   })
 }
 
-// A and B were a pair, and C is waiting. B's replacement was ordered with a fresh measurement of A,
-// which is 1.2 dB from C, and then cancelled.
-fn with_cancelled_order(scene: fn()) {
-  files: List<(Str, [u8])> = [
-    ("first.csv", "serial,100,1000\nA,90,90\nB,90,90\nC,89.8,90\n"),
-    ("fresh.csv", "serial,100,1000\nA,91,90\n"),
-  ]
-
-  scenarios.run(main, autostart: false, files: files, () => {
-    _ = printed("init")
-    _ = printed("pair first.csv")
-    _ = printed("replace --failed B --remeasured fresh.csv --order")
-    _ = printed("orders --cancel 1")
-    scene()
-  })
-}
-
 test "a survivor's drift isn't forgotten when its order is cancelled" with scenarios {
   with_cancelled_order(() => {
     expect_refused(
@@ -897,9 +907,8 @@ test "a driver that failed isn't a survivor once its order is cancelled" with sc
 }
 
 test "a failed driver with no record isn't paired once its order is cancelled" with scenarios {
-  scenarios.run(main, autostart: false, () => {
-    _ = printed("init")
-    write_file("log.csv", "serial,100,1000\nY,90,90\nX,90,88\nN,90,88.1\n")
+  with_new_shelf(() => {
+    write_rows("log.csv", "Y,90,90 X,90,88 N,90,88.1")
     _ = printed("replace --failed X --survivor Y --order --remeasured log.csv")
     _ = printed("orders --cancel 1")
     expect printed("pair log.csv") == """
@@ -916,14 +925,12 @@ test "a failed driver with no record isn't paired once its order is cancelled" w
 
 // A measures 91 now, which is 1.2 dB from D.
 test "a survivor's old file doesn't pass as a fresh one" with scenarios {
-  scenarios.run(main, autostart: false, () => {
-    _ = printed("init")
-    write_file("first.csv", "serial,100,1000\nA,90,90\nB,90,90\nC,91,90\n")
+  with_new_shelf(() => {
+    write_rows("first.csv", "A,90,90 B,90,90 C,91,90")
     _ = printed("pair first.csv")
-    write_file("fresh.csv", "serial,100,1000\nA,91,90\n")
+    write_rows("fresh.csv", "A,91,90")
     _ = printed("replace --failed B --remeasured fresh.csv")
-    write_file("spare.csv", "serial,100,1000\nD,89.8,90\n")
-    _ = printed("pair spare.csv")
+    _ = pair_rows("D,89.8,90")
     expect_refused(
       "replace --failed C --remeasured first.csv {each("", "--order", "--dry-run")}",
       1,
@@ -932,12 +939,9 @@ test "a survivor's old file doesn't pass as a fresh one" with scenarios {
   })
 }
 
-const looks_invented =
-  "looks like a spreadsheet's summary, error or rounded number, and not a serial"
-
 test "a spreadsheet's summary row doesn't become a driver" with scenarios {
   with_shelf(() => {
-    write_file("day.csv", "serial,100,1000\nG,90,90\nH,90.8,90\nAverage,90.4,90\n")
+    write_rows("day.csv", "G,90,90 H,90.8,90 Average,90.4,90")
     expect_refused(
       "pair day.csv {each("", "--dry-run", "--premium-only")}",
       1,
@@ -948,18 +952,16 @@ test "a spreadsheet's summary row doesn't become a driver" with scenarios {
 
 test "a long serial that a spreadsheet has rounded isn't paired with itself" with scenarios {
   with_shelf(() => {
-    write_file("day.csv", "serial,100,1000\n202701090001,90,90\n")
-    _ = printed("pair day.csv")
-    write_file("saved.csv", "serial,100,1000\n2.02701{each("E", "e")}+11,90,90\n")
+    _ = pair_rows("202701090001,90,90")
+    write_rows("saved.csv", "2.02701{each("E", "e")}+11,90,90")
     expect_refused("pair saved.csv", 1, "2.02701E+11 {looks_invented}")
   })
 }
 
 test "an invented serial that's on record is a driver, until it's withdrawn" with scenarios {
-  scenarios.run(main, autostart: false, () => {
-    serial = each("AVERAGE", "2.02701E+11")
-    write_file("shelf.json", old_shelves.pair_and_spare.replace(`"F"`, "\"{serial}\""))
-    write_file("day.csv", "serial,100,1000\n{serial},91.2,91.2\n")
+  serial = each("AVERAGE", "2.02701E+11")
+  with_old_shelf(old_shelves.pair_and_spare.replace(`"F"`, "\"{serial}\""), () => {
+    write_rows("day.csv", "{serial},91.2,91.2")
     expect printed("pair day.csv")
       .ends_with("0 new drivers, 0 premium and 0 standard pairs, 1 waiting\n")
 
@@ -972,14 +974,13 @@ test "an invented serial that's on record is a driver, until it's withdrawn" wit
 test "an earlier release's order is cancelled, and only tickets that can be built follow"
     with scenarios {
   files: List<(Str, [u8])> = [
-    ("first.csv", "serial,100,1000\nA,90,90\nB,90,90\nC,89.8,90\nE,91.8,90\n"),
-    ("fresh.csv", "serial,100,1000\nA,91,90\n"),
-    ("log.csv", "serial,100,1000\nY,80,80\nX,80,78\nN,80,78.1\n1E5,75,75\nMAX1,75.2,75\n"),
-    ("summary.csv", "serial,100,1000\nG,85,85\nH,85.8,85\nAverage,85.4,85\n"),
+    ("first.csv", bench_file("A,90,90 B,90,90 C,89.8,90 E,91.8,90")),
+    ("fresh.csv", bench_file("A,91,90")),
+    ("log.csv", bench_file("Y,80,80 X,80,78 N,80,78.1 1E5,75,75 MAX1,75.2,75")),
+    ("summary.csv", bench_file("G,85,85 H,85.8,85 Average,85.4,85")),
   ]
 
-  scenarios.run(main, autostart: false, files: files, () => {
-    write_file("shelf.json", old_shelves.drifted_order)
+  with_old_shelf(old_shelves.drifted_order, files: files, () => {
     expect printed("orders --cancel 1") == "Order 1 was cancelled\n"
 
     repair = "replace --failed B --allow-standard --date 2026-05-06"
@@ -1022,15 +1023,12 @@ test "an earlier release's order is cancelled, and only tickets that can be buil
 test "a week with its own policy has a hold, two overdue drivers and a standard repair"
     with scenarios {
   files: List<(Str, [u8])> = [
-    (
-      "mon.csv",
-      "serial,100,1000\nP,90,90\nQ,90.1,90\nR,90,90.2\nS,90.1,90.3\nT,80,80\nU,80.3,80\n",
-    ),
-    ("tue.csv", "serial,100,1000\nA,90,90.1\nB,90.7,90.2\nW,80,80.8\n"),
+    ("mon.csv", bench_file("P,90,90 Q,90.1,90 R,90,90.2 S,90.1,90.3 T,80,80 U,80.3,80")),
+    ("tue.csv", bench_file("A,90,90.1 B,90.7,90.2 W,80,80.8")),
     ("bad.csv", "serial,100,1000\nG,70,70\nH,70,70 dB\n"),
   ]
 
-  scenarios.run(main, autostart: false, files: files, () => {
+  with_no_shelf(files, () => {
     expect printed("init --premium 0.3 --standard 0.8 --wait 4 --recent 7") == """
       Premium pairs are within 0.3 dB, and standard pairs within 0.8 dB.
       A driver is overdue after 4 days. Recent production is the last 7 days.
@@ -1141,15 +1139,6 @@ test "whatever fails, the shelf is the old one or the new one" with scenarios {
   with_shelf(() => check_all_or_nothing(each(Work.all).arguments))
 }
 
-// Y has order 1. E would suit that, and an order for A too.
-fn with_order(scene: fn()) {
-  with_shelf(() => {
-    write_file("old.csv", "serial,100,1000\nY,85,90\n")
-    _ = printed("{unrecorded} --order --date 2020-01-02")
-    scene()
-  })
-}
-
 table OrderWork | arguments: Str {
   open          | "replace --failed B --order --date 2020-01-02"
   fill          | "pair second.csv --date 2020-01-02"
@@ -1163,8 +1152,7 @@ test "an order is opened, filled or cancelled just once by commands at once" wit
 // By the records, E would do for either driver.
 test "a replacement can't slip in beside a cancellation" with scenarios {
   with_shelf(() => {
-    write_file("spare.csv", "serial,100,1000\nE,85,89.9\n")
-    _ = printed("pair spare.csv")
+    _ = pair_rows("E,85,89.9")
     _ = printed("replace --failed B --remeasured drifted.csv --order")
     check_concurrent("orders --cancel 1", "replace --failed {each("A", "B")}")
   })
