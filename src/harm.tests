@@ -1,16 +1,12 @@
 // Judges every ticket by all that the shelf has been told of its drivers, and not by the records
 // that it kept. It knows nothing of which requests have to be refused.
-// Levels are in quarters of a dB, so premium is 2 and standard is 4.
 import random
+import ./drawn { Quarters, Terms, ask, some_terms }
 import ./measurements { Batch, Serial }
 import ./replacement { Request }
 import ./samples { batch, day }
 import ./stock { Stock, Ticket }
 import ./workday
-
-type Quarters = Int where 0 <= it <= 11
-
-data Terms { allows_standard: Bool, may_order: Bool }
 
 type Step =
   | make(Quarters)
@@ -46,9 +42,8 @@ fn Workshop.make(edit self, serial: Serial, level: Quarters) {
 }
 
 // Returns whether the request got a ticket or an order.
-fn Workshop.ask(edit self, asked: Request, terms: Terms) -> Bool {
-  request = Request { ..asked, allows_standard: terms.allows_standard, may_order: terms.may_order }
-  _ = replacement.replace_driver(edit @stock, request, day(1)) catch _ { return false }
+fn Workshop.report_failure(edit self, request: Request, terms: Terms) -> Bool {
+  if ask(edit @stock, request, terms, day(1)) is :refused { return false }
   @dead.add(request.failed)
   if request.remeasured is some(file) { @files.push(file) }
   true
@@ -60,7 +55,7 @@ fn Workshop.repair(edit self, which: Size, fresh: Quarters?, terms: Terms) {
   failed = if which % 2 == 0 { sold.second } else { sold.first }
   survivor = @stock.partner_of(failed) catch _ { return }
   remeasured = fresh.map(level => batch(row(survivor, level)))
-  if @ask(Request { failed, remeasured }, terms) and fresh is some(level) {
+  if @report_failure(Request { failed, remeasured }, terms) and fresh is some(level) {
     @note(survivor, level)
     _ = @dead.swap_remove(survivor)
   }
@@ -77,7 +72,7 @@ fn Workshop.repair_unrecorded(
   (failed, survivor) = (Serial("{number}"), Serial("Y{number}"))
   logged = if is_padded { Serial("0{failed}") } else { failed }
   remeasured = batch("{row(logged, levels.0)} {row(survivor, levels.1)}")
-  if @ask(Request { failed, survivor, remeasured }, terms) {
+  if @report_failure(Request { failed, survivor, remeasured }, terms) {
     @note(survivor, levels.1)
     @dead.add(logged)
   }
@@ -126,10 +121,6 @@ fn work_through(steps: [Step]) -> Int {
 
 test "every ticket can be built" (steps: List<Step>) { _ = work_through(steps) }
 
-fn some_terms(edit rng: random.Rng) -> Terms {
-  Terms { allows_standard: rng.below(3) == 0, may_order: rng.below(3) > 0 }
-}
-
 // Generated runs seldom come back to the same pair.
 test "every ticket can be built, though orders keep being cancelled" {
   var rng = random.new(each(0..40)), steps = List<Step>()
@@ -137,7 +128,7 @@ test "every ticket can be built, though orders keep being cancelled" {
     steps.push(:make(rng.below(12)))
     for _ in 0..3 {
       fresh: Quarters? = if rng.below(2) == 0 { rng.below(12) } else { none }
-      steps.push(:repair(rng.below(6), fresh, some_terms(edit rng)))
+      steps.push(:repair(rng.below(6), fresh, some_terms(edit rng, odds: 3)))
       if rng.below(2) == 0 { steps.push(:cancel(rng.below(3))) }
     }
   }
@@ -149,7 +140,7 @@ test "every ticket can be built, though the logs of pairs with no record keep co
   var rng = random.new(each(0..40)), steps = List<Step>()
   for _ in 0..60 {
     steps.push(:make(rng.below(12)))
-    terms = some_terms(edit rng)
+    terms = some_terms(edit rng, odds: 3)
     steps.push(:repair_unrecorded(rng.below(12), rng.below(12), rng.below(2) == 0, terms))
     if rng.below(2) == 0 { steps.push(:cancel(rng.below(3))) }
     steps.push(:give_again(rng.below(4)))

@@ -1,4 +1,4 @@
-import ./samples { batch, day, stock_of }
+import ./samples { batch, day, short_form, stock_of }
 import ./workday
 
 // Adds a day's drivers, and returns its new tickets, such as "A+B premium".
@@ -10,7 +10,7 @@ pub fn run_day(
 ) -> List<Text> {
   written = stock.tickets.size
   _ = workday.run(edit stock, batch(drivers), day(number), is_premium_only)
-  stock.tickets[written..].map(ticket => "{ticket.first}+{ticket.second} {ticket.grade.name}")
+  stock.tickets[written..].map(ticket => short_form(ticket))
 }
 
 test "a driver waits on the shelf until a partner is made" {

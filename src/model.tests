@@ -1,21 +1,18 @@
 // Compares a shelf's life with a slow model of README.md's rules, which shares no code with it.
-// Levels are in quarters of a dB, so premium is 2 and standard is 4.
 import json
 import random
+import ./drawn { Answer, Quarters, Terms, ask, some_terms }
 import ./matching
 import ./measurements { Batch, Serial }
 import ./replacement { Request }
-import ./samples { day }
+import ./samples { day, short_form }
 import ./stock { Policy, Stock }
 import ./workday
 
-type Quarters = Int where 0 <= it <= 11
 type Small = Int where 0 <= it <= 6
 
 // An earlier row, perhaps with another number of leading zeros, or measured again.
 data Repeat { which: Size, width: Small?, bass: Quarters? }
-
-data Terms { allows_standard: Bool, may_order: Bool = false }
 
 // `which` counts back from the newest driver, so it may name one that the command has to refuse.
 type Step =
@@ -46,7 +43,6 @@ data Unit {
 const unmeasured = -1
 
 data Need { failed: Text, survivor: Unit, is_premium: Bool, has_record: Bool }
-type Answer = refused | ticket | order(Int)
 
 data Model {
   wait_days: Int,
@@ -356,12 +352,6 @@ fn give(edit stock: Stock, edit model: Model, rows: [Unit], today: Int) {
   }
 }
 
-fn ask(edit stock: Stock, request: Request, may_order: Bool, today: Int) -> Answer {
-  asked = Request { ..request, may_order }
-  opened = replacement.replace_driver(edit stock, asked, day(today)) catch _ { return :refused }
-  if opened is some(number) { :order(number) } else { :ticket }
-}
-
 fn wait_reasons(stock: Stock, today: Int, is_premium_only: Bool) -> List<Text> {
   matching.wait_reasons(stock, day(today), is_premium_only).map(((serial, reason)) => match reason {
     :no_partner => "{serial} has no partner"
@@ -372,9 +362,7 @@ fn wait_reasons(stock: Stock, today: Int, is_premium_only: Bool) -> List<Text> {
 }
 
 fn expect_same(stock: Stock, model: Model) {
-  expect stock.tickets.map(
-    ticket => "{ticket.first}+{ticket.second} {ticket.grade.name} {ticket.order else 0}"
-  ) == model.tickets
+  expect stock.tickets.map(ticket => "{short_form(ticket)} {ticket.order else 0}") == model.tickets
   expect stock.waiting()
     == model.units.filter(unit => unit.state is :waiting).map(unit => unit.serial)
   expect stock.open_orders().map(number => stock.orders[number].failed)
@@ -434,13 +422,8 @@ fn compare(steps: [Step], wait_days: Small, recent_days: Int) {
         }
 
         answer: Answer = if is_refused { :refused } else { model.replace(failed, survivor, terms) }
-        request = Request {
-          failed: failed.serial,
-          remeasured,
-          allows_standard: terms.allows_standard,
-        }
-
-        expect ask(edit stock, request, terms.may_order, today) == answer
+        request = Request { failed: failed.serial, remeasured }
+        expect ask(edit stock, request, terms, day(today)) == answer
       }
       :replace_unrecorded(known_failed, known_survivor, bass, terms, width) => {
         fresh = Unit { serial: number.zero_pad(6), day: today, bass, treble: 3 }
@@ -455,11 +438,10 @@ fn compare(steps: [Step], wait_days: Small, recent_days: Int) {
           failed: failed.serial,
           survivor: Serial(survivor.serial),
           remeasured: measured(rows),
-          allows_standard: terms.allows_standard,
         }
 
         answer = model.replace_unrecorded(failed, rows, terms)
-        expect ask(edit stock, request, terms.may_order, today) == answer
+        expect ask(edit stock, request, terms, day(today)) == answer
       }
       :cancel(which) => {
         order = model.orders.size - which
@@ -537,22 +519,20 @@ test "a month in which old rows keep coming back matches the model" {
   compare(steps, 6, 4)
 }
 
-fn some_terms(edit rng: random.Rng) -> Terms {
-  Terms { allows_standard: rng.below(4) == 0, may_order: rng.below(4) > 0 }
-}
-
 test "a month of orders, some for pairs with no record, matches the model" {
   var rng = random.new(each(0..30)), steps = List<Step>()
   for _ in 0..30 {
     failed = if rng.below(3) == 0 { some_repeats(edit rng).first() } else { none }
     survivor = if rng.below(2) == 0 { some_repeats(edit rng).first() } else { none }
     width: Small? = if rng.below(2) == 0 { rng.below(7) } else { none }
-    steps.push(:replace_unrecorded(failed, survivor, rng.below(12), some_terms(edit rng), width))
+    steps.push(
+      :replace_unrecorded(failed, survivor, rng.below(12), some_terms(edit rng, odds: 4), width)
+    )
     for _ in 0..rng.below(7) { steps.push(:measure(rng.below(12), rng.below(7))) }
     for _ in 0..2 { steps.push(:give_again(some_repeats(edit rng))) }
     steps.push(:finish_day)
     drifted_bass: Quarters? = if rng.below(2) == 0 { rng.below(12) } else { none }
-    steps.push(:replace(rng.below(20), drifted_bass, some_terms(edit rng), []))
+    steps.push(:replace(rng.below(20), drifted_bass, some_terms(edit rng, odds: 4), []))
     steps.push(:cancel(rng.below(4)))
     steps.push(:withdraw(rng.below(5)))
   }
@@ -567,7 +547,7 @@ test "repeated orders and cancellations for the same pairs match the model" {
     steps += [:measure(rng.below(12), 3), :run_premium_only]
     for _ in 0..4 {
       drifted_bass: Quarters? = if rng.below(3) > 0 { rng.below(4) * 3 } else { none }
-      steps.push(:replace(rng.below(6), drifted_bass, some_terms(edit rng), []))
+      steps.push(:replace(rng.below(6), drifted_bass, some_terms(edit rng, odds: 4), []))
       steps.push(:cancel(rng.below(2)))
     }
   }
@@ -582,7 +562,7 @@ test "a month of mostly premium-only days, with orders, matches the model" {
     steps.push(:run_premium_only)
     steps.push(if rng.below(5) == 0 { :finish_day } else { :take_days_off(rng.below(4)) })
     if rng.below(3) == 0 {
-      steps.push(:replace(rng.below(20), rng.below(12), some_terms(edit rng), []))
+      steps.push(:replace(rng.below(20), rng.below(12), some_terms(edit rng, odds: 4), []))
     }
   }
 

@@ -1,4 +1,4 @@
-import ./samples { batch, day, stock_of }
+import ./samples { batch, day, short_form, stock_of }
 import ./stock { Ticket }
 import ./workday
 
@@ -17,8 +17,7 @@ fn with_spares(spares: Str) -> Stock {
 fn replaced(edit stock: Stock, request: Request) -> Text {
   opened = replace_driver(edit stock, request, years_later)
   expect opened is none
-  ticket = stock.tickets[stock.tickets.size - 1]
-  "{ticket.first}+{ticket.second} {ticket.grade.name}"
+  short_form(stock.tickets[stock.tickets.size - 1])
 }
 
 // Asks with --order, and returns the order's number if one is opened.
@@ -134,7 +133,7 @@ fn filled_by(edit stock: Stock, drivers: Str) -> List<Text> {
   earlier = stock.tickets.size
   workday.fill_orders(edit stock, years_later)
   stock.tickets[earlier..].map(ticket => {
-    "{ticket.order else panic("it fills one")}: {ticket.first}+{ticket.second} {ticket.grade.name}"
+    "{ticket.order else panic("it fills one")}: {short_form(ticket)}"
   })
 }
 

@@ -2,7 +2,7 @@
 import time { Date }
 import ./curves { Tolerances }
 import ./measurements { Batch }
-import ./stock { Policy, Stock }
+import ./stock { Policy, Stock, Ticket }
 
 pub const usual = Policy {
   tolerances: Tolerances { premium: 0.5, standard: 1 },
@@ -25,3 +25,6 @@ pub fn stock_of(drivers: Str) -> Stock {
   _ = stock.admit(batch(drivers), day(1))
   stock
 }
+
+// Returns a ticket's drivers and grade, such as "A+B premium".
+pub fn short_form(ticket: Ticket) -> Text { "{ticket.first}+{ticket.second} {ticket.grade.name}" }
