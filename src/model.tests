@@ -43,6 +43,7 @@ data Unit {
 const unmeasured = -1
 
 data Need { failed: Text, survivor: Unit, is_premium: Bool, has_record: Bool }
+type Withdrawal = withdrawn | only_on_order | ticketed
 
 data Model {
   wait_days: Int,
@@ -189,10 +190,10 @@ fn Model.match_day(edit self, today: Int, is_premium_only: Bool) {
     }
   }
 
-  var order = List.filled_by(@units.size, at => at), held = List<Int>()
-  order.sort_by(at => (@recent_within(@units[at], 4, today), at))
+  var turns = List.filled_by(@units.size, at => at), held = List<Int>()
+  turns.sort_by(at => (@recent_within(@units[at], 4, today), at))
 
-  for at in order {
+  for at in turns {
     unit = @units[at]
     if unit.state is not :waiting { continue }
     days_left = unit.day + @wait_days - today
@@ -213,7 +214,7 @@ fn Model.match_day(edit self, today: Int, is_premium_only: Bool) {
   }
 
   // Whatever the day, two overdue drivers that could be paired are never both left waiting.
-  for at in order {
+  for at in turns {
     if @overdue_offers(at, today).min() is some((_, other)) { @sell(at, other) }
   }
 }
@@ -227,10 +228,10 @@ fn Model.wait_reasons(self, today: Int, is_premium_only: Bool) -> List<Text> {
   })
 }
 
-// Returns the position of this driver's partner, or its own if it has none.
-fn Model.partner(self, at: Int) -> Int {
-  :sold(partner, _) = @units[at].state else return at
-  @position(partner)
+// Returns this driver's partner, or the driver itself if it has none.
+fn Model.partner(self, unit: Unit) -> Unit {
+  :sold(partner, _) = unit.state else return unit
+  @units[@position(partner)]
 }
 
 fn Model.refuses_fresh_file(self, rows: [Unit]) -> Bool {
@@ -279,9 +280,17 @@ fn Model.serve(edit self, need: Need, may_order: Bool) -> Answer {
   :order(@orders.size)
 }
 
-fn Model.replace(edit self, failed: Unit, survivor: Unit, terms: Terms) -> Answer {
+// A fresh file has the survivor in its first row.
+fn Model.replace(edit self, failed: Unit, fresh: List<Unit>?, terms: Terms) -> Answer {
   :sold(_, was_premium) = failed.state else return :refused
   if @needs().any(need => need.has(failed)) { return :refused }
+
+  survivor = if fresh is some(rows) { rows[0] } else { @partner(failed) }
+  if fresh is some(rows) {
+    if @refuses_fresh_file(rows) or @refuses_survivor(survivor) { return :refused }
+  } else if survivor.needs_fresh_file {
+    return :refused
+  }
 
   is_premium = was_premium and not terms.allows_standard
   @serve(Need { failed: failed.serial, survivor, is_premium, has_record: true }, terms.may_order)
@@ -330,6 +339,21 @@ fn Model.cancel(edit self, number: Int) -> Bool {
   true
 }
 
+fn Model.withdraw(edit self, unit: Unit) -> Withdrawal {
+  if unit.state is :waiting {
+    @retired.push(@units.remove(@position(unit.serial)))
+    return :withdrawn
+  }
+
+  if @needs().any(need => not need.has_record and need.has(unit)) {
+    :only_on_order
+  } else {
+    :ticketed
+  }
+}
+
+fn Model.pick(self, which: Size) -> Unit { @units[@units.size - 1 - which % @units.size] }
+
 // Returns an earlier row if one is asked for, and otherwise `fresh`.
 fn Model.row(self, repeat: Repeat?, fresh: Unit) -> Unit {
   if repeat is some(asked) and not @log.is_empty() {
@@ -342,14 +366,6 @@ fn Model.row(self, repeat: Repeat?, fresh: Unit) -> Unit {
 fn measured(rows: [Unit]) -> Batch {
   lines = rows.map(row => "{row.serial},{F64(row.bass) / 4.0},{F64(row.treble) / 4.0}")
   measurements.parse("serial,100,5000\n{lines.join("\n")}")
-}
-
-fn give(edit stock: Stock, edit model: Model, rows: [Unit], today: Int) {
-  if model.admit(rows) is some(new_drivers) {
-    expect stock.admit(measured(rows), day(today)) == new_drivers
-  } else {
-    expect stock.admit(measured(rows), day(today)) fails _
-  }
 }
 
 fn wait_reasons(stock: Stock, today: Int, is_premium_only: Bool) -> List<Text> {
@@ -370,93 +386,106 @@ fn expect_same(stock: Stock, model: Model) {
   expect stock.drivers.size == model.units.size
 }
 
-fn compare(steps: [Step], wait_days: Small, recent_days: Int) {
-  var model = Model { wait_days, recent_days }, today = 1
-  var stock = Stock.new(Policy { ..samples.usual, wait_days, recent_days })
-  for number, step in steps {
-    match step {
-      :measure(bass, treble) => {
-        unit = Unit { serial: number.zero_pad(6), day: today, bass, treble }
-        give(edit stock, edit model, [unit], today)
-      }
-      :give_again(_) if model.log.is_empty() => {}
-      :give_again(repeats) => give(edit stock, edit model, model.file([], repeats, today), today)
-      :take_days_off(days) => today += days
-      :finish_day | :run_premium_only => {
-        is_premium_only = step is :run_premium_only
-        model.match_day(today, is_premium_only)
+// Each method takes one step in both the program and the model, and expects the same answer.
+data Trial { stock: Stock, model: Model, today: Int = 1 }
 
-        // A second run on the same day has nothing left to do.
-        for _ in 0..2 {
-          _ = workday.run(edit stock, none, day(today), is_premium_only)
-          expect_same(stock, model)
-        }
+fn Trial.give(edit self, rows: [Unit]) {
+  if @model.admit(rows) is some(new_drivers) {
+    expect @stock.admit(measured(rows), day(@today)) == new_drivers
+  } else {
+    expect @stock.admit(measured(rows), day(@today)) fails _
+  }
+}
 
-        expect wait_reasons(stock, today, is_premium_only)
-          == model.wait_reasons(today, is_premium_only)
-        if not is_premium_only { today += 1 }
-      }
-      :withdraw(_) | :replace(_, _, _, _) if model.units.is_empty() => {}
-      :withdraw(which) => {
-        at = model.units.size - 1 - which % model.units.size
-        if model.units[at].state is :waiting {
-          model.retired.push(model.units[at])
-          stock.withdraw(model.units.remove(at).serial)
-        } else if model.needs().any(need => not need.has_record and need.has(model.units[at])) {
-          expect stock.withdraw(model.units[at].serial) fails :no_ticket(_)
-        } else {
-          expect stock.withdraw(model.units[at].serial) fails :not_waiting(_)
-        }
-      }
-      :replace(which, drifted_bass, terms, others) => {
-        at = model.units.size - 1 - which % model.units.size
-        failed = copy model.units[at]
-        partner = model.units[model.partner(at)]
-        survivor = Unit { ..partner, bass: drifted_bass else partner.bass }
-        rows = model.file([survivor], others, today)
-        remeasured = drifted_bass.map(_ => measured(rows))
-        is_refused = if remeasured is none {
-          partner.needs_fresh_file
-        } else {
-          model.refuses_fresh_file(rows) or model.refuses_survivor(survivor)
-        }
+fn Trial.pair(edit self, is_premium_only: Bool) {
+  @model.match_day(@today, is_premium_only)
 
-        answer: Answer = if is_refused { :refused } else { model.replace(failed, survivor, terms) }
-        request = Request { failed: failed.serial, remeasured }
-        expect ask(edit stock, request, terms, day(today)) == answer
-      }
-      :replace_unrecorded(known_failed, known_survivor, bass, terms, width) => {
-        fresh = Unit { serial: number.zero_pad(6), day: today, bass, treble: 3 }
-        failed = model.row(known_failed, Unit { ..fresh, serial: "9{fresh.serial}" })
-        survivor = model.row(known_survivor, fresh)
-        var rows: List<Unit> = [survivor]
-        if width is some(digits) and failed.number() != survivor.number() {
-          rows.push(Unit { ..failed, serial: failed.number().zero_pad(digits), treble: 4 })
-        }
-
-        request = Request {
-          failed: failed.serial,
-          survivor: Serial(survivor.serial),
-          remeasured: measured(rows),
-        }
-
-        answer = model.replace_unrecorded(failed, rows, terms)
-        expect ask(edit stock, request, terms, day(today)) == answer
-      }
-      :cancel(which) => {
-        order = model.orders.size - which
-        if model.cancel(order) {
-          stock.cancel(order)
-        } else {
-          expect stock.cancel(order) fails :not_open(_)
-        }
-      }
-    }
-
-    expect_same(stock, model)
+  // A second run on the same day has nothing left to do.
+  for _ in 0..2 {
+    _ = workday.run(edit @stock, none, day(@today), is_premium_only)
+    expect_same(@stock, @model)
   }
 
-  expect json.decode_saved<Stock>(json.encode(stock)) == stock
+  expect wait_reasons(@stock, @today, is_premium_only)
+    == @model.wait_reasons(@today, is_premium_only)
+}
+
+fn Trial.withdraw(edit self, unit: Unit) {
+  match @model.withdraw(unit) {
+    :withdrawn => @stock.withdraw(unit.serial)
+    :only_on_order => expect @stock.withdraw(unit.serial) fails :no_ticket(_)
+    :ticketed => expect @stock.withdraw(unit.serial) fails :not_waiting(_)
+  }
+}
+
+fn Trial.replace(edit self, failed: Unit, drifted_bass: Quarters?, terms: Terms, others: [Repeat]) {
+  fresh =
+    drifted_bass.map(bass => @model.file([Unit { ..@model.partner(failed), bass }], others, @today))
+  request = Request { failed: failed.serial, remeasured: fresh.map(rows => measured(rows)) }
+  expect ask(edit @stock, request, terms, day(@today)) == @model.replace(failed, fresh, terms)
+}
+
+fn Trial.replace_unrecorded(edit self, failed: Unit, survivor: Unit, terms: Terms, width: Small?) {
+  var rows: List<Unit> = [survivor]
+  if width is some(digits) and failed.number() != survivor.number() {
+    rows.push(Unit { ..failed, serial: failed.number().zero_pad(digits), treble: 4 })
+  }
+
+  request = Request {
+    failed: failed.serial,
+    survivor: Serial(survivor.serial),
+    remeasured: measured(rows),
+  }
+
+  expect ask(edit @stock, request, terms, day(@today))
+    == @model.replace_unrecorded(failed, rows, terms)
+}
+
+fn Trial.cancel(edit self, order: Int) {
+  if @model.cancel(order) {
+    @stock.cancel(order)
+  } else {
+    expect @stock.cancel(order) fails :not_open(_)
+  }
+}
+
+// `serial` is for any new driver that the step needs.
+fn Trial.take_step(edit self, step: Step, serial: Str) {
+  match step {
+    :measure(bass, treble) => @give([Unit { serial, day: @today, bass, treble }])
+    :give_again(_) if @model.log.is_empty() => {}
+    :give_again(repeats) => @give(@model.file([], repeats, @today))
+    :take_days_off(days) => @today += days
+    :run_premium_only => @pair(is_premium_only: true)
+    :finish_day => {
+      @pair(is_premium_only: false)
+      @today += 1
+    }
+    :withdraw(_) | :replace(_, _, _, _) if @model.units.is_empty() => {}
+    :withdraw(which) => @withdraw(@model.pick(which))
+    :replace(which, drifted_bass, terms, others) =>
+      @replace(@model.pick(which), drifted_bass, terms, others)
+    :replace_unrecorded(known_failed, known_survivor, bass, terms, width) => {
+      fresh = Unit { serial, day: @today, bass, treble: 3 }
+      failed = @model.row(known_failed, Unit { ..fresh, serial: "9{serial}" })
+      @replace_unrecorded(failed, @model.row(known_survivor, fresh), terms, width)
+    }
+    :cancel(which) => @cancel(@model.orders.size - which)
+  }
+}
+
+fn compare(steps: [Step], wait_days: Small, recent_days: Int) {
+  var trial = Trial {
+    stock: Stock.new(Policy { ..samples.usual, wait_days, recent_days }),
+    model: Model { wait_days, recent_days },
+  }
+
+  for number, step in steps {
+    trial.take_step(step, number.zero_pad(6))
+    expect_same(trial.stock, trial.model)
+  }
+
+  expect json.decode_saved<Stock>(json.encode(trial.stock)) == trial.stock
 }
 
 test "any run of days matches the model" (steps: List<Step>, wait_days: Small, recent: Small) {
