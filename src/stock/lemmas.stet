@@ -86,9 +86,7 @@ pub proof fn rules_hold_after_filling(was: Stock, before: Stock, now: Stock, num
     unfold keeps_rules_except(was, before, :nothing)
   }
 
-  prove keeps_records(before, now, :nothing) and keeps_orders(before, now, :nothing) by {
-    unfold keeps_rules_except(before, now, :nothing)
-  }
+  prove keeps_records(before, now, :nothing) and keeps_orders(before, now, :nothing)
 
   spec order = before.orders[number]
   prove was.orders.get(number) == order
@@ -107,14 +105,10 @@ pub proof fn rules_hold_after_filling(was: Stock, before: Stock, now: Stock, num
   prove keeps_pairs(was, now)
   prove every serial, _ in was.drivers { keeps_driver(was, now, serial) }
   prove retires_what_it_drops(was, now)
-  prove every other, earlier in was.orders {
-    now.orders.has(other) or is_filled(was, now, other, earlier)
-  }
 
   filling_only_retires_survivors(was, now)
   prove retires_nothing_else(was, now)
   prove keeps_retired_out(was, now)
-  prove keeps_records(was, now, :nothing)
   prove fills_each_once(was, now)
   prove keeps_orders(was, now, :nothing)
 }
