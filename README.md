@@ -1,16 +1,29 @@
 # Speakers Waiting for Partners
 
-`partners` matches newly measured loudspeaker drivers into stereo pairs, with each other and with those left on the shelf from earlier days. It prints a ticket for each pair, holds a driver back when a better partner is likely, and finds a replacement when one driver of an old pair fails, at once or by an order.
+`partners` is a command for a loudspeaker workshop. The two drivers of a stereo pair, the parts that make the sound, have to measure nearly alike. You give `partners` each day's measurements, and it prints a ticket for each pair to build. Drivers that have no partner yet wait on a shelf, which it remembers from day to day, and it holds a driver back when a closer partner is likely to be made soon. When one driver of a sold pair fails, it finds a new partner for the one that survives.
 
-## Running it
+## A day's pairing
 
-Build it with `stet build -o partners`. Measurements are a CSV file, with a column for each frequency in Hz and a row of levels in dB for each driver, as in [examples/](examples/monday.csv). A file needn't end with a line break, so one that's cut off inside its last number is accepted, with 90.9 read as 90, and that driver may be ticketed by the wrong level.
+Build the program, and make an empty shelf:
 
-    ./partners init --premium 0.5 --standard 1 --wait 14 --recent 28
+    stet build -o partners
+    ./partners init
+
+A pair is **premium** if its drivers are within 0.5 dB of each other at every measured frequency, and **standard** if they're within 1 dB. A driver is **overdue** once it has waited 14 days, and **recent production** is the drivers of the last 28 days. To make a shelf with other numbers, give `init` the options `--premium`, `--standard`, `--wait` and `--recent`.
+
+Measurements are a CSV file, with a column for each frequency in Hz and a row of levels in dB for each driver. This is [examples/tuesday.csv](examples/tuesday.csv):
+
+    serial,100,1000,10000
+    W-10,84.3,87.3,85.2
+    W-11,86.0,88.1,87.0
+    W-12,86.8,88.8,87.7
+
+Give each day's file to `pair`. You can leave out `--date` for today's work.
+
     ./partners pair examples/monday.csv --date 2027-01-04
     ./partners pair examples/tuesday.csv --date 2027-01-05
 
-The last of those prints:
+Monday's run makes four premium pairs, and leaves W-09 on the shelf. Tuesday's prints:
 
     Ticket 5  STANDARD  2027-01-05
       W-09 + W-10
@@ -22,23 +35,29 @@ The last of those prints:
 
     2027-01-05: 3 new drivers, 0 premium and 1 standard pairs, 2 waiting
 
-And later:
+Drivers are only paired when `pair` runs, so run it with no file on a day without production. These commands are also useful:
 
-    ./partners waiting                  # list the shelf
-    ./partners pair --dry-run           # see what would be paired today, with no new drivers
-    ./partners pair --premium-only      # leave standard pairs on the shelf for another day
-    ./partners replace --failed W-02    # find a new partner for W-02's survivor
-    ./partners orders                   # list the replacements that are on order
-    ./partners tickets W-02             # print tickets again: all, a driver's, or with --date a day's
-    ./partners withdraw W-12            # remove a waiting driver that's damaged or badly measured
+    ./partners waiting           # List the shelf.
+    ./partners pair --dry-run    # See what would be paired today, and save nothing.
+    ./partners tickets W-02      # Print tickets again: all, a driver's, or with --date a day's.
+    ./partners withdraw W-12     # Remove a waiting driver that's damaged or badly measured.
 
-`replace` matches the survivor by its levels on record, or by a fresh one if you give `--remeasured FILE`. A premium pair stays premium unless you add `--allow-standard`. Without `--order`, a search that finds nothing is forgotten, along with the failure and any fresh levels.
-
-Everything is kept in shelf.json, so back that up. Give each model of driver its own file with `--shelf FILE`. `--date` defaults to today.
+Everything is kept in shelf.json, so back that up. Give each model of driver its own file with `--shelf FILE`.
 
 The exit code is 1 if the request was refused, 2 for a wrong option or trouble with a file, and 3 if the report couldn't be printed. If a run is cut off, it's safe to run it again, and `tickets --date` prints what it had saved.
 
-## Premium-only days
+## How pairs are chosen
+
+Customers come first, so `pair` begins by filling any [orders for repairs](#orders). It then goes through the shelf:
+
+1. Each waiting driver gets a turn, the most unusual first. That's the one that could pair with the fewest drivers of recent production, whether or not they've been paired.
+2. It looks for its closest partner, which is the one whose largest difference at any frequency is smallest. If that makes a premium pair, it takes it.
+3. Otherwise it's held, if recent production made premium matches for it so often that another is due by the day that it becomes overdue.
+4. If it isn't held, it takes that closest partner as a standard pair, if there's one within tolerance.
+
+An overdue driver is never held, and it alone may take a partner that was held on an earlier turn.
+
+### Premium-only days
 
 `pair --premium-only`, with or without a file, is for a day when no standard cabinets are built. Drivers take their turns as usual, and one whose closest partner makes a premium pair takes it. Any other stays on the shelf, and so does its standard partner, which may still make a premium pair later in the run. A waiting driver that fits another is listed with the closest:
 
@@ -51,68 +70,104 @@ It still writes a standard ticket in two cases:
 
 The option lasts for one run, and no other command takes it. Days of waiting go on counting, and the next `pair` without it matches the shelf as usual, even on the same day.
 
-## Orders
+## Repairs
 
-With `--order`, a `replace` that finds nothing close enough opens an order:
+When one driver of a pair fails, the other is its **survivor**. `replace` writes a new ticket for the survivor and the closest waiting driver, which ends the old pair.
+
+    ./partners replace --failed W-02
+
+It goes by the survivor's levels on record. Drivers drift with age, so you can give a fresh measurement with `--remeasured FILE`. A premium pair stays premium unless you add `--allow-standard`.
+
+### Orders
+
+With `--order`, a `replace` that finds nothing close enough opens an order, and `./partners orders` lists those that are open:
 
     Order 1  2026-03-04  A needs a premium partner  (B failed)
 
-It says "standard" if the pair is standard, or with `--allow-standard`. The order keeps the survivor's levels, fresh if you gave them. Until it's filled the old pair stays current, with its records unchanged, and a `replace` that names either driver is refused.
+It says "standard" if the pair is standard, or with `--allow-standard`. The order keeps the survivor's levels, which are the fresh ones if you gave any. Until it's filled the old pair stays current, with its records unchanged, and a `replace` that names either driver is refused.
 
 `pair` fills orders after reading its file and before any other matching, lowest number first. Each takes the driver that `replace` would, and one that nothing suits delays no other. The ticket says `(C replaces B, order 1)`. The report's last line doesn't count it as a pair, and ends as in `; orders: 1 filled, 0 open` if any was filled or is still open.
 
 `./partners orders --cancel 1` closes an order without filling it. If the order had other levels than its survivor's record, `replace` for that survivor is then refused without `--remeasured`, until it has a new ticket. Whatever its levels were, the order's failed driver likewise needs `--remeasured` to be a survivor.
 
-Earlier releases' cancellations only left a retired row, and only if the survivor's levels weren't on record. So after one of those, neither driver needs `--remeasured`, and the order's row is refused like any other that's retired.
+### Pairs with no record
 
-## Pairs with no record
+For a pair that was sold before the shelf was kept, name both drivers, and give a file that has the survivor:
 
-    ./partners replace --failed X --survivor Y --remeasured y.csv --order
+    ./partners replace --failed X --survivor Y --remeasured y.csv
 
-This serves a pair that was sold before the shelf was kept, with or without `--order`, and counts it as premium. It's refused if X or Y is on record, or if they're the same, whatever leading zeros an all-digit serial has.
+Such a pair counts as premium, and may have an order like any other. The request is refused if X or Y is on record, or if they're the same, whatever leading zeros an all-digit serial has.
 
-Once there's a ticket or an order, both are on record, and cancelling the order takes them off again. Neither ever counts in recent production, or in its number of days. Any row that the file has for X is retired, whatever its leading zeros. X has no levels, so `pair` refuses a row for it that isn't retired. Y's new pair can be repaired like any other.
+Once there's a ticket or an order, both are on record, and cancelling the order takes them off again. Neither ever counts in recent production, or in its number of days. X has no levels on record. Y's new pair can be repaired like any other.
 
-## Giving a file again
+## Old rows and spreadsheets
 
-A measurement, meaning a serial with its levels, is retired when its driver is withdrawn, when a survivor's fresh one takes its place, when its order is cancelled and it doesn't stay on record, or when it's the failed driver's in the file for a pair with no record. The shelf remembers every one, until it has no drivers and takes other frequencies. `pair` skips such a row, whatever leading zeros an all-digit serial has. If the serial isn't on record, the report begins with a line such as `Skipped as withdrawn: A, C`. A retired measurement isn't recent production. `pair` also skips, without a word, a row that has an open order's survivor with that order's levels.
+### Giving a file again
 
-`replace` refuses a file whose row for the survivor is retired, unless it's as on record, or is from an order that was cancelled since the survivor's last ticket. With `--survivor` it takes any row.
+It's safe to give `pair` a file twice. It skips a row that's already on record, and one that has an open order's survivor with that order's levels.
+
+The shelf also remembers each measurement, meaning a serial with its levels, that no longer counts. Such a measurement is **retired**, which happens in four ways:
+
+- Its driver is withdrawn.
+- A survivor's fresh measurement takes its place.
+- Its order is cancelled, and it doesn't stay on record.
+- It's the failed driver's row, with any leading zeros, in the file for a pair with no record. While that driver is on record, `pair` refuses any row for it that isn't retired.
+
+`pair` skips a retired row, whatever leading zeros an all-digit serial has. If the serial isn't on record, the report begins with a line such as `Skipped as withdrawn: A, C`. A retired measurement isn't recent production.
 
 A withdrawn serial with other levels has been measured again, and joins the shelf. That's also how to undo a mistaken withdrawal.
 
+`replace` refuses a file whose row for the survivor is retired, unless it's as on record, or is from an order that was cancelled since the survivor's last ticket. With `--survivor` it takes any row.
+
+### Serials that a spreadsheet changes or invents
+
 A spreadsheet may save 007 as 7. So `pair` and `replace` refuse a file with a serial that's all digits, isn't on record, and differs only in leading zeros from one that's on record or in the same file. A07 and A7 are different drivers, and so are 007 and 7 on an older shelf that has both.
 
-A row whose levels were rounded isn't recognised, and nor is one whose serial was changed in any other way, unless the next section lists it. So it can bring back a withdrawn driver, or put one driver on record twice. Nor does a shelf know what was withdrawn or measured again under a release that didn't retire measurements.
+`pair` also refuses a file with one of these serials, in capitals or not, unless it's on record. It does so even if the row is retired.
 
-## Rows that a spreadsheet invents
+- It's AVERAGE, AVG, MEAN, MEDIAN, MIN, MAX, STDEV, SUM or TOTAL.
+- It's #N/A, or it begins with `#` and ends with `!` or `?`.
+- It has digits, perhaps a point and more digits, `E+` and digits, as when 202701090001 is saved as 2.02701E+11. 1E5 is still a serial.
 
-`pair` refuses a file with one of these serials, in any case, unless it's on record. It does so even if the row is retired.
+## Limits
 
-- AVERAGE, AVG, MEAN, MEDIAN, MIN, MAX, STDEV, SUM or TOTAL.
-- #N/A, or one that begins with `#` and ends with `!` or `?`.
-- Digits, perhaps a point and more digits, `E+` and digits, as when 202701090001 is saved as 2.02701E+11. 1E5 is still a serial.
+The program goes by the shelf's records, which can differ from the drivers themselves.
 
-No other invented row is recognised, so one called `Overall` becomes a driver.
+A file of measurements can mislead it:
 
-## How it chooses
+- A file needn't end with a line break. So one that's cut off inside its last number is accepted, with 90.9 read as 90, and that driver may be ticketed by the wrong level.
+- An old row isn't recognised if its levels were rounded, or if its serial was changed in a way that isn't listed above. So it can bring back a withdrawn driver, or put one driver on record twice.
+- Only the invented serials that are listed above are recognised, so a row called `Overall` becomes a driver.
 
-Without `--premium-only`, once the orders have been served:
+A repair doesn't always know a driver's history:
 
-1. Each waiting driver gets a turn, the most unusual first. That's the one that could pair with the fewest drivers of the last `--recent` days, paired or not.
-2. It looks for its closest partner, which is the one whose largest difference at any frequency is smallest. If that makes a premium pair, it takes it.
-3. Otherwise it's held, if recent production made premium matches for it often enough that another is due within its `--wait` days.
-4. If it isn't held, it takes that closest partner as a standard pair, if there's one within tolerance.
+- Without `--order`, a search that finds nothing is forgotten, along with the failure and any fresh levels, since those only go on record with a new ticket. So give `--remeasured` again next time. Otherwise the survivor is matched by its old levels, and the real pair may be out of tolerance. Nor does anything then stop the failed driver from being ticketed as a survivor.
+- A row that's as on record always passes as fresh. So a driver's first file can still get it a ticket, after a cancelled order has shown that it drifted or failed.
+- Once the order for a pair with no record is cancelled, its failed driver is only known by the row that was retired, if the fresh file had one. Any other row for it joins the shelf.
+- A second repair goes by the grade of the pair's current ticket, and not the grade that was first sold. So once a premium pair has been repaired as standard, its next repair may be standard without `--allow-standard`.
 
-After `--wait` days a driver is overdue. It's never held, and it alone may take a partner that was held on an earlier turn.
+A shelf only knows what's in its own file:
+
+- A restored backup forgets the tickets that were written after it, so their drivers can be paired again.
+- A driver is a serial on one shelf. Nothing notices one that's on two shelves, or is entered under two serials that differ in more than leading zeros.
+- Few edits to the shelf's file are noticed. It's refused if a pair is out of tolerance, or if a driver is in two current pairs, in two open orders, or in either and on the shelf too.
+- A shelf that has no drivers and takes other frequencies forgets every measurement that it had retired.
+- A shelf doesn't know what was withdrawn or measured again under a release that didn't retire measurements.
+- Earlier releases' cancellations only left a retired row, and only if the survivor's levels weren't on record. So after one of those, neither driver needs `--remeasured`, and the order's row is refused like any other that's retired.
+
+Very large batches are slow. A day of 100 drivers takes about 0.1 s, and reading and saving a history of 50,000 adds about 0.4 s. The time grows with waiting drivers times recent ones, so 20,000 in one batch take about a minute. It also grows with the square of the open orders, and filling 10,000 takes about 1.5 s.
 
 ## What's proved, and what's tested
 
-Proved, of the records that any command saves:
+The three promises of [SPEC.md](SPEC.md) are proved, of the records that are saved:
 
-- Every current ticketed pair is within its grade's tolerance at every measured frequency.
-- No driver is in two current pairs, or both in a pair and on the shelf.
-- A ticket is never changed or removed. A pair only ends when `replace` or an order gives it a new ticket that replaces its failed driver.
+1. Every current ticketed pair meets its grade's tolerance at every measured frequency.
+2. No driver belongs to two current pairs, and a ticketed pair is never broken up for a better match. A pair only ends when `replace` or an order gives it a new ticket that replaces its failed driver.
+3. `pair` never leaves two overdue drivers waiting that could be paired, even with `--premium-only`.
+
+These are also proved of the records that any command saves:
+
+- No driver is both in a pair and on the shelf, and a ticket is never changed or removed.
 - A driver stays on record, with its date and its levels. There are three exceptions: `withdraw` removes a waiting driver, cancelling an order removes a pair that had no record, and a replacement may give its survivor fresh levels.
 - A measurement is retired when it leaves the record, or when its order is cancelled and it isn't on record. No other is retired, except under the serial of a failed driver that has just come on record.
 - While the shelf keeps its frequencies, a retired measurement never puts a driver on the shelf. So a withdrawn driver can't come back by the same row.
@@ -123,15 +178,14 @@ Proved, of the records that any command saves:
 - A ticketed pair's cancelled order is saved, and is never changed or removed.
 - Neither driver of an open order is on the shelf, or in another open order.
 
-Proved, of `pair`:
+These are proved of `pair`:
 
 - It saves every driver that was read from its file, with those levels, unless the row is retired or is an open order's. A new driver's wait starts on that day.
 - It never adds a serial that's recognised as a spreadsheet's invention. Recognising them is only tested.
-- It never leaves two overdue drivers waiting that could be paired.
 - Without `--premium-only`, it leaves no overdue driver waiting beside any driver that it could be paired with.
 - With `--premium-only`, it leaves no two drivers waiting that would make a premium pair. It only writes a standard ticket to fill an order, or for two overdue drivers.
 
-Proved, of `replace`:
+These are proved of `replace`:
 
 - It finds a replacement whenever a waiting driver would do, unless it refuses the date, the pair, the survivor's record or the fresh file.
   - A pair is refused if it isn't current, or has an open order. With `--survivor`, it's refused if either serial is on record, or both are the same.
@@ -139,29 +193,21 @@ Proved, of `replace`:
   - A file is refused for leading zeros, for other frequencies, for lacking the survivor, or for contradicting a waiting driver's record. Without `--survivor`, it's also refused if the survivor's row is retired, and is neither as on record nor from an order that was cancelled since its last ticket.
 - No ticket or order that it writes goes by a record that's in doubt, or by such a retired row. With a fresh file, it goes by that file's row.
 - With `--survivor`, any row that the file has for the failed driver is retired along with the ticket or the order.
-- Without `--order`, the survivor gets the closest waiting driver, and a premium pair stays premium unless you add `--allow-standard`. Any levels that the fresh file gives for those two drivers are the ones that count. With `--order`, all of this is only tested.
-- With `--order`, every request that isn't refused for one of those reasons gets a ticket, or an order if no waiting driver would do. The order has the grade that's needed and the survivor's levels, fresh if you gave them. It changes no driver's record.
+- Its ticket gives the survivor the closest waiting driver, and a premium pair stays premium unless you add `--allow-standard`. Any levels that the fresh file gives for those two drivers are the ones that count.
+- With `--order`, every request that isn't refused for one of those reasons gets a ticket, or an order if no waiting driver would do. The order has the grade that's needed and the survivor's levels, which are the fresh ones if you gave any. It changes no driver's record.
 
-Proved, of both: a dry run saves nothing, and any other run saves before it prints its report.
+It's proved of both commands that a dry run saves nothing, and that any other run saves before it prints its report.
 
-All of these rules go by the shelf's records, which can differ from the drivers themselves:
+The proofs start from the options, the measurements and the shelf as they were read, and stop at the records that are handed over to be saved. They don't rule out a panic. These things are only tested:
 
-- A survivor's fresh levels only go on record with its new ticket. If `replace` finds nothing and opens no order, give `--remeasured` again next time. Otherwise it's matched by its old levels, and the real pair may be out of tolerance. Nor does anything then stop the failed driver from being ticketed as a survivor.
-- A row that's as on record always passes as fresh. So a driver's first file can still get it a ticket, after a cancelled order has shown that it drifted or failed.
-- Once the order for a pair with no record is cancelled, its failed driver is only known by the row that was retired, if the fresh file had one. Any other row for it joins the shelf.
-- A driver is a serial on one shelf. Nothing notices one that's on two shelves, or is entered under two serials that differ in more than leading zeros.
-- Few edits to the shelf's file are noticed. It's refused if a pair is out of tolerance, or if a driver is in two current pairs, in two open orders, or in either and on the shelf too.
-
-The proofs start from the options, the measurements and the shelf as they were read, and stop at the records that are handed over to be saved. They don't rule out a panic. These are only tested:
-
-- Reading the CSV, working out today's date, and passing each option on to the code that uses it.
-- That the saved file holds those records and reads back the same, as do those from earlier releases.
-- That a save is whole, through crashes, power cuts and simultaneous runs.
-- The text of tickets, lists and refusals, with the count of new drivers and the names of those skipped.
-- That orders are filled lowest number first, each with its closest driver, and that a pair with no record is left out of recent production.
-- The order of turns, which partner a driver takes, ties, when to hold, and the reasons for waiting.
-- That a ticket has the best grade that it meets, and that a premium-only day makes its premium pairs before it pairs overdue drivers as standard.
+- The program reads the CSV, works out today's date, and passes each option on to the code that uses it.
+- The saved file holds those records and reads back the same, as do the files of earlier releases.
+- A save is whole, through crashes, power cuts and simultaneous runs.
+- Tickets, lists and refusals have the right text, with the count of new drivers and the names of those skipped.
+- Orders are filled lowest number first, each with its closest driver, and a pair with no record is left out of recent production.
+- Drivers take their turns, choose partners, break ties and are held as described, and the report gives the right reason for each wait.
+- A ticket has the best grade that it meets, and a premium-only day makes its premium pairs before it pairs overdue drivers as standard.
 
 The tests compare the choice of pairs with a plain model, through months with premium-only days, replacements, orders, withdrawals and rows that are given again. They also draw runs of repairs and cancellations, and check each ticket against the newest measurements and the failures that the shelf accepted.
 
-A day of 100 drivers takes about 0.1 s, and reading and saving a history of 50,000 adds about 0.4 s. The time grows with waiting drivers times recent ones, so 20,000 in one batch take about a minute. It also grows with the square of the open orders, and filling 10,000 takes about 1.5 s.
+To check all of this, run `stet prove --thorough` and `stet test --thorough --scripts`. What every save must keep is stated in [src/stock/rules.stet](src/stock/rules.stet).

@@ -1,8 +1,8 @@
 // `pair`, on usual days and premium-only ones.
 import server/scenarios { read_file, run_command }
 import ../main {
-  bench_file, expect_refused, not_recorded, printed, with_no_shelf, with_old_shelf, with_shelf,
-  write_rows,
+  bench_file, expect_refused, not_recorded, printed, with_new_shelf, with_no_shelf, with_old_shelf,
+  with_shelf, write_rows,
 }
 import ../old_shelves
 
@@ -17,6 +17,33 @@ test "a new driver is paired with one from an earlier day" with scenarios {
         E  0 days  no partner within tolerance
 
       2020-01-02: 2 new drivers, 0 premium and 1 standard pairs, 1 waiting
+
+      """
+  })
+}
+
+const monday: [u8] = embed "../../examples/monday.csv"
+const tuesday: [u8] = embed "../../examples/tuesday.csv"
+
+test "the example in README.md runs as shown" with scenarios {
+  with_new_shelf(files: [("monday.csv", monday), ("tuesday.csv", tuesday)], () => {
+    expect printed("pair monday.csv --date 2027-01-04").ends_with("""
+      Waiting
+        W-09  0 days  no partner within tolerance
+
+      2027-01-04: 9 new drivers, 4 premium and 0 standard pairs, 1 waiting
+
+      """)
+    expect printed("pair tuesday.csv --date 2027-01-05") == """
+      Ticket 5  STANDARD  2027-01-05
+        W-09 + W-10
+        largest difference 0.8 dB at 1000 Hz (limit 1 dB)
+
+      Waiting
+        W-11  0 days  held: fits W-12 as standard, but 4 premium matches in the last 2 days
+        W-12  0 days  fits W-11, which is held
+
+      2027-01-05: 3 new drivers, 0 premium and 1 standard pairs, 2 waiting
 
       """
   })
