@@ -113,7 +113,7 @@ pub type Stock {
     }
   },
     "a driver is in two open orders"
-  // These two claim the same, apart from what they're asked to remove.
+  // The two exceptions claim these rules themselves, apart from what they're asked to remove.
   claim every method except [withdraw, cancel] { keeps_records(old self, self, :nothing) }
   // Only a withdrawal or a cancellation takes a driver off the record, and only a replacement
   // measures one again.

@@ -2,7 +2,7 @@
 part of stock
 
 // What a command was asked to take away, which is its one exception to the rules.
-pub type Removal = nothing | withdrawal(Serial) | cancellation(Int)
+pub spec type Removal = nothing | withdrawal(Serial) | cancellation(Int)
 
 pub spec fn keeps_rules(was: Stock, now: Stock) -> Bool { keeps_rules_except(was, now, :nothing) }
 
