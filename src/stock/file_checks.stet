@@ -59,19 +59,18 @@ fn Stock.check_frequencies(self, batch: Batch) {
 fn Stock.check_levels(self, batch: Batch, purpose: Purpose) {
   for serial, levels in batch.curves {
     known = @drivers.get(serial) else continue
-    if known.levels == levels or @may_differ(serial, levels, purpose) { continue }
+    is_refused = match purpose {
+      // `pair` skips a row that the shelf has seen before.
+      :production => known.levels != levels
+        and not @is_retired(serial, levels)
+        and not @is_ordered_for(serial, levels)
+      // Spares are chosen by their records, so only theirs have to be right.
+      :repair => known.place is :shelf and known.levels != levels
+    }
+
+    if not is_refused { continue }
     if known.levels.is_empty() { fail Refusal.never_measured(serial) }
     fail Refusal.measured_differently(serial, known.measured)
-  }
-}
-
-// Whether this row may have other levels than its driver's record.
-fn Stock.may_differ(self, serial: Serial, levels: Curve, purpose: Purpose) -> Bool {
-  match purpose {
-    // The shelf has seen this row before, and skips it.
-    :production => @is_retired(serial, levels) or @is_ordered_for(serial, levels)
-    // Spares are chosen by their records, so only theirs have to be right.
-    :repair => not @is_waiting(serial)
   }
 }
 
