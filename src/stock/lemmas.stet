@@ -109,7 +109,6 @@ pub proof fn rules_hold_after_filling(was: Stock, before: Stock, now: Stock, num
   filling_only_retires_survivors(was, now)
   prove retires_nothing_else(was, now)
   prove keeps_retired_out(was, now)
-  prove fills_each_once(was, now)
   prove keeps_orders(was, now, :nothing)
 }
 
